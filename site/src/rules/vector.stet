@@ -1,0 +1,17 @@
+import ./grid { Point }
+
+// A place or a velocity that needn't be whole, in the grid's units.
+pub data Vector { x: F64 = 0.0, y: F64 = 0.0 }
+pub Vector is vector
+
+pub fn Vector.to(point: Point) -> Vector { Vector { x: F64(point.x), y: F64(point.y) } }
+
+pub fn Vector.length(self) -> F64 { (@x * @x + @y * @y).sqrt() }
+
+pub fn Vector.rounded(self) -> Point {
+  Point { x: @x.round().to_int_clamped(), y: @y.round().to_int_clamped() }
+}
+
+pub fn Vector.limited_to(self, length: F64) -> Vector {
+  if @length() > length { self * (length / @length()) } else { self }
+}

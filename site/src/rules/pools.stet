@@ -1,0 +1,100 @@
+// How caught water moves. In each tick, a pool's highest drops go to the lowest free places beside
+// it. That levels the pool in its hollow, and pours it over any lip that's too low.
+import ./angle { Tilt }
+import ./grid { Point, cell_count, side }
+import ./vector { Vector }
+import ./world { Drop, World }
+
+// A drop moves only if it ends up at least this much lower, so a level pool lies still.
+const least_fall = 0.5
+
+// The cells of each body of caught water.
+pub fn find_all(world: World) -> List<List<Int>> {
+  var pools = List<List<Int>>(), is_found = List.filled(cell_count, false)
+  for start, cell in world.cells {
+    if cell is :pool and not is_found[start] { pools.push(gather(world, start, edit is_found)) }
+  }
+
+  pools
+}
+
+fn gather(world: World, start: Int, edit is_found: List<Bool>) -> List<Int> {
+  var pool: List<Int> = [start], searched = 0
+  is_found[start] = true
+  while searched < pool.size {
+    for step in grid.side_steps {
+      next = pool[searched] + step
+      if world.at(next) is :pool and not is_found[next] {
+        is_found[next] = true
+        pool.push(next)
+      }
+    }
+
+    searched += 1
+  }
+
+  pool
+}
+
+// A pool loses no more than `max_poured` drops in a tick. So a cup that's swung upright quickly
+// keeps some of what it scooped, as a real one does.
+pub fn flow(edit world: World, tilt: Tilt, max_poured: Int) -> Bool {
+  var has_moved = false
+  for pool in find_all(world) {
+    if flow_pool(edit world, pool, tilt, max_poured) { has_moved = true }
+  }
+
+  has_moved
+}
+
+fn flow_pool(edit world: World, pool: [Int], tilt: Tilt, max_poured: Int) -> Bool {
+  down = step_down(tilt)
+  sources = pool
+    .filter(index => world.at(index - down) is not :pool)
+    .sorted_by(index => tilt.view_of_cell(index).y)
+  var moved = 0, poured = 0
+  for outlet in outlets(world, pool, tilt) {
+    source = sources.get(moved) else break
+    if tilt.view_of_cell(outlet).y < tilt.view_of_cell(source).y + least_fall { break }
+
+    if world.at(outlet) is :air and world.at(outlet + down) is not (:air | :sea) {
+      world.shift(source, outlet)
+      moved += 1
+    } else if poured < max_poured {
+      world.spill(source, drop_from(source, outlet, tilt))
+      moved += 1
+      poured += 1
+    }
+  }
+
+  moved > 0
+}
+
+// The free cells beside a pool, lowest first.
+fn outlets(world: World, pool: [Int], tilt: Tilt) -> List<Int> {
+  var found = List<Int>()
+  for index in pool {
+    for step in grid.all_steps {
+      if world.at(index + step) is :air | :sea { found.push(index + step) }
+    }
+  }
+
+  found.sort()
+  found.dedup()
+  found.sorted_by(index => -tilt.view_of_cell(index).y)
+}
+
+// What to add to a cell's index for the neighbor that's most nearly below it.
+fn step_down(tilt: Tilt) -> Int {
+  // At this length, rounding gives each of the eight neighbors an equal share of the circle.
+  down = tilt.to_grid(Vector { y: 1.3 }).rounded()
+  down.y * side + down.x
+}
+
+// A drop leaps away from its pool. Its speed varies with the cell that it came from, which spreads
+// a stream out with no need for chance.
+fn drop_from(source: Int, outlet: Int, tilt: Tilt) -> Drop {
+  outward = (tilt.view_of_cell(outlet).x - tilt.view_of_cell(source).x).sign()
+  velocity = Vector { x: outward * F64(source * 7 % 11) * 0.3, y: F64(source * 5 % 13) * 0.4 }
+  Drop { place: Vector.to(grid.middle_of(outlet)), velocity }
+}

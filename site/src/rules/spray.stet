@@ -1,0 +1,66 @@
+// Drops in the air. They fall straight through the view while the land turns under them, and end
+// up in the sea or in whichever hollow is in the way.
+import ./angle { Tilt }
+import ./grid { cell_size }
+import ./sea { Waterline }
+import ./vector { Vector }
+import ./world { Drop, Fate, World }
+
+// In the grid's units and ticks.
+const gravity = 0.9
+const top_speed = 26.0
+
+// How many cells of a pool a drop searches for a free place.
+const search_limit = 400
+
+// `turned` is how many radians the turtle has rolled since the last tick.
+pub fn fall(edit world: World, waterline: Waterline, turned: F64) {
+  turn = Tilt(turned)
+  for number in reverse 0..world.spray.size {
+    world.move_drop(number, fate_of(world.spray[number], world, waterline, turn))
+  }
+}
+
+fn fate_of(drop: Drop, world: World, waterline: Waterline, turn: Tilt) -> Fate {
+  velocity = Vector { x: drop.velocity.x, y: min(drop.velocity.y + gravity, top_speed) }
+  flight = turn.to_grid(drop.place) + waterline.tilt.to_grid(velocity) - drop.place
+
+  // The flight is followed a cell at a time, so that a drop can't jump over a thin wall.
+  steps = (flight.length() / F64(cell_size)).to_int_clamped(0, 100) + 1
+  var place = drop.place
+  for step in 1..=steps {
+    next = drop.place + flight * (F64(step) / F64(steps))
+    if world.at(index_under(next)) is not (:air | :sea) {
+      return landing_near(index_under(place), world)
+    }
+
+    if waterline.covers(next) { return :sinks }
+    place = next
+  }
+
+  :flies(Drop { place, velocity })
+}
+
+// A place off the grid gets an index that's off it too, where `World.at` finds the sea.
+fn index_under(place: Vector) -> Int { grid.index_at(place.rounded()) else -1 }
+
+// Other drops may have got there first, so this looks through them for the nearest free cell. If
+// there's no room at all, the drop runs off to the sea.
+fn landing_near(start: Int, world: World) -> Fate {
+  var waiting = Deque<Int>(), seen = Set.of([start])
+  waiting.push_back(start)
+  while seen.size < search_limit and waiting.pop_front() is some(index) {
+    match world.at(index) {
+      :air => return :lands(index)
+      :sea => return :sinks
+      :shell | :land(_) => continue
+      :pool => {
+        for step in grid.side_steps {
+          if seen.add(index + step) { waiting.push_back(index + step) }
+        }
+      }
+    }
+  }
+
+  :sinks
+}

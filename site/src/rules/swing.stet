@@ -37,11 +37,13 @@ pub fn Swing.turned_at(self, tick: F64) -> F64 {
   radians(@to) - radians(@turn()) * left_to_go
 }
 
+// How many radians the turtle has turned since the tick before.
+pub fn Swing.speed_at(self, tick: F64) -> F64 { @turned_at(tick) - @turned_at(tick - 1.0) }
+
 // The y of the sea's surface at an x of the view. The sea heaps up on the side that's rising and
 // dips on the other, and both waves travel outward.
 pub fn Swing.sea_level(self, x: F64, tick: F64) -> F64 {
   made_at = tick - x.abs() / wave_speed
-  speed = @turned_at(made_at) - @turned_at(made_at - 1.0)
   chop = 1.0 + 0.3 * (made_at * 0.36).sin()
-  swell_gain * speed * chop * (x / 300.0).tanh() * fade(@progress(tick))
+  swell_gain * @speed_at(made_at) * chop * (x / 300.0).tanh() * fade(@progress(tick))
 }

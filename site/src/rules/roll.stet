@@ -1,0 +1,74 @@
+// All that follows a stroke: the turtle swings, the sea washes, and the water finds its level.
+// There's no clock and no chance here, so the same stroke on the same picture gives the same roll.
+import ./angle { Angle }
+import ./balance { weight_of }
+import ./pools
+import ./sea { Waterline }
+import ./spray
+import ./stroke { Stroke }
+import ./swing { Swing, ticks_per_second }
+import ./world { Player, World }
+
+// Water that's still on the move this long after the swing is left where it is.
+const max_draining_ticks = 6 * ticks_per_second
+
+// Smaller pools are only beads on the grid's rough edges, and run off at the end of a roll.
+const smallest_pool = 6
+
+// The turtle at rest, with all that it carries.
+pub type Picture { pub readonly world: World, pub readonly angle: Angle }
+
+pub fn Picture.new() -> Picture {
+  var world = World()
+  sea.wash(edit world, Waterline(Swing { from: 0, to: 0 }, 0))
+  Picture { world, angle: 0 }
+}
+
+pub fn Picture.after(self, painted: Stroke, player: Player) -> Picture {
+  var roll = Roll(self, painted, player)
+  while not roll.is_over { roll.advance() }
+  Picture { angle: roll.swing.to, world: roll.world }
+}
+
+pub type Roll {
+  pub readonly world: World,
+  pub readonly swing: Swing,
+  pub readonly tick: Int = 0,
+  pub readonly is_over: Bool = false,
+}
+
+pub fn Roll.new(before: Picture, painted: Stroke, player: Player) -> Roll {
+  var world = before.world
+  stroke.paint(edit world, painted, player)
+  to = balance.resting_angle(weight_of(world.cells), before.angle)
+  Roll { world, swing: Swing { from: before.angle, to } }
+}
+
+pub fn Roll.advance(edit self) {
+  if @is_over { return }
+
+  @tick += 1
+  waterline = Waterline(@swing, @tick)
+  ticks_at_rest = @tick - @swing.last_tick()
+  if ticks_at_rest <= 0 { sea.wash(edit @world, waterline) }
+  has_flowed = pools.flow(edit @world, waterline.tilt, pouring_rate(@tick))
+  is_still = not has_flowed and @world.spray.is_empty()
+  spray.fall(edit @world, waterline, @swing.speed_at(F64(@tick)))
+
+  @is_over = ticks_at_rest >= max_draining_ticks or (ticks_at_rest >= 0 and is_still)
+  if @is_over {
+    dry_off(edit @world)
+    sea.wash(edit @world, waterline)
+  }
+}
+
+// A spill starts as a trickle and grows, so even a lake has drained soon after the swing.
+fn pouring_rate(tick: Int) -> Int { 4 + tick * tick / 4000 }
+
+fn dry_off(edit world: World) {
+  while not world.spray.is_empty() { world.move_drop(0, :sinks) }
+  for pool in pools.find_all(world) {
+    if pool.size >= smallest_pool { continue }
+    for index in pool { world.fill(index, :air) }
+  }
+}

@@ -44,6 +44,10 @@ pub fn Roll.new(before: Picture, painted: Stroke, player: Player) -> Roll {
   Roll { world, swing: Swing { from: before.angle, to } }
 }
 
+pub fn Roll.at_rest(picture: Picture) -> Roll {
+  Roll { world: picture.world, swing: Swing { from: picture.angle, to: picture.angle }, is_over: true }
+}
+
 pub fn Roll.advance(edit self) {
   if @is_over { return }
 

@@ -1,0 +1,53 @@
+// Puts one moment of the picture on the two plates.
+import browser
+import ../rules/angle { Tilt }
+import ../rules/roll { Roll }
+import ../rules/vector { Vector }
+import ./backdrop
+import ./press { Ink, Pen, tint }
+import ./turtle
+
+// `seconds` only moves the decorations.
+pub data Scene { roll: read Roll, seconds: F64 }
+
+pub fn Scene.turned(self) -> F64 { @roll.swing.turned_at(F64(@roll.tick)) }
+
+// `corner` is the bottom right of the part of the view that shows.
+pub fn Scene.draw(self, pen: Pen, ink: Ink, corner: Vector) {
+  backdrop.draw_stars(pen, corner, @seconds)
+  match ink {
+    :pink => @draw_pink(pen)
+    :blue => @draw_blue(pen, corner)
+  }
+
+  turtle.draw_snores(pen, Tilt(@turned()).to_view(turtle.snout), @seconds)
+}
+
+fn Scene.draw_pink(self, pen: Pen) {
+  @on_grid(pen, () => {
+    backdrop.draw_ring(pen)
+    turtle.draw_limbs(pen, :pink, @seconds, false)
+    turtle.draw_shell(pen, :pink)
+  })
+}
+
+fn Scene.draw_blue(self, pen: Pen, corner: Vector) {
+  sea = backdrop.sea_shape(@roll.swing, @roll.tick, corner, @seconds)
+  pen.fill(sea)
+  backdrop.draw_sea_life(pen, corner, @seconds)
+  @on_grid(pen, () => {
+    backdrop.draw_ring(pen)
+    turtle.draw_limbs(pen, :blue, @seconds, false)
+    turtle.draw_shell(pen, :blue)
+  })
+
+  // The turtle has knocked the sea out, so its sunken half gets a thin coat back.
+  tint(pen, 0.4, () => pen.fill(sea))
+}
+
+fn Scene.on_grid(self, pen: Pen, draw: fn()) {
+  pen.save()
+  pen.rotate(@turned())
+  draw()
+  pen.restore()
+}

@@ -1,0 +1,39 @@
+// Steps and questions that the page tests share. Places are in the view's units, from the middle of
+// the turtle.
+import test_tabs { BrowserTab, css, open_blank_tab, wait }
+
+pub type Color = paper | pink | blue | purple
+
+// Frames are few and the window is small, since a test's browser draws in software.
+pub fn open_page(frame_rate: Int = 4, browser: Str = "tab") -> BrowserTab {
+  tab = open_blank_tab(browser: browser)
+  tab.resize(1000, 560)
+  tab.visit("/")
+  tab.set_frame_rate(frame_rate)
+  wait(500ms)
+  tab
+}
+
+pub fn pixel_of(tab: BrowserTab, x: Int, y: Int) -> (F64, F64) {
+  box = tab.bounding_box(css("#easel"))
+  scale = min(box.width, box.height) / 2150.0
+  (box.width / 2.0 + F64(x) * scale, box.height / 2.0 + F64(y) * scale)
+}
+
+pub fn color_at(tab: BrowserTab, x: Int, y: Int) -> Color {
+  (left, top) = pixel_of(tab, x, y)
+  color_of_pixel(tab, css("#easel"), left, top)
+}
+
+// Pink ink absorbs green, and blue absorbs red. Of three pixels the darkest counts, since one may
+// be a fleck of grain.
+pub fn color_of_pixel(tab: BrowserTab, canvas: Str, left: F64, top: F64) -> Color {
+  pixels = [-1.0, 0.0, 1.0].map(step => tab.color_at(canvas, left + step, top))
+  pixel = pixels.min_by(color => color.r + color.g) else panic("there are three")
+  match (pixel.g < 110, pixel.r < 140) {
+    (false, false) => :paper
+    (true, false) => :pink
+    (false, true) => :blue
+    (true, true) => :purple
+  }
+}

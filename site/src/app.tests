@@ -1,5 +1,5 @@
-import test_tabs
-import ./helpers { color_at, open_page }
+import test_tabs { css, wait }
+import ./helpers { color_at, drag, open_page, paint, pixel_of }
 
 with test_tabs
 
@@ -8,4 +8,28 @@ test "the turtle floats half sunk in a sea that runs to both edges" {
   for x in [-1400, -700, 800, 1400] {
     expect (color_at(tab, x, -30), color_at(tab, x, 30)) == (:paper, :blue)
   }
+}
+
+test "a tower stands while the brush is down, and then hangs under the turtle" {
+  tab = open_page()
+  drag(tab, [(-200, -200), (-600, -600)])
+  wait(1s)
+  expect (color_at(tab, -500, -500), color_at(tab, 0, 800)) == (:pink, :blue)
+  tab.pointer_up()
+  wait(6s)
+  expect (color_at(tab, -500, -500), color_at(tab, 0, 800)) == (:paper, :purple)
+}
+
+test "a second finger doesn't paint, and an interrupted touch leaves nothing" {
+  tab = open_page()
+  (first, second) = (pixel_of(tab, 0, -600), pixel_of(tab, -600, -600))
+  tab.finger_down(css("#easel"), first.0, first.1)
+  tab.finger_down(css("#easel"), second.0, second.1, finger: 2)
+  tab.finger_move(css("#easel"), second.0 + 5.0, second.1, finger: 2)
+  tab.finger_up(finger: 2)
+  wait(2s)
+  expect (color_at(tab, 0, -600), color_at(tab, -300, -600)) == (:pink, :paper)
+  tab.cancel_touch()
+  wait(6s)
+  expect (color_at(tab, 0, -600), color_at(tab, 0, 600)) == (:paper, :blue)
 }

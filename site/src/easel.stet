@@ -1,29 +1,82 @@
 // The canvas that's painted on.
 import browser
+import ./art/guides
 import ./art/layout { Layout }
-import ./art/press { Ink, Press }
+import ./art/press { Ink, Pen, Press }
 import ./art/scene { Scene }
-import ./rules/roll { Picture, Roll }
+import ./rules/vector { Vector }
+import ./session
+import ./stage
 
 // How far out of register the screen is, in the view's units.
 const slip = 4.0
 
+// Only the pointer that began a stroke can continue it, so a second finger or a palm does nothing.
+var painting_pointer = 0
+
+// Where a mouse or a pen is hovering, in the view.
+var cursor: Vector? = none
+
 pub view Easel() {
-  <canvas id="easel" role="img" aria-label="The sleeping world turtle" on.mount={await animate(element)}></canvas>
+  <canvas
+    id="easel"
+    role="img"
+    aria-label="The sleeping world turtle"
+    on.mount={await animate(element)}
+    on.pointerdown={press_pointer(event)}
+    on.pointermove={move_pointer(event)}
+    on.pointerup={if event.id == @painting_pointer { session.lift_brush() }}
+    on.pointercancel={if event.id == @painting_pointer { session.drop_stroke() }}
+    on.pointerleave={@cursor = none}
+  ></canvas>
+}
+
+// A button that's let go in another window may never be reported.
+task drop_stroke_on_blur {
+  loop {
+    await Window.wait_for(["blur"])
+    session.drop_stroke()
+  }
+}
+
+fn press_pointer(event: PointerEvent) {
+  if event.button != 0 or session.wet is not none { return }
+  @painting_pointer = event.id
+  session.lower_brush(place_of(event))
+}
+
+fn move_pointer(event: PointerEvent) {
+  @cursor = if event.touch { none } else { place_of(event) }
+  if event.id == @painting_pointer { session.move_brush(place_of(event)) }
+}
+
+fn place_of(event: PointerEvent) -> Vector {
+  Layout { width: event.width, height: event.height }.to_view(event.x, event.y)
 }
 
 fn animate(canvas: HTMLCanvasElement) {
   paper = canvas.get_context("2d") else return
   press = Press()
-  roll = Roll.at_rest(Picture())
+  var last_frame = 0.0
   loop {
-    now = await Window.next_frame()
-    is_calm = Window.matches_media("(prefers-reduced-motion: reduce)")
-    scene = Scene { roll, seconds: if is_calm { 0.0 } else { now / 1000.0 } }
+    now = await Window.next_frame() / 1000.0
+    stage.advance(now - last_frame)
+    last_frame = now
+
+    seconds = if Window.matches_media("(prefers-reduced-motion: reduce)") { 0.0 } else { now }
     layout = fit(canvas)
-    for ink in Ink.all { scene.draw(press.start(ink, layout, slip), ink, layout.far_corner()) }
+    for ink in Ink.all {
+      draw_plate(press.start(ink, layout, slip), ink, layout, seconds)
+    }
+
     press.print(paper, layout)
   }
+}
+
+fn draw_plate(pen: Pen, ink: Ink, layout: Layout, seconds: F64) {
+  Scene { roll: stage.shown, sheet: session.sheet, seconds }.draw(pen, ink, layout.far_corner())
+  if session.wet is some(wet) { guides.draw_wet_stroke(pen, ink, wet, session.sheet) }
+  if @cursor is some(cursor) { guides.draw_cursor(pen, cursor, session.width) }
 }
 
 // Gives the canvas a pixel for each of the screen's, short of a size that would be slow to ink.

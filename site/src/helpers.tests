@@ -37,3 +37,23 @@ pub fn color_of_pixel(tab: BrowserTab, canvas: Str, left: F64, top: F64) -> Colo
     (true, true) => :purple
   }
 }
+
+pub fn point_at(tab: BrowserTab, x: Int, y: Int) {
+  (left, top) = pixel_of(tab, x, y)
+  tab.point_at(css("#easel"), left, top)
+}
+
+// Leaves the button down.
+pub fn drag(tab: BrowserTab, corners: [(Int, Int)]) {
+  for at, (x, y) in corners {
+    point_at(tab, x, y)
+    if at == 0 { tab.pointer_down() }
+  }
+}
+
+// Makes a stroke, and waits for the roll.
+pub fn paint(tab: BrowserTab, corners: [(Int, Int)]) {
+  drag(tab, corners)
+  tab.pointer_up()
+  wait(6s)
+}

@@ -11,8 +11,8 @@ const grain_size = 256
 pub type Pen = OffscreenCanvasRenderingContext2D
 
 pub table Ink | color: Str | grain_seed: u64 {
-  pink | "#ff48b0" | 1
-  blue | "#3f97f2" | 2
+  pink        | "#ff48b0"  | 1
+  blue        | "#3f97f2"  | 2
 }
 
 type Plate { ink: Ink, pen: Pen, grain: CanvasPattern }
@@ -23,8 +23,8 @@ pub fn Press.new() -> Press {
   Press { pink: Plate(:pink), blue: Plate(:blue), fibers: speckles(3, strength: 0.1) }
 }
 
-// Wipes a plate, and returns its pen, which draws in the view's units. The blue plate sits `slip` of
-// those units out of register.
+// Wipes a plate, and returns its pen, which draws in the view's units. The blue plate sits `slip`
+// of those units out of register.
 pub fn Press.start(self, ink: Ink, layout: Layout, slip: F64) -> Pen {
   pen = if ink == :pink { @pink.pen } else { @blue.pen }
   if F64(pen.canvas.width) != layout.width { pen.canvas.width = layout.width }

@@ -2,13 +2,15 @@
 import browser
 import ../rules/angle { Tilt }
 import ../rules/roll { Roll }
+import ../rules/sheet { Sheet }
 import ../rules/vector { Vector }
 import ./backdrop
+import ./land
 import ./press { Ink, Pen, tint }
 import ./turtle
 
 // `seconds` only moves the decorations.
-pub data Scene { roll: read Roll, seconds: F64 }
+pub data Scene { roll: read Roll, sheet: read Sheet, seconds: F64 }
 
 pub fn Scene.turned(self) -> F64 { @roll.swing.turned_at(F64(@roll.tick)) }
 
@@ -20,13 +22,21 @@ pub fn Scene.draw(self, pen: Pen, ink: Ink, corner: Vector) {
     :blue => @draw_blue(pen, corner)
   }
 
-  turtle.draw_snores(pen, Tilt(@turned()).to_view(turtle.snout), @seconds)
+  snout = Tilt(@turned()).to_view(turtle.snout)
+  if @is_grunting() {
+    turtle.draw_grunt(pen, snout, @roll.swing.turn().abs())
+  } else if @roll.is_over {
+    turtle.draw_snores(pen, snout, @seconds)
+  }
 }
+
+fn Scene.is_grunting(self) -> Bool { not @roll.is_over and @roll.tick < 45 }
 
 fn Scene.draw_pink(self, pen: Pen) {
   @on_grid(pen, () => {
     backdrop.draw_ring(pen)
-    turtle.draw_limbs(pen, :pink, @seconds, false)
+    turtle.draw_limbs(pen, :pink, @seconds, @is_grunting())
+    for painted in @sheet.strokes { land.draw(pen, painted) }
     turtle.draw_shell(pen, :pink)
   })
 }
@@ -37,7 +47,7 @@ fn Scene.draw_blue(self, pen: Pen, corner: Vector) {
   backdrop.draw_sea_life(pen, corner, @seconds)
   @on_grid(pen, () => {
     backdrop.draw_ring(pen)
-    turtle.draw_limbs(pen, :blue, @seconds, false)
+    turtle.draw_limbs(pen, :blue, @seconds, @is_grunting())
     turtle.draw_shell(pen, :blue)
   })
 

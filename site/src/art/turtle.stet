@@ -7,19 +7,36 @@ import ./press { Ink, Pen, knock_out, set_type, tint, trace_circle }
 
 pub const snout = Vector { x: 470.0, y: -70.0 }
 
+// The shapes are SVG paths.
+const back =
+  "M {-shell_half_width} 0 A {shell_half_width} {back_height} 0 0 1 {shell_half_width} 0 Z"
+
+const belly =
+  "M {-shell_half_width} 0 A {shell_half_width} {belly_depth} 0 0 0 {shell_half_width} 0 Z"
+
 const head = "M -30 -18 C 20 -25 30 -60 55 -95 C 85 -135 165 -130 200 -85 C 225 -55 215 -12 165 -2"
   + " C 120 6 85 10 60 35 C 35 58 0 62 -40 55 Z"
-const front_flipper = "M 35 -25 C 70 50 20 160 -125 205 C -140 208 -142 198 -132 188 C -70 125 -50 60 -45 -25 Z"
-const back_flipper = "M 35 -15 C 25 55 -40 115 -135 118 C -148 116 -146 104 -136 96 C -85 60 -60 25 -45 -30 Z"
+
+const front_flipper =
+  "M 35 -25 C 70 50 20 160 -125 205 C -140 208 -142 198 -132 188 C -70 125 -50 60 -45 -25 Z"
+
+const back_flipper =
+  "M 35 -15 C 25 55 -40 115 -135 118 C -148 116 -146 104 -136 96 C -85 60 -60 25 -45 -30 Z"
+
 const tail = "M 15 -18 C -25 -12 -55 -22 -82 -42 C -72 2 -35 30 15 28 Z"
+
 const scutes = "M -48 -178 H 48 L 82 -112 L 48 -46 M -48 -178 L -82 -112 L -48 -46"
   + " M -48 -178 L -70 -222 M 48 -178 L 70 -222 M 82 -112 H 168 L 200 -154 M 168 -112 L 196 -46"
   + " M -82 -112 H -168 L -200 -154 M -168 -112 L -196 -46"
+
 const rim = "M -262 -46 H 262 Q 286 -20 270 0 H -270 Q -286 -20 -262 -46 Z"
+
 const seams = "M -200 -46 V 0 M -120 -46 V 0 M -40 -46 V 0 M 40 -46 V 0 M 120 -46 V 0 M 200 -46 V 0"
   + " M -150 0 Q -145 55 -115 99 M 0 0 V 110 M 150 0 Q 145 55 115 99"
+
 const sleeping_face = "M 108 -78 Q 128 -56 152 -74 M 112 -72 l -9 12 M 128 -65 l -2 14"
   + " M 208 -40 Q 175 -24 146 -33 M 190 -70 h 1"
+
 const grunting_face = "M 104 -88 L 156 -78 M 110 -86 Q 124 -52 152 -78 M 134 -76 h 2"
   + " M 208 -40 Q 175 -44 146 -24 M 190 -70 h 1"
 
@@ -27,8 +44,20 @@ const grunting_face = "M 104 -88 L 156 -78 M 110 -86 Q 124 -52 152 -78 M 134 -76
 pub fn draw_limbs(pen: Pen, ink: Ink, seconds: F64, is_grunting: Bool) {
   breath = (seconds * 1.3).sin()
   draw_limb(pen, ink, tail, Vector { x: -262.0, y: 8.0 }, 0.35 * twitch(seconds, 5.3))
-  draw_limb(pen, ink, back_flipper, Vector { x: -165.0, y: 70.0 }, 0.05 * breath + 0.22 * twitch(seconds, 7.1))
-  draw_limb(pen, ink, front_flipper, Vector { x: 160.0, y: 75.0 }, -0.06 * breath + 0.18 * twitch(seconds, 9.7))
+  draw_limb(
+    pen,
+    ink,
+    back_flipper,
+    Vector { x: -165.0, y: 70.0 },
+    0.05 * breath + 0.22 * twitch(seconds, 7.1),
+  )
+  draw_limb(
+    pen,
+    ink,
+    front_flipper,
+    Vector { x: 160.0, y: 75.0 },
+    -0.06 * breath + 0.18 * twitch(seconds, 9.7),
+  )
 
   nod = if is_grunting { -0.1 } else { 0.025 * breath }
   face = if is_grunting { grunting_face } else { sleeping_face }
@@ -51,12 +80,16 @@ fn draw_limb(pen: Pen, ink: Ink, shape: Str, joint: Vector, bend: F64, markings:
 }
 
 pub fn draw_shell(pen: Pen, ink: Ink) {
-  (left, right) = ("M {-shell_half_width} 0 A {shell_half_width}", "{shell_half_width} 0 Z")
-  draw_part(pen, "{left} {belly_depth} 0 0 0 {right}", 0.1)
-  draw_part(pen, "{left} {back_height} 0 0 1 {right}", if ink == :pink { 0.55 } else { 0.42 })
+  draw_part(pen, belly, 0.1)
+  draw_part(pen, back, if ink == :pink { 0.55 } else { 0.42 })
   draw_part(pen, rim, if ink == :pink { 0.3 } else { 0.1 })
   pen.stroke(Path2D(scutes))
   pen.stroke(Path2D(seams))
+}
+
+// To clip by, with the even-odd rule.
+pub fn all_but_shell() -> Path2D {
+  Path2D("M -2000 -2000 H 2000 V 2000 H -2000 Z {back} {belly}")
 }
 
 fn draw_part(pen: Pen, shape: Str, share: F64) {
@@ -83,4 +116,16 @@ pub fn draw_snores(pen: Pen, start: Vector, seconds: F64) {
       knock_out(pen, () => pen.stroke())
     }
   }
+}
+
+// The further the turtle has to turn, the more it has to say.
+pub fn draw_grunt(pen: Pen, start: Vector, turn: Int) {
+  set_type(pen, 76.0)
+  pen.fill_text(grunt_for(turn), start.x + start.x.sign() * 150.0, start.y + start.y.sign() * 130.0)
+}
+
+table grunt_for(turn: Int) -> Str {
+  0..=149   => "mm."
+  150..=899 => "hmph."
+  else      => "hrrmph!"
 }

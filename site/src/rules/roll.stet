@@ -45,7 +45,11 @@ pub fn Roll.new(before: Picture, painted: Stroke, player: Player) -> Roll {
 }
 
 pub fn Roll.at_rest(picture: Picture) -> Roll {
-  Roll { world: picture.world, swing: Swing { from: picture.angle, to: picture.angle }, is_over: true }
+  Roll {
+    world: picture.world,
+    swing: Swing { from: picture.angle, to: picture.angle },
+    is_over: true,
+  }
 }
 
 pub fn Roll.advance(edit self) {

@@ -3,3 +3,4 @@
 @palette { color: #3f2aa0 }
 
 #easel { display: block; width: 100%; height: 100dvh; }
+.segmented { position: absolute; top: 0 }

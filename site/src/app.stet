@@ -1,7 +1,16 @@
 import ./easel { Easel }
+import ./rules/stroke { Width }
+import ./session
 
 view Page() {
   <main>
     <Easel/>
+    <div class="segmented" role="group" aria-label="Brush width">
+      for width in Width.all {
+        <button aria-pressed={session.width == width} on.click={session.choose_width(width)}>
+          {width.label}
+        </button>
+      }
+    </div>
   </main>
 }

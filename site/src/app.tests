@@ -1,5 +1,5 @@
 import test_tabs { css, wait }
-import ./helpers { color_at, drag, open_page, paint, pixel_of }
+import ./helpers { catch_a_square, color_at, drag, open_page, paint, pixel_of }
 
 with test_tabs
 
@@ -32,4 +32,10 @@ test "a second finger doesn't paint, and an interrupted touch leaves nothing" {
   tab.cancel_touch()
   wait(6s)
   expect (color_at(tab, 0, -600), color_at(tab, 0, 600)) == (:paper, :blue)
+}
+
+test "a loop that's been swung through the sea comes up blue inside" {
+  tab = open_page()
+  catch_a_square(tab)
+  expect [-870, -805, -650, -420].map(y => color_at(tab, 0, y)) == [:paper, :pink, :blue, :paper]
 }

@@ -57,3 +57,17 @@ pub fn paint(tab: BrowserTab, corners: [(Int, Int)]) {
   tab.pointer_up()
   wait(6s)
 }
+
+pub const square: List<(Int, Int)> = [
+  (-150, -800), (150, -800), (150, -500), (-150, -500), (-150, -800),
+]
+
+pub const tower: List<(Int, Int)> = [(0, -300), (0, -920)]
+
+// Leaves the square where it was painted, full of water.
+pub fn catch_a_square(tab: BrowserTab) {
+  tab.click("Fine")
+  paint(tab, square)
+  tab.click("Huge")
+  paint(tab, tower)
+}

@@ -8,6 +8,7 @@ import ./backdrop
 import ./land
 import ./press { Ink, Pen, tint }
 import ./turtle
+import ./water
 
 // `seconds` only moves the decorations.
 pub data Scene { roll: read Roll, sheet: read Sheet, seconds: F64 }
@@ -48,6 +49,7 @@ fn Scene.draw_blue(self, pen: Pen, corner: Vector) {
   @on_grid(pen, () => {
     backdrop.draw_ring(pen)
     turtle.draw_limbs(pen, :blue, @seconds, @is_grunting())
+    water.draw(pen, @roll.world, Tilt(@turned()))
     turtle.draw_shell(pen, :blue)
   })
 

@@ -1,0 +1,52 @@
+// Turns the square cells of the pools into smooth closed curves.
+import ../rules/grid { cell_size, side }
+import ../rules/vector { Vector }
+import ../rules/world { World }
+
+// Each corner is averaged with this many on either side of it.
+const smoothing = 3
+
+// A curve goes clockwise round water, and the other way round an island.
+pub fn pool_outlines(world: World) -> List<List<Vector>> {
+  var edges = shore_edges(world), outlines = List<List<Vector>>()
+  for start in edges.keys() {
+    var corners = List<Vector>(), corner = start
+    while edges.get_or_insert(corner, []).pop() is some(next) {
+      corners.push(place_of_corner(corner))
+      corner = next
+    }
+
+    if not corners.is_empty() { outlines.push(smoothed(corners)) }
+  }
+
+  outlines
+}
+
+// For each corner, the corners that the shore leads to. A corner has the index of the cell whose
+// top left it is.
+fn shore_edges(world: World) -> Map<Int, List<Int>> {
+  var edges = Map<Int, List<Int>>()
+  for index, cell in world.cells {
+    if cell is not :pool { continue }
+    corners = [index, index + 1, index + 1 + side, index + side]
+    for at, step in [-side, 1, side, -1] {
+      if world.at(index + step) is not :pool {
+        edges.get_or_insert(corners[at], []).push(corners[(at + 1) % 4])
+      }
+    }
+  }
+
+  edges
+}
+
+fn place_of_corner(corner: Int) -> Vector {
+  Vector.to(grid.middle_of(corner)) - Vector { x: 0.5, y: 0.5 } * F64(cell_size)
+}
+
+fn smoothed(corners: [Vector]) -> List<Vector> {
+  List.filled_by(corners.size, at => {
+    var sum = Vector {}
+    for near in at - smoothing..=at + smoothing { sum += corners[near.floor_mod(corners.size)] }
+    sum / F64(2 * smoothing + 1)
+  })
+}

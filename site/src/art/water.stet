@@ -1,0 +1,33 @@
+// Caught and falling water, on the blue plate.
+import browser
+import ../rules/angle { Tilt }
+import ../rules/world { World }
+import ./outline { pool_outlines }
+import ./press { Pen }
+
+// A pool's ink spreads under its shore by half of this, which leaves a purple rim and no gap.
+const spread = 20
+const drop_width = 14
+
+pub fn draw(pen: Pen, world: World, tilt: Tilt) {
+  pen.begin_path()
+  for curve in pool_outlines(world) {
+    pen.move_to(curve[0].x, curve[0].y)
+    for place in curve { pen.line_to(place.x, place.y) }
+    pen.close_path()
+  }
+
+  pen.line_width = spread
+  pen.fill()
+  pen.stroke()
+
+  pen.begin_path()
+  for drop in world.spray {
+    tail = drop.place - tilt.to_grid(drop.velocity)
+    pen.move_to(tail.x, tail.y)
+    pen.line_to(drop.place.x, drop.place.y)
+  }
+
+  pen.line_width = drop_width
+  pen.stroke()
+}

@@ -36,22 +36,24 @@ fn gather(world: World, start: Int, edit is_found: List<Bool>) -> List<Int> {
   pool
 }
 
-// A pool loses no more than `max_poured` drops in a tick. So a cup that's swung upright quickly
-// keeps some of what it scooped, as a real one does.
-pub fn flow(edit world: World, tilt: Tilt, max_poured: Int) -> Bool {
+// Returns whether any water moved.
+pub fn flow(edit world: World, tilt: Tilt) -> Bool {
   var has_moved = false
   for pool in find_all(world) {
-    if flow_pool(edit world, pool, tilt, max_poured) { has_moved = true }
+    if flow_pool(edit world, pool, tilt) { has_moved = true }
   }
 
   has_moved
 }
 
-fn flow_pool(edit world: World, pool: [Int], tilt: Tilt, max_poured: Int) -> Bool {
+fn flow_pool(edit world: World, pool: [Int], tilt: Tilt) -> Bool {
   down = step_down(tilt)
   sources = pool
     .filter(index => world.at(index - down) is not :pool)
     .sorted_by(index => tilt.view_of_cell(index).y)
+
+  // Pouring takes time, so a cup that's swung upright quickly keeps much of what it scooped.
+  max_poured = 5 + pool.size / 32
   var moved = 0, poured = 0
   for outlet in outlets(world, pool, tilt) {
     source = sources.get(moved) else break
@@ -60,7 +62,7 @@ fn flow_pool(edit world: World, pool: [Int], tilt: Tilt, max_poured: Int) -> Boo
     if world.at(outlet) is :air and world.at(outlet + down) is not (:air | :sea) {
       world.shift(source, outlet)
       moved += 1
-    } else if poured < max_poured {
+    } else if poured < max_poured or world.at(outlet) is :sea {
       world.spill(source, drop_from(source, outlet, tilt))
       moved += 1
       poured += 1

@@ -10,7 +10,7 @@ fn pour_in(edit world: World, left: Int, top: Int, right: Int, bottom: Int) {
 
 fn let_settle(edit world: World, angle: Int) {
   for _ in 0..1000 {
-    if not flow(edit world, Tilt(radians(angle)), 5) { return }
+    if not flow(edit world, Tilt(radians(angle))) { return }
   }
 
   panic("the water never settled")
@@ -27,7 +27,7 @@ test "a column of water levels out in its cup" {
 test "a cup that's upside down pours out everything, a few drops at a time" {
   var world = dry_world([cup(0, -500)])
   pour_in(edit world, -80, -620, 80, -520)
-  expect flow(edit world, Tilt(radians(1800)), 5) and world.spray.size == 5
+  expect flow(edit world, Tilt(radians(1800))) and world.spray.size == 10
   let_settle(edit world, 1800)
   expect (pooled(world), world.spray.size) == (0, 160)
 }

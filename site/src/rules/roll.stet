@@ -59,9 +59,9 @@ pub fn Roll.advance(edit self) {
   waterline = Waterline(@swing, @tick)
   ticks_at_rest = @tick - @swing.last_tick()
   if ticks_at_rest <= 0 { sea.wash(edit @world, waterline) }
-  has_flowed = pools.flow(edit @world, waterline.tilt, pouring_rate(@tick))
+  has_flowed = pools.flow(edit @world, waterline.tilt)
   is_still = not has_flowed and @world.spray.is_empty()
-  spray.fall(edit @world, waterline, @swing.speed_at(F64(@tick)))
+  spray.fall(edit @world, waterline)
 
   @is_over = ticks_at_rest >= max_draining_ticks or (ticks_at_rest >= 0 and is_still)
   if @is_over {
@@ -69,9 +69,6 @@ pub fn Roll.advance(edit self) {
     sea.wash(edit @world, waterline)
   }
 }
-
-// A spill starts as a trickle and grows, so even a lake has drained soon after the swing.
-fn pouring_rate(tick: Int) -> Int { 4 + tick * tick / 4000 }
 
 fn dry_off(edit world: World) {
   while not world.spray.is_empty() { world.move_drop(0, :sinks) }

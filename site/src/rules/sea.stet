@@ -8,15 +8,20 @@ import ./world { World }
 // The surface is sampled this many cells to each side, which covers the grid's corners.
 const half_span = 150
 
-// Where the sea's surface crosses the grid at one tick.
-pub type Waterline { pub readonly tilt: Tilt, levels: List<F64> }
+// How many cells of water the land lifts for each unit that it rises in a tick, and at most.
+const scoop_gain = 0.9
+const deepest_scoop = 20
+
+// Where the sea's surface crosses the grid at one tick. `speed` is the turn since the last, in
+// radians.
+pub type Waterline { pub readonly tilt: Tilt, pub readonly speed: F64, levels: List<F64> }
 
 pub fn Waterline.new(swing: Swing, tick: Int) -> Waterline {
   levels = List.filled_by(2 * half_span, sample => {
     swing.sea_level(F64((sample - half_span) * cell_size + cell_size / 2), F64(tick))
   })
 
-  Waterline { tilt: Tilt(swing.turned_at(F64(tick))), levels }
+  Waterline { tilt: Tilt(swing.turned_at(F64(tick))), speed: swing.speed_at(F64(tick)), levels }
 }
 
 pub fn Waterline.covers(self, place: Vector) -> Bool {
@@ -37,9 +42,22 @@ pub fn wash(edit world: World, waterline: Waterline) {
     } else if is_under[index] {
       if cell is not :pool { world.fill(index, :pool) }
     } else if cell is :sea {
-      world.fill(index, :air)
+      world.fill(index, if is_scooped(world, index, waterline) { :pool } else { :air })
     }
   }
+}
+
+// Rising land lifts the water that lies on it clear of the sea, as a spoon does. The faster it
+// rises, the deeper the spoonful.
+fn is_scooped(world: World, index: Int, waterline: Waterline) -> Bool {
+  seen = waterline.tilt.view_of_cell(index)
+  rise = -seen.x * waterline.speed
+  for below in 1..=(rise * scoop_gain).to_int_clamped(0, deepest_scoop) {
+    place = waterline.tilt.to_grid(seen + Vector { y: F64(below * cell_size) })
+    if world.at(place.cell_index()) is :land(_) { return true }
+  }
+
+  false
 }
 
 fn cells_under(waterline: Waterline) -> List<Bool> {

@@ -28,3 +28,12 @@ test "a cup has its own water only while its rim is above the sea" {
   wash(edit world, calm(900))
   expect (pooled(world), world.sea) == (0, 100_000)
 }
+
+test "a plank lifts water out of the sea only while it's rising" {
+  (swing, is_rising) =
+    each((Swing { from: 0, to: 1800 }, true), (Swing { from: 900, to: 900 }, false))
+  var world = dry_world([shapes.lines([(0, 500), (0, 900)])])
+  wash(edit world, calm(0))
+  for tick in 0..70 { wash(edit world, Waterline(swing, tick)) }
+  expect (pooled(world) > 0) == is_rising
+}

@@ -13,9 +13,8 @@ const top_speed = 26.0
 // How many cells of a pool a drop searches for a free place.
 const search_limit = 400
 
-// `turned` is how many radians the turtle has rolled since the last tick.
-pub fn fall(edit world: World, waterline: Waterline, turned: F64) {
-  turn = Tilt(turned)
+pub fn fall(edit world: World, waterline: Waterline) {
+  turn = Tilt(waterline.speed)
   for number in reverse 0..world.spray.size {
     world.move_drop(number, fate_of(world.spray[number], world, waterline, turn))
   }
@@ -30,8 +29,8 @@ fn fate_of(drop: Drop, world: World, waterline: Waterline, turn: Tilt) -> Fate {
   var place = drop.place
   for step in 1..=steps {
     next = drop.place + flight * (F64(step) / F64(steps))
-    if world.at(index_under(next)) is not (:air | :sea) {
-      return landing_near(index_under(place), world)
+    if world.at(next.cell_index()) is not (:air | :sea) {
+      return landing_near(place.cell_index(), world)
     }
 
     if waterline.covers(next) { return :sinks }
@@ -40,9 +39,6 @@ fn fate_of(drop: Drop, world: World, waterline: Waterline, turn: Tilt) -> Fate {
 
   :flies(Drop { place, velocity })
 }
-
-// A place off the grid gets an index that's off it too, where `World.at` finds the sea.
-fn index_under(place: Vector) -> Int { grid.index_at(place.rounded()) else -1 }
 
 // Other drops may have got there first, so this looks through them for the nearest free cell. If
 // there's no room at all, the drop runs off to the sea.

@@ -12,9 +12,7 @@ fn after_dripping(x: Int) -> World {
     })
   }
 
-  for _ in 0..60 {
-    fall(edit world, Waterline(Swing { from: 0, to: 0 }, 0), 0.0)
-  }
+  for _ in 0..60 { fall(edit world, Waterline(Swing { from: 0, to: 0 }, 0)) }
 
   world
 }

@@ -15,3 +15,6 @@ pub fn Vector.rounded(self) -> Point {
 pub fn Vector.limited_to(self, length: F64) -> Vector {
   if @length() > length { self * (length / @length()) } else { self }
 }
+
+// A place off the grid gets an index that's off it too, where `World.at` finds the sea.
+pub fn Vector.cell_index(self) -> Int { grid.index_at(@rounded()) else -1 }

@@ -1,6 +1,7 @@
 // How caught water moves. In each tick, a pool's highest drops go to the lowest free places beside
 // it. That levels the pool in its hollow, and pours it over any lip that's too low.
 import ./angle { Tilt }
+import ./cell_set { CellSet }
 import ./grid { Point, cell_count, side }
 import ./vector { Vector }
 import ./world { Drop, World }
@@ -10,22 +11,22 @@ const least_fall = 0.5
 
 // The cells of each body of caught water.
 pub fn find_all(world: World) -> List<List<Int>> {
-  var pools = List<List<Int>>(), is_found = List.filled(cell_count, false)
+  var pools = List<List<Int>>(), found = CellSet()
   for start, cell in world.cells {
-    if cell is :pool and not is_found[start] { pools.push(gather(world, start, edit is_found)) }
+    if cell is :pool and not found.has(start) { pools.push(gather(world, start, edit found)) }
   }
 
   pools
 }
 
-fn gather(world: World, start: Int, edit is_found: List<Bool>) -> List<Int> {
+fn gather(world: World, start: Int, edit found: CellSet) -> List<Int> {
   var pool: List<Int> = [start], searched = 0
-  is_found[start] = true
+  found.add(start)
   while searched < pool.size {
     for step in grid.side_steps {
       next = pool[searched] + step
-      if world.at(next) is :pool and not is_found[next] {
-        is_found[next] = true
+      if world.at(next) is :pool and not found.has(next) {
+        found.add(next)
         pool.push(next)
       }
     }

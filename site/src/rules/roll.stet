@@ -38,7 +38,7 @@ pub type Roll {
 }
 
 pub fn Roll.new(before: Picture, painted: Stroke, player: Player) -> Roll {
-  var world = before.world
+  var world = copy before.world
   stroke.paint(edit world, painted, player)
   to = balance.resting_angle(weight_of(world.cells), before.angle)
   Roll { world, swing: Swing { from: before.angle, to } }
@@ -58,7 +58,7 @@ pub fn Roll.advance(edit self) {
   @tick += 1
   waterline = Waterline(@swing, @tick)
   ticks_at_rest = @tick - @swing.last_tick()
-  if ticks_at_rest <= 0 { sea.wash(edit @world, waterline) }
+  if needs_wash(ticks_at_rest, waterline.speed) { sea.wash(edit @world, waterline) }
   has_flowed = pools.flow(edit @world, waterline.tilt)
   is_still = not has_flowed and @world.spray.is_empty()
   spray.fall(edit @world, waterline)
@@ -68,6 +68,11 @@ pub fn Roll.advance(edit self) {
     dry_off(edit @world)
     sea.wash(edit @world, waterline)
   }
+}
+
+// Washing is most of the work, so it's done less often while the turtle is barely moving.
+fn needs_wash(ticks_at_rest: Int, speed: F64) -> Bool {
+  ticks_at_rest <= 0 and (speed.abs() > 0.01 or ticks_at_rest % 4 == 0)
 }
 
 fn dry_off(edit world: World) {

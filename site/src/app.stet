@@ -12,5 +12,8 @@ view Page() {
         </button>
       }
     </div>
+    <button disabled={not session.game.can_undo()} on.click={session.undo()}>"Undo"</button>
+    <button disabled={not session.game.can_redo()} on.click={session.redo()}>"Redo"</button>
+    <button on.click={session.start_over()}>"New picture"</button>
   </main>
 }

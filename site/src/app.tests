@@ -39,3 +39,39 @@ test "a loop that's been swung through the sea comes up blue inside" {
   catch_a_square(tab)
   expect [-870, -805, -650, -420].map(y => color_at(tab, 0, y)) == [:paper, :pink, :blue, :paper]
 }
+
+test "Undo rolls the turtle back, and Redo rolls it on again" {
+  tab = open_page()
+  catch_a_square(tab)
+  tab.click("Undo")
+  wait(250ms)
+  expect color_at(tab, 0, -650) == :blue
+  wait(2s)
+  expect (color_at(tab, 0, -650), color_at(tab, 0, 800), color_at(tab, 0, 650))
+    == (:paper, :purple, :blue)
+  tab.click("Redo")
+  wait(6s)
+  expect color_at(tab, 0, -650) == :blue and tab.is_disabled("Redo")
+}
+
+test "Undo in the middle of a roll leaves a bare turtle" {
+  tab = open_page()
+  drag(tab, helpers.tower)
+  tab.pointer_up()
+  wait(1s)
+  tab.click("Undo")
+  wait(1s)
+  expect (color_at(tab, 0, -650), color_at(tab, 0, 650)) == (:paper, :blue)
+  expect tab.is_disabled("Undo")
+}
+
+test "a new picture can be undone" {
+  tab = open_page()
+  catch_a_square(tab)
+  tab.click("New picture")
+  wait(500ms)
+  expect color_at(tab, 0, -650) == :paper
+  tab.click("Undo")
+  wait(500ms)
+  expect color_at(tab, 0, -650) == :blue
+}

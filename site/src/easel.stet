@@ -74,8 +74,15 @@ fn animate(canvas: HTMLCanvasElement) {
 }
 
 fn draw_plate(pen: Pen, ink: Ink, layout: Layout, seconds: F64) {
-  Scene { roll: stage.shown, sheet: session.sheet, seconds }.draw(pen, ink, layout.far_corner())
-  if session.wet is some(wet) { guides.draw_wet_stroke(pen, ink, wet, session.sheet) }
+  scene = Scene {
+    roll: stage.shown,
+    sheet: stage.sheet,
+    moving_stroke: stage.moving_stroke,
+    seconds,
+  }
+
+  scene.draw(pen, ink, layout.far_corner())
+  if session.wet is some(wet) { guides.draw_wet_stroke(pen, ink, wet, session.game.sheet) }
   if @cursor is some(cursor) { guides.draw_cursor(pen, cursor, session.width) }
 }
 

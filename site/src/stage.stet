@@ -1,19 +1,55 @@
 // What the turtle is seen to be doing. This only acts out what the session has already decided.
-import ./rules/roll { Picture, Roll }
+import ./rules/roll { Roll }
+import ./rules/sheet { Sheet }
+import ./rules/stroke { Stroke }
 import ./rules/swing { ticks_per_second }
 
 // A longer gap between frames, as after a hidden tab, counts as this long.
 const longest_frame_seconds = 0.25
 const hurried_pace = 8.0
 
-pub var shown = Roll.at_rest(Picture())
+// A rewind shows one tick in this many, so it's that much quicker than the roll.
+const rewind_stride = 3
+
+type Act = resting | rolling(outcome: Sheet) | rewinding(film: List<Roll>)
+
+var act = Act.resting
 var pace = 1.0
 var ticks_due = 0.0
 
-pub live is_moving = not @shown.is_over
+// The sheet without the stroke that's being acted out, if there is one.
+pub var sheet = Sheet()
+pub var moving_stroke: Stroke? = none
+pub var shown = Roll.at_rest(Sheet().picture)
 
-pub fn play(take roll: Roll) {
+pub fn rest(take settled: Sheet) {
+  @shown = Roll.at_rest(settled.picture)
+  begin(:resting, settled, none)
+}
+
+pub fn play(take before: Sheet, painted: Stroke, outcome: Sheet) {
+  @shown = before.roll_for(painted)
+  begin(:rolling(outcome), before, painted)
+}
+
+// The same stroke always gives the same roll, so the roll is run again and shown backward. One that
+// hasn't finished turns back from where it is.
+pub fn rewind(take before: Sheet, undone: Stroke) {
+  last_tick = if @act is :rolling(_) { @shown.tick } else { Int.max_value() }
+  var roll = before.roll_for(undone), film = List<Roll>()
+  while not roll.is_over and roll.tick <= last_tick {
+    if roll.tick % rewind_stride == 0 { film.push(copy roll) }
+    roll.advance()
+  }
+
   @shown = roll
+  begin(:rewinding(film), before, undone)
+}
+
+fn begin(take next: Act, take settled: Sheet, take moving: Stroke?) {
+  @act = next
+  @sheet = settled
+  @moving_stroke = moving
   @pace = 1.0
   @ticks_due = 0.0
 }
@@ -22,10 +58,24 @@ pub fn play(take roll: Roll) {
 pub fn hurry() { @pace = hurried_pace }
 
 pub fn advance(seconds: F64) {
-  if not @is_moving { return }
+  if @act is :resting { return }
   @ticks_due += min(seconds * @pace, longest_frame_seconds) * F64(ticks_per_second)
   while @ticks_due >= 1.0 {
     @ticks_due -= 1.0
-    @shown.advance()
+    if show_next_tick() is some(settled) { rest(settled) }
   }
+}
+
+// Once the act is over, this returns the sheet that it leads to.
+fn show_next_tick() -> Sheet? {
+  match edit @act {
+    :resting => {}
+    :rolling(outcome) => {
+      @shown.advance()
+      if @shown.is_over { return outcome }
+    }
+    :rewinding(film) => @shown = film.pop() else return @sheet
+  }
+
+  none
 }

@@ -3,6 +3,7 @@ import browser
 import ../rules/angle { Tilt }
 import ../rules/roll { Roll }
 import ../rules/sheet { Sheet }
+import ../rules/stroke { Stroke }
 import ../rules/vector { Vector }
 import ./backdrop
 import ./land
@@ -11,7 +12,7 @@ import ./turtle
 import ./water
 
 // `seconds` only moves the decorations.
-pub data Scene { roll: read Roll, sheet: read Sheet, seconds: F64 }
+pub data Scene { roll: read Roll, sheet: read Sheet, moving_stroke: Stroke? = none, seconds: F64 }
 
 pub fn Scene.turned(self) -> F64 { @roll.swing.turned_at(F64(@roll.tick)) }
 
@@ -38,6 +39,7 @@ fn Scene.draw_pink(self, pen: Pen) {
     backdrop.draw_ring(pen)
     turtle.draw_limbs(pen, :pink, @seconds, @is_grunting())
     for painted in @sheet.strokes { land.draw(pen, painted) }
+    if @moving_stroke is some(painted) { land.draw(pen, painted) }
     turtle.draw_shell(pen, :pink)
   })
 }

@@ -16,7 +16,6 @@ test "the brush stops at the ring" {
 }
 
 test "ink lands under the pointer when the turtle lies on its side" {
-  var sheet = Sheet()
-  sheet.paint(lines([(500, 0)]))
+  sheet = Sheet().after(lines([(500, 0)]))
   expect dragged([(0.0, -700.0)], sheet) == [(-700, 0)]
 }

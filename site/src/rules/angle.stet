@@ -15,9 +15,15 @@ pub fn radians(angle: Int) -> F64 { F64(angle) * tau / F64(full_turn) }
 
 fn scaled(sine: F64) -> Int { (sine * sine_scale).round().to_int_clamped() }
 
+// The direction on the grid that's straight down in the view.
+pub fn down(angle: Angle) -> Point {
+  Point { x: scaled(radians(angle).sin()), y: scaled(radians(angle).cos()) }
+}
+
 // How far below the turtle's middle a point of the grid hangs, times `sine_scale`.
 pub fn depth(point: Point, angle: Angle) -> Int {
-  point.x * scaled(radians(angle).sin()) + point.y * scaled(radians(angle).cos())
+  direction = down(angle)
+  point.x * direction.x + point.y * direction.y
 }
 
 // The short way round, which is positive for clockwise. Exactly half a turn goes clockwise.

@@ -1,15 +1,12 @@
 // Which way up the turtle comes to rest. Each cell of land weighs the same, and nothing else
 // counts.
-import ./angle { Angle, depth, full_turn }
+import ./angle { Angle, depth, down, full_turn }
 import ./grid { Point }
-import ./world { Cell }
+import ./world { Cell, World, has_same_land }
 
 // The sum of the places of all the land, which points from the middle toward its center of weight.
 pub fn weight_of(cells: [Cell]) -> Point {
-  claim result.x == range_list(0, cells.size)
-    .sum(i => if cells[i] is :land(_) { grid.middle_of(i).x } else { 0 })
-  claim result.y == range_list(0, cells.size)
-    .sum(i => if cells[i] is :land(_) { grid.middle_of(i).y } else { 0 })
+  claim result.x == total_x(cells) and result.y == total_y(cells)
 
   var weight = Point { x: 0, y: 0 }
   for index, cell in cells {
@@ -22,15 +19,11 @@ pub fn weight_of(cells: [Cell]) -> Point {
   weight
 }
 
-pub spec fn hangs_lowest(weight: Point, angle: Angle) -> Bool {
-  every other in 0..full_turn { depth(weight, other) <= depth(weight, angle) }
-}
-
 pub fn resting_angle(weight: Point, current: Angle) -> Angle {
-  claim hangs_lowest(weight, result)
+  claim is_lowest(weight.x, weight.y, result)
 
   // A turtle that's already comfortable is never disturbed.
-  claim if hangs_lowest(weight, current) { result == current }
+  claim if is_lowest(weight.x, weight.y, current) { result == current }
 
   var best = current
   for angle in 0..full_turn {
@@ -38,4 +31,28 @@ pub fn resting_angle(weight: Point, current: Angle) -> Angle {
   }
 
   best
+}
+
+// No other angle would put the land's center of weight any lower.
+pub spec fn hangs_lowest(world: World, angle: Angle) -> Bool {
+  is_lowest(total_x(world.cells), total_y(world.cells), angle)
+}
+
+spec fn is_lowest(x: Int, y: Int, angle: Angle) -> Bool {
+  every other in 0..full_turn {
+    x * down(other).x + y * down(other).y <= x * down(angle).x + y * down(angle).y
+  }
+}
+
+spec fn total_x(cells: [Cell]) -> Int {
+  range_list(0, cells.size).sum(i => if cells[i] is :land(_) { grid.middle_of(i).x } else { 0 })
+}
+
+spec fn total_y(cells: [Cell]) -> Int {
+  range_list(0, cells.size).sum(i => if cells[i] is :land(_) { grid.middle_of(i).y } else { 0 })
+}
+
+pub proof fn water_weighs_nothing(a: World, b: World) {
+  require has_same_land(a, b)
+  claim total_x(a.cells) == total_x(b.cells) and total_y(a.cells) == total_y(b.cells)
 }

@@ -4,7 +4,7 @@ import ./angle { Tilt }
 import ./cell_set { CellSet }
 import ./grid { Point, cell_count, side }
 import ./vector { Vector }
-import ./world { Drop, World }
+import ./world { Drop, World, has_same_land }
 
 // A drop moves only if it ends up at least this much lower, so a level pool lies still.
 const least_fall = 0.5
@@ -39,6 +39,9 @@ fn gather(world: World, start: Int, edit found: CellSet) -> List<Int> {
 
 // Returns whether any water moved.
 pub fn flow(edit world: World, tilt: Tilt) -> Bool {
+  claim has_same_land(world, old world)
+  claim world.sea == old world.sea
+
   var has_moved = false
   for pool in find_all(world) {
     if flow_pool(edit world, pool, tilt) { has_moved = true }
@@ -48,6 +51,9 @@ pub fn flow(edit world: World, tilt: Tilt) -> Bool {
 }
 
 fn flow_pool(edit world: World, pool: [Int], tilt: Tilt) -> Bool {
+  claim has_same_land(world, old world)
+  claim world.sea == old world.sea
+
   down = step_down(tilt)
   sources = pool
     .filter(index => world.at(index - down) is not :pool)

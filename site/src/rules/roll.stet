@@ -1,13 +1,13 @@
 // All that follows a stroke: the turtle swings, the sea washes, and the water finds its level.
 // There's no clock and no chance here, so the same stroke on the same picture gives the same roll.
 import ./angle { Angle }
-import ./balance { weight_of }
+import ./balance { hangs_lowest, water_weighs_nothing, weight_of }
 import ./pools
 import ./sea { Waterline }
 import ./spray
 import ./stroke { Stroke }
 import ./swing { Swing, ticks_per_second }
-import ./world { Player, World }
+import ./world { Player, World, has_same_land }
 
 // Water that's still on the move this long after the swing is left where it is.
 const max_draining_ticks = 6 * ticks_per_second
@@ -25,8 +25,13 @@ pub fn Picture.new() -> Picture {
 }
 
 pub fn Picture.after(self, painted: Stroke, player: Player) -> Picture {
+  claim hangs_lowest(result.world, result.angle)
+  claim result.world.spray.is_empty()
+
   var roll = Roll(self, painted, player)
+  spec start = roll
   while not roll.is_over { roll.advance() }
+  proof water_weighs_nothing(roll.world, start.world)
   Picture { angle: roll.swing.to, world: roll.world }
 }
 
@@ -53,6 +58,11 @@ pub fn Roll.at_rest(picture: Picture) -> Roll {
 }
 
 pub fn Roll.advance(edit self) {
+  // Water never wears land away, or gets inside it.
+  claim has_same_land(@world, old @world)
+  claim @swing == old @swing
+  claim if @is_over and not old @is_over { @world.spray.is_empty() }
+
   if @is_over { return }
 
   @tick += 1
@@ -76,6 +86,9 @@ fn needs_wash(ticks_at_rest: Int, speed: F64) -> Bool {
 }
 
 fn dry_off(edit world: World) {
+  claim has_same_land(world, old world)
+  claim world.spray.is_empty()
+
   while not world.spray.is_empty() { world.move_drop(0, :sinks) }
   for pool in pools.find_all(world) {
     if pool.size >= smallest_pool { continue }

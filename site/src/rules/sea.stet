@@ -4,7 +4,7 @@ import ./cell_set { CellSet }
 import ./grid { cell_count, cell_size, side }
 import ./swing { Swing }
 import ./vector { Vector }
-import ./world { World }
+import ./world { World, has_same_land }
 
 // The surface is sampled this many cells to each side, which covers the grid's corners.
 const half_span = 150
@@ -46,6 +46,8 @@ pub fn Waterline.covers(self, place: Vector) -> Bool {
 // Water that's below the surface but walled off from the open sea becomes a pool, and a pool stays
 // with the land as that rises. This is how a hollow catches water.
 pub fn wash(edit world: World, waterline: Waterline) {
+  claim has_same_land(world, old world)
+
   sunken = sunken_cells(world, waterline)
   open_sea = sunken.joined_to_the_edge()
   for index in 0..cell_count {

@@ -4,7 +4,7 @@ import ./angle { Tilt }
 import ./grid { cell_size }
 import ./sea { Waterline }
 import ./vector { Vector }
-import ./world { Drop, Fate, World }
+import ./world { Drop, Fate, World, has_same_land }
 
 // In the grid's units and ticks.
 const gravity = 0.9
@@ -14,6 +14,9 @@ const top_speed = 26.0
 const search_limit = 400
 
 pub fn fall(edit world: World, waterline: Waterline) {
+  claim has_same_land(world, old world)
+  claim world.sea >= old world.sea
+
   turn = Tilt(waterline.speed)
   for number in reverse 0..world.spray.size {
     world.move_drop(number, fate_of(world.spray[number], world, waterline, turn))

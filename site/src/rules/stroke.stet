@@ -12,6 +12,12 @@ pub table Width | label: Str | radius: Int {
 pub data Stroke { width: Width, dabs: List<Point> }
 
 pub fn paint(edit world: World, stroke: Stroke, player: Player) {
+  // The brush paints nothing but land, and never takes over land that's already there.
+  claim every index in 0..grid.cell_count {
+    world.cells[index] == (old world).cells[index]
+      or (world.cells[index] == :land(player) and not (old world).cells[index].is_solid())
+  }
+
   for dab in stroke.dabs {
     for index in cells_under(dab, stroke.width.radius) { world.fill(index, :land(player)) }
   }

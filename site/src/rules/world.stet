@@ -57,6 +57,7 @@ pub spec fn has_same_land(a: World, b: World) -> Bool {
 // was in the cell goes back there.
 pub fn World.fill(edit self, index: Int, cell: Cell) {
   require 0 <= index < cell_count
+  claim if not cell.is_solid() { has_same_land(self, old self) }
 
   if @cells[index].is_solid() or (cell is :pool and @sea == 0) { return }
   if @cells[index] is :pool { @sea += 1 }

@@ -14,6 +14,6 @@ view Page() {
     </div>
     <button disabled={not session.game.can_undo()} on.click={session.undo()}>"Undo"</button>
     <button disabled={not session.game.can_redo()} on.click={session.redo()}>"Redo"</button>
-    <button on.click={session.start_over()}>"New picture"</button>
+    <button on.click={session.start_over(:solo)}>"New picture"</button>
   </main>
 }

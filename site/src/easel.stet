@@ -40,7 +40,7 @@ task drop_stroke_on_blur {
 }
 
 fn press_pointer(event: PointerEvent) {
-  if event.button != 0 or session.wet is not none { return }
+  if event.button != 0 or session.brush is not none { return }
   @painting_pointer = event.id
   session.lower_brush(place_of(event))
 }
@@ -82,7 +82,10 @@ fn draw_plate(pen: Pen, ink: Ink, layout: Layout, seconds: F64) {
   }
 
   scene.draw(pen, ink, layout.far_corner())
-  if session.wet is some(wet) { guides.draw_wet_stroke(pen, ink, wet, session.game.sheet) }
+  if session.brush is some(brush) {
+    guides.draw_wet_stroke(pen, ink, brush.stroke, session.game.sheet)
+  }
+
   if @cursor is some(cursor) { guides.draw_cursor(pen, cursor, session.width) }
 }
 

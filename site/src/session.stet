@@ -1,8 +1,8 @@
 // The picture that's being made, and the stroke that's under way.
-import ./rules/brush
+import ./rules/brush { Brush }
 import ./rules/game { Game }
 import ./rules/grid { reach }
-import ./rules/sheet { Sheet }
+import ./rules/sheet { Mode, Sheet }
 import ./rules/stroke { Stroke, Width }
 import ./rules/vector { Vector }
 import ./stage
@@ -10,55 +10,55 @@ import ./stage
 pub var game = Game()
 pub var width = Width.bold
 
-// The stroke that hasn't been lifted yet.
-pub var wet: Stroke? = none
+// There's a brush from the press until the lift.
+pub var brush: Brush? = none
 
 pub fn choose_width(chosen: Width) { @width = chosen }
 
 // A press well outside the ring is ignored.
 pub fn lower_brush(pointer: Vector) {
-  if pointer.length() > F64(reach + @width.radius) { return }
-  @wet = Stroke { width: @width, dabs: [] }
+  if @game.sheet.is_finished() or pointer.length() > F64(reach + @width.radius) { return }
+  @brush = Brush(@game.sheet, @width)
   move_brush(pointer)
   stage.hurry()
 }
 
 pub fn move_brush(pointer: Vector) {
-  if edit @wet is some(wet) { brush.drag(edit wet, pointer, @game.sheet) }
+  if edit @brush is some(held) { held.drag_to(pointer) }
 }
 
 pub fn lift_brush() {
-  if @wet.take() is some(painted) { paint(painted) }
+  if @brush.take() is some(lifted) { paint(lifted.stroke) }
 }
 
-pub fn drop_stroke() { @wet = none }
+pub fn drop_stroke() { @brush = none }
 
 // The sheet gets the roll's outcome at once, and the stage then acts it out. So nothing that
 // happens to the animation can change the picture.
 fn paint(painted: Stroke) {
-  if not @game.sheet.accepts(painted) { return }
   before = copy @game.sheet
-  @game.go_on_to(before.after(painted))
+  next = before.after(painted) else return
+  @game.go_on_to(next)
   show_step_from(before)
 }
 
 // A new sheet is a step like any other, so Undo brings the old picture back.
-pub fn start_over() {
+pub fn start_over(mode: Mode) {
   drop_stroke()
-  @game.go_on_to(Sheet())
+  @game.go_on_to(Sheet(mode))
   stage.rest(@game.sheet)
 }
 
 // In the middle of a stroke, this takes back just that stroke.
 pub fn undo() {
-  if @wet.take() is not none or not @game.can_undo() { return }
+  if @brush.take() is not none or not @game.can_undo() { return }
   undone = @game.sheet.last_stroke()
   @game.undo()
   if undone is some(painted) { stage.rewind(@game.sheet, painted) } else { stage.rest(@game.sheet) }
 }
 
 pub fn redo() {
-  if @wet is not none or not @game.can_redo() { return }
+  if @brush is not none or not @game.can_redo() { return }
   before = copy @game.sheet
   @game.redo()
   show_step_from(before)

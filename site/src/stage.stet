@@ -1,5 +1,5 @@
 // What the turtle is seen to be doing. This only acts out what the session has already decided.
-import ./rules/roll { Roll }
+import ./rules/roll { Picture, Roll }
 import ./rules/sheet { Sheet }
 import ./rules/stroke { Stroke }
 import ./rules/swing { ticks_per_second }
@@ -18,9 +18,9 @@ var pace = 1.0
 var ticks_due = 0.0
 
 // The sheet without the stroke that's being acted out, if there is one.
-pub var sheet = Sheet()
+pub var sheet = Sheet(:solo)
 pub var moving_stroke: Stroke? = none
-pub var shown = Roll.at_rest(Sheet().picture)
+pub var shown = Roll.at_rest(Picture())
 
 pub fn rest(take settled: Sheet) {
   @shown = Roll.at_rest(settled.picture)

@@ -1,23 +1,45 @@
 // Turns the pointer's path into a stroke of evenly spaced dabs.
 import ./angle { Tilt, radians }
-import ./grid { reach }
+import ./cell_set { CellSet }
+import ./grid { Point, reach }
 import ./sheet { Sheet }
-import ./stroke { Stroke }
+import ./stroke { Stroke, Width, cells_under }
 import ./vector { Vector }
 
 // Close enough that the finest line is watertight.
 const dab_spacing = 12.0
 
-// Drags the brush straight toward `pointer`, which is a place in the view. Beyond the reach, the
-// brush slides along the ring.
-pub fn drag(edit wet: Stroke, pointer: Vector, sheet: Sheet) {
-  tilt = Tilt(radians(sheet.picture.angle))
-  target = tilt.to_grid(pointer).limited_to(F64(reach - wet.width.radius))
-  while next_dab(wet, target) is some(dab) { wet.dabs.push(dab) }
+pub type Brush {
+  pub readonly stroke: Stroke,
+  pub readonly is_blocked: Bool = false,
+  tilt: Tilt,
+  off_limits: CellSet,
+  max_dabs: Int,
 }
 
-fn next_dab(wet: Stroke, target: Vector) -> grid.Point? {
-  last = wet.dabs.last() else return target.rounded()
+pub fn Brush.new(sheet: Sheet, width: Width) -> Brush {
+  Brush {
+    stroke: Stroke { width, dabs: [] },
+    tilt: Tilt(radians(sheet.picture.angle)),
+    off_limits: sheet.off_limits(),
+    max_dabs: sheet.max_dabs(),
+  }
+}
+
+// Goes straight toward `pointer`, which is a place in the view, until the ink runs out or the rival
+// is in the way. Beyond the reach, the brush slides along the ring.
+pub fn Brush.drag_to(edit self, pointer: Vector) {
+  radius = @stroke.width.radius
+  target = @tilt.to_grid(pointer).limited_to(F64(reach - radius))
+  while @stroke.dabs.size < @max_dabs and @next_dab(target) is some(dab) {
+    @is_blocked = @off_limits.has_any(cells_under(dab, radius))
+    if @is_blocked { return }
+    @stroke.dabs.push(dab)
+  }
+}
+
+fn Brush.next_dab(self, target: Vector) -> Point? {
+  last = @stroke.dabs.last() else return target.rounded()
   gap = target - Vector.to(last)
   if gap.length() < dab_spacing { return none }
   (Vector.to(last) + gap.limited_to(dab_spacing)).rounded()

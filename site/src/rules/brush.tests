@@ -1,21 +1,31 @@
-import ./shapes { lines }
+import ./shapes { lines, sheet_of }
 
 fn dragged(pointers: [(F64, F64)], sheet: Sheet) -> List<(Int, Int)> {
-  var wet = Stroke { width: :fine, dabs: [] }
-  for (x, y) in pointers { drag(edit wet, Vector { x, y }, sheet) }
-  wet.dabs.map(dab => (dab.x, dab.y))
+  var brush = Brush(sheet, :fine)
+  for (x, y) in pointers { brush.drag_to(Vector { x, y }) }
+  brush.stroke.dabs.map(dab => (dab.x, dab.y))
 }
 
 test "a quick move leaves no gaps, and a tremble leaves no dabs" {
-  expect dragged([(0.0, -500.0), (40.0, -500.0), (38.0, -503.0)], Sheet())
+  expect dragged([(0.0, -500.0), (40.0, -500.0), (38.0, -503.0)], Sheet(:solo))
     == [(0, -500), (12, -500), (24, -500), (36, -500)]
 }
 
 test "the brush stops at the ring" {
-  expect dragged([(0.0, -958.0), (0.0, -5000.0)], Sheet()) == [(0, -958), (0, -970), (0, -982)]
+  expect dragged([(0.0, -958.0), (0.0, -5000.0)], Sheet(:solo)) == [(0, -958), (0, -970), (0, -982)]
 }
 
 test "ink lands under the pointer when the turtle lies on its side" {
-  sheet = Sheet().after(lines([(500, 0)]))
-  expect dragged([(0.0, -700.0)], sheet) == [(-700, 0)]
+  expect dragged([(0.0, -700.0)], sheet_of(:solo, [lines([(500, 0)])])) == [(-700, 0)]
+}
+
+test "ink runs out only in a match" {
+  (mode, dabs) = each((sheet.Mode.solo, 121), (sheet.Mode.duel, 110))
+  expect dragged([(-720.0, -400.0), (720.0, -400.0)], Sheet(mode)).size == dabs
+}
+
+test "the brush crosses its own land, but stops at the rival's" {
+  (mode, end) = each((sheet.Mode.solo, 120), (sheet.Mode.duel, -36))
+  keel = sheet_of(mode, [lines([(0, 300), (0, 900)])])
+  expect dragged([(-120.0, 600.0), (120.0, 600.0)], keel).last() == some((end, 600))
 }

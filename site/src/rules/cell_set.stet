@@ -8,6 +8,8 @@ pub fn CellSet.new() -> CellSet { CellSet { marks: List.filled(cell_count, u8(0)
 
 pub fn CellSet.has(self, index: Int) -> Bool { 0 <= index < cell_count and @marks[index] == 1 }
 
+pub fn CellSet.has_any(self, indexes: [Int]) -> Bool { indexes.any(index => @has(index)) }
+
 pub fn CellSet.add(edit self, index: Int) { @marks[index] = 1 }
 
 // The part of the set that can be reached from the grid's edge without leaving it. Land never gets

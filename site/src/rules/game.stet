@@ -5,7 +5,7 @@ import ./sheet { Sheet }
 // The last item of each list is the nearest to the present.
 pub type Game { pub readonly sheet: Sheet, past: List<Sheet> = [], future: List<Sheet> = [] }
 
-pub fn Game.new() -> Game { Game { sheet: Sheet() } }
+pub fn Game.new() -> Game { Game { sheet: Sheet(:solo) } }
 
 pub fn Game.can_undo(self) -> Bool { not @past.is_empty() }
 pub fn Game.can_redo(self) -> Bool { not @future.is_empty() }

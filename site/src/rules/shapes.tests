@@ -1,5 +1,6 @@
 // Strokes and measures that several files' tests share.
 import ./grid { Point }
+import ./sheet { Mode, Sheet }
 import ./stroke { Stroke, Width }
 import ./vector { Vector }
 import ./world { World }
@@ -42,4 +43,13 @@ pub fn pooled(world: World) -> Int { world.cells.count(cell => cell is :pool) }
 
 pub fn index_of(x: Int, y: Int) -> Int {
   grid.index_at(Point { x, y }) else panic("the point is off the grid")
+}
+
+pub fn sheet_of(mode: Mode, strokes: [Stroke]) -> Sheet {
+  var sheet = Sheet(mode)
+  for painted in strokes {
+    sheet = sheet.after(painted) else panic("the stroke was refused")
+  }
+
+  sheet
 }

@@ -1,17 +1,104 @@
-// A sheet of paper: the strokes that have been made on it, and the picture that they came to.
+// A sheet of paper: the strokes that have been made on it, and the picture that they came to. The
+// rules of a match are here too.
+import ./catches { Catch, drops_held }
+import ./cell_set { CellSet }
 import ./roll { Picture, Roll }
-import ./stroke { Stroke }
+import ./stroke { Stroke, cells_under }
+import ./world { Player }
 
-pub type Sheet { pub readonly strokes: List<Frozen<Stroke>>, pub readonly picture: Picture }
+pub const strokes_each = 4
+pub const dabs_per_turn = 110
 
-pub fn Sheet.new() -> Sheet { Sheet { strokes: [], picture: Picture() } }
+pub type Mode = solo | duel
+
+pub data Scores { solid: Int = 0, striped: Int = 0 }
+
+pub fn Scores.for_player(self, player: Player) -> Int {
+  if player == :solid { @solid } else { @striped }
+}
+
+pub fn Scores.leader(self) -> Player? {
+  claim every player: Player {
+    (result == player) == (@for_player(player) > @for_player(player.rival()))
+  }
+
+  if @solid > @striped { :solid } else if @striped > @solid { :striped } else { none }
+}
+
+pub type Sheet {
+  pub readonly mode: Mode,
+  pub readonly picture: Picture,
+  pub readonly strokes: List<Frozen<Stroke>> = [],
+  pub readonly catches: List<Catch> = [],
+  pub readonly scores: Scores = Scores {},
+}
+  claim @mode == :solo or @strokes.size <= 2 * strokes_each
+
+pub fn Sheet.new(mode: Mode) -> Sheet { Sheet { mode, picture: Picture() } }
 
 pub fn Sheet.last_stroke(self) -> Stroke? { try @strokes.last() }
 
-pub fn Sheet.accepts(self, painted: Stroke) -> Bool { painted.adds_land_to(@picture.world) }
-
-pub fn Sheet.roll_for(self, painted: Stroke) -> Roll { Roll(@picture, painted, :solid) }
-
-pub fn Sheet.after(self, painted: Stroke) -> Sheet {
-  Sheet { strokes: @strokes + [Frozen.of(painted)], picture: @picture.after(painted, :solid) }
+pub fn Sheet.painter_of(self, stroke_number: Int) -> Player {
+  if @mode == :duel and stroke_number % 2 == 1 { :striped } else { :solid }
 }
+
+pub fn Sheet.next_player(self) -> Player { @painter_of(@strokes.size) }
+
+pub fn Sheet.is_finished(self) -> Bool { @mode == :duel and @strokes.size == 2 * strokes_each }
+
+pub fn Sheet.max_dabs(self) -> Int {
+  if @mode == :duel { dabs_per_turn } else { Int.max_value() }
+}
+
+pub fn Sheet.drops_caught(self) -> Int { @catches.sum(caught => caught.cells.size) }
+
+// The rival's land and water, which the next stroke mustn't touch. Water has to be tipped out, and
+// can't just be painted over or shut in with a lid.
+pub fn Sheet.off_limits(self) -> CellSet {
+  rival = @next_player().rival()
+  var cells = CellSet()
+  for index, cell in @picture.world.cells {
+    if cell == :land(rival) { cells.add(index) }
+  }
+
+  for caught in @catches {
+    if caught.owner != rival { continue }
+    for index in caught.cells { cells.add(index) }
+  }
+
+  cells
+}
+
+fn Sheet.is_fair(self, painted: Stroke) -> Bool {
+  off_limits = @off_limits()
+  painted.adds_land_to(@picture.world)
+    and not painted.dabs.any(dab => off_limits.has_any(cells_under(dab, painted.width.radius)))
+}
+
+// This is none if the stroke adds no land, or breaks a rule of the match.
+pub fn Sheet.after(self, painted: Stroke) -> Sheet? {
+  claim if result is some(next) {
+    next.mode == @mode
+      and next.strokes.size == @strokes.size + 1
+      and (@mode == :solo
+        or (next.next_player() != @next_player() and painted.dabs.size <= dabs_per_turn))
+  }
+
+  // Points that have been scored are never lost.
+  claim if result is some(next) {
+    next.scores.solid >= @scores.solid and next.scores.striped >= @scores.striped
+  }
+
+  if @is_finished() or painted.dabs.size > @max_dabs() or not @is_fair(painted) { return none }
+  picture = @picture.after(painted, @next_player())
+  caught = catches.find_all(picture)
+  scores = Scores {
+    solid: @scores.solid + drops_held(caught, :solid),
+    striped: @scores.striped + drops_held(caught, :striped),
+  }
+
+  Sheet { mode: @mode, picture, strokes: @strokes + [Frozen.of(painted)], catches: caught, scores }
+}
+
+// The roll that `after` works out, to be watched a tick at a time.
+pub fn Sheet.roll_for(self, painted: Stroke) -> Roll { Roll(@picture, painted, @next_player()) }

@@ -8,6 +8,10 @@ pub const all_water = 100_000
 // All land is pink. In a match, the second player's is striped.
 pub type Player = solid | striped
 
+pub fn Player.rival(self) -> Player {
+  if self == :solid { :striped } else { :solid }
+}
+
 // A `:pool` holds one drop. A `:sea` only marks where the open sea is, whose drops are counted
 // together.
 pub type Cell = air | sea | pool | shell | land(Player)

@@ -1,0 +1,59 @@
+// The water that has been carried up out of the sea, and whose it is in a match.
+import ./angle { Tilt, radians }
+import ./cell_set { CellSet }
+import ./grid
+import ./pools
+import ./roll { Picture }
+import ./vector { Vector }
+import ./world { Player, World }
+
+// The part of one pool that's above the sea. `middle` is a place in the view.
+pub data Catch { cells: List<Int>, middle: Vector, owner: Player?, is_sealed: Bool }
+
+pub fn find_all(picture: Picture) -> List<Catch> {
+  tilt = Tilt(radians(picture.angle))
+  outdoors = outdoor_cells(picture.world)
+  var found = List<Catch>()
+  for pool in pools.find_all(picture.world) {
+    cells = pool.filter(index => tilt.view_of_cell(index).y < 0.0)
+    if cells.is_empty() { continue }
+
+    // Water in a closed loop could never be tipped out, so it scores for nobody.
+    is_sealed = not outdoors.has(cells[0])
+    owner = if is_sealed { none } else { owner_of(pool, picture.world) }
+    found.push(Catch { middle: middle_of(cells, tilt), cells, owner, is_sealed })
+  }
+
+  found
+}
+
+pub fn drops_held(catches: [Catch], player: Player) -> Int {
+  claim result >= 0
+
+  catches.sum(caught => if caught.owner == player { caught.cells.size } else { 0 })
+}
+
+// A pool belongs to whoever painted more of its shore.
+fn owner_of(pool: [Int], world: World) -> Player? {
+  lead = shore_length(pool, world, :solid) - shore_length(pool, world, :striped)
+  if lead > 0 { :solid } else if lead < 0 { :striped } else { none }
+}
+
+fn shore_length(pool: [Int], world: World, player: Player) -> Int {
+  pool.sum(index => grid.side_steps.count(step => world.at(index + step) == :land(player)))
+}
+
+fn outdoor_cells(world: World) -> CellSet {
+  var free = CellSet()
+  for index, cell in world.cells {
+    if not cell.is_solid() { free.add(index) }
+  }
+
+  free.joined_to_the_edge()
+}
+
+fn middle_of(cells: [Int], tilt: Tilt) -> Vector {
+  var sum = Vector {}
+  for index in cells { sum += tilt.view_of_cell(index) }
+  sum / F64(cells.size)
+}

@@ -1,0 +1,56 @@
+import ./shapes { box, cup, lines, sheet_of }
+
+// Each of these is balanced from left to right, so the turtle only ever makes half turns.
+fn keel() -> Stroke { lines([(0, 500), (0, 900)], width: :huge) }
+fn roof() -> Stroke { lines([(-350, -850), (350, -850)], width: :huge) }
+fn pebble(y: Int) -> Stroke { lines([(0, y)]) }
+
+// Counts the cells inside the walls of `cup(0, -500)`, without looking for pools.
+fn drops_in_cup(sheet: Sheet) -> Int {
+  var drops = 0
+  for y in -700..-500 by 10 {
+    for x in -100..100 by 10 {
+      if sheet.picture.world.at(shapes.index_of(x, y)) is :pool { drops += 1 }
+    }
+  }
+
+  drops
+}
+
+test "a cup scores for its painter after every roll, until it's tipped out" {
+  raised = sheet_of(:duel, [cup(0, -500), keel()])
+  held = drops_in_cup(raised)
+  expect held > 0 and raised.scores == Scores { solid: held }
+
+  tipped = sheet_of(:duel, [cup(0, -500), keel(), pebble(300), roof()])
+  expect tipped.drops_caught() == 0 and tipped.scores == Scores { solid: 2 * held }
+}
+
+test "the second player's cup scores for the second player" {
+  sheet = sheet_of(:duel, [pebble(300), cup(0, -500), keel()])
+  expect sheet.scores == Scores { striped: drops_in_cup(sheet) }
+  expect sheet.scores.leader() == Player.striped
+}
+
+test "water in a closed loop is caught once it's above the sea, but never scores" {
+  expect sheet_of(:duel, [box(0, -600)]).drops_caught() == 0
+  raised = sheet_of(:duel, [box(0, -600), keel()])
+  expect raised.drops_caught() == 256 and raised.scores == Scores {}
+  expect raised.catches.map(caught => caught.middle.rounded().y) == [-600]
+}
+
+test "only its owner may paint in a pool" {
+  splash = pebble(-545)
+  expect sheet_of(:duel, [cup(0, -500), keel()]).after(splash) is not none
+  expect sheet_of(:duel, [cup(0, -500), keel(), pebble(300)]).after(splash) is none
+}
+
+test "a stroke that adds no land doesn't use up a turn" {
+  expect Sheet(:duel).after(each(pebble(0), Stroke { width: :bold, dabs: [] })) is none
+}
+
+test "a match ends after eight strokes, and a solo picture doesn't" {
+  mode = each(Mode.solo, Mode.duel)
+  sheet = sheet_of(mode, List.filled_by(8, number => pebble(300 + 60 * number)))
+  expect (sheet.after(pebble(900)) is none) == (mode == :duel)
+}

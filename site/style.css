@@ -2,5 +2,127 @@
 
 @palette { color: #3f2aa0 }
 
-#easel { display: block; width: 100%; height: 90dvh; }
-.segmented { position: absolute; top: 0 }
+:root {
+  --paper: #fbf3e2;
+  --pink: #ff48b0;
+  --blue: #3f97f2;
+  --purple: #3f2aa0;
+  --font-sans: Georgia, "Times New Roman", serif;
+  --font-heading: Georgia, "Times New Roman", serif;
+  --font-size: 16px;
+}
+
+body, main { margin: 0; background: var(--paper); color: var(--purple); }
+
+button {
+  height: auto;
+  padding: 0.35rem 0.7rem;
+  border: 2px solid var(--purple);
+  border-radius: 0.6rem;
+  background: var(--paper);
+  box-shadow: 3px 3px 0 var(--pink);
+  color: var(--purple);
+  font-size: 0.95rem;
+  font-weight: 700;
+}
+
+button:enabled:hover { background: #ffdfe6; }
+button:enabled:active { translate: 2px 2px; box-shadow: 1px 1px 0 var(--pink); }
+button:disabled { opacity: 0.55; box-shadow: none; }
+button:focus-visible { outline: 3px solid var(--purple); outline-offset: 3px; }
+button:is([aria-pressed="true"], .primary):enabled { background: var(--purple); color: var(--paper); }
+
+/* On a tall screen, the words go above the picture and the tools below it. */
+
+main {
+  display: grid;
+  grid-template:
+    "header header" auto
+    "panel panel" auto
+    "easel easel" minmax(20rem, 1fr)
+    "widths actions" auto / 3fr 4fr;
+  min-height: 100dvh;
+}
+
+#easel {
+  grid-area: easel;
+  width: 100%;
+  height: 100%;
+  contain: size;
+  cursor: crosshair;
+  touch-action: none;
+  user-select: none;
+}
+
+main > header { grid-area: header; display: grid; gap: 0.6rem; padding: 0.75rem 0.75rem 0; }
+main > header p { display: none; margin: 0; font-style: italic; line-height: 1.3; }
+.starts { display: flex; flex-wrap: wrap; gap: 0.45rem; }
+.starts button { padding-inline: 0.5rem; font-size: 0.85rem; }
+
+h1 { margin: 0; font-size: 1.6rem; line-height: 1; }
+.sleeping { font-style: italic; font-weight: 700; font-size: 0.85em; }
+
+.heavy {
+  color: var(--pink);
+  font-family: "Helvetica Neue", Arial, sans-serif;
+  font-weight: 900;
+  letter-spacing: -0.045em;
+  text-shadow: 0.04em 0.035em 0 var(--purple), 0.075em 0.06em 0 var(--blue);
+}
+
+.panel { grid-area: panel; display: grid; gap: 0.4rem; padding: 0.75rem 0.75rem 0; }
+
+/* It keeps its height as its words change, so that the picture doesn't move under the brush. */
+.advice { height: 2lh; margin: 0; font-size: 0.95rem; font-style: italic; line-height: 1.25; }
+
+.water { display: flex; gap: 1.5rem; margin: 0; }
+.water dt { color: inherit; font-size: 0.85rem; }
+.water dd { margin: 0; color: #1769c2; font: 800 1.4rem/1.1 "Helvetica Neue", Arial, sans-serif; }
+
+.widths { grid-area: widths; }
+.actions { grid-area: actions; justify-content: end; }
+.widths, .actions { display: flex; gap: 0.35rem; padding: 0.5rem 0.5rem 0.75rem; background: #4b96d9; }
+
+:is(.widths, .actions) button {
+  display: grid;
+  flex: 1;
+  grid-template-rows: 2rem auto;
+  place-items: center;
+  gap: 0;
+  min-width: 0;
+  max-width: 3.75rem;
+  padding: 0.25rem 0;
+  font-size: 0.8rem;
+}
+
+.actions svg { width: 1.35rem; height: 1.35rem; }
+.dab { aspect-ratio: 1; border-radius: 50%; background: var(--pink); }
+
+/* On a wide screen, the picture fills the window, and the rest sits in its four corners. */
+
+@media (min-aspect-ratio: 3 / 2) {
+  main { grid-template: "header . panel" 1fr "widths . actions" auto / 1fr 88dvh 1fr; height: 100dvh; }
+  #easel { grid-area: 1 / 1 / -1 / -1; }
+
+  main > header, .panel, .widths, .actions {
+    z-index: 1;
+    padding: 3dvh;
+    background: none;
+    pointer-events: none;
+  }
+
+  button { pointer-events: auto; }
+  main > header, .panel { align-self: start; max-width: 22rem; gap: 2dvh; }
+  .panel { justify-self: end; width: 100%; }
+  .advice { height: auto; min-height: 3lh; }
+}
+
+@media (min-aspect-ratio: 3 / 2) and (min-width: 70rem) and (min-height: 36rem) {
+  h1 { font-size: 3.1rem; }
+  .sleeping { display: block; margin-top: 0.2em; font-size: 0.62em; }
+  main > header p { display: block; }
+  .starts button { padding-inline: 0.7rem; font-size: 0.95rem; }
+  .advice { font-size: 1.25rem; }
+  .water dd { font-size: 1.8rem; }
+  .widths, .actions, .starts { gap: 0.55rem; }
+}

@@ -1,19 +1,22 @@
 import ./easel { Easel }
-import ./rules/stroke { Width }
+import ./panel { Panel }
 import ./session
+import ./toolbar { Actions, Widths }
 
 view Page() {
-  <main>
+  <main class="light">
+    <header>
+      <h1>
+        <span class="heavy">"Heavy Ink,"</span>" "<span class="sleeping">"Sleeping Turtle"</span>
+      </h1>
+      <p>"Your brush paints only land, and land is heavy. Any blue you want has to be caught."</p>
+      <div class="starts">
+        <button on.click={session.start_over(:solo)}>"New picture"</button>
+      </div>
+    </header>
+    <Panel/>
     <Easel/>
-    <div class="segmented" role="group" aria-label="Brush width">
-      for width in Width.all {
-        <button aria-pressed={session.width == width} on.click={session.choose_width(width)}>
-          {width.label}
-        </button>
-      }
-    </div>
-    <button disabled={not session.game.can_undo()} on.click={session.undo()}>"Undo"</button>
-    <button disabled={not session.game.can_redo()} on.click={session.redo()}>"Redo"</button>
-    <button on.click={session.start_over(:solo)}>"New picture"</button>
+    <Widths/>
+    <Actions/>
   </main>
 }

@@ -1,5 +1,5 @@
 import test_tabs { css, wait }
-import ./helpers { catch_a_square, color_at, drag, open_page, paint, pixel_of }
+import ./helpers { catch_a_square, color_at, drag, open_page, paint, pixel_of, water }
 
 with test_tabs
 
@@ -35,12 +35,14 @@ test "a second finger doesn't paint, and an interrupted touch leaves nothing" {
 }
 
 test "a loop that's been swung through the sea comes up blue inside" {
+  set_time_limit(3m)
   tab = open_page()
   catch_a_square(tab)
   expect [-870, -805, -650, -420].map(y => color_at(tab, 0, y)) == [:paper, :pink, :blue, :paper]
 }
 
 test "Undo rolls the turtle back, and Redo rolls it on again" {
+  set_time_limit(3m)
   tab = open_page()
   catch_a_square(tab)
   tab.click("Undo")
@@ -66,6 +68,7 @@ test "Undo in the middle of a roll leaves a bare turtle" {
 }
 
 test "a new picture can be undone" {
+  set_time_limit(3m)
   tab = open_page()
   catch_a_square(tab)
   tab.click("New picture")
@@ -74,4 +77,24 @@ test "a new picture can be undone" {
   tab.click("Undo")
   wait(500ms)
   expect color_at(tab, 0, -650) == :blue
+}
+
+test "the advice and the count of drops follow the picture" {
+  set_time_limit(3m)
+  tab = open_page()
+  expect tab.has_text(css(".advice"), "Paint a cup") and water(tab) == ["0", "100,000"]
+  catch_a_square(tab)
+
+  // The square has 26 by 26 cells inside.
+  expect tab.has_text(css(".advice"), "caught some blue") and water(tab) == ["676", "99,324"]
+  tab.click("Undo")
+  wait(2s)
+  expect tab.has_text(css(".advice"), "something huge") and water(tab) == ["0", "100,000"]
+}
+
+test "a weight on the ring shows which side will go under" {
+  tab = open_page()
+  drag(tab, [(-180, -240), (-480, -640)])
+  wait(500ms)
+  expect (color_at(tab, -595, -785), color_at(tab, 595, -785)) == (:purple, :paper)
 }

@@ -58,8 +58,9 @@ pub fn paint(tab: BrowserTab, corners: [(Int, Int)]) {
   wait(6s)
 }
 
+// Each side is 25 dabs long. The pointer goes a hair further, so that rounding can't lose the last.
 pub const square: List<(Int, Int)> = [
-  (-150, -800), (150, -800), (150, -500), (-150, -500), (-150, -800),
+  (-150, -800), (151, -800), (150, -499), (-151, -500), (-150, -801),
 ]
 
 pub const tower: List<(Int, Int)> = [(0, -300), (0, -920)]
@@ -71,3 +72,6 @@ pub fn catch_a_square(tab: BrowserTab) {
   tab.click("Huge")
   paint(tab, tower)
 }
+
+// The drops that are caught, and those in the sea.
+pub fn water(tab: BrowserTab) -> List<Text> { tab.texts(css(".water dd")) }

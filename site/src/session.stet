@@ -13,6 +13,8 @@ pub var width = Width.bold
 // There's a brush from the press until the lift.
 pub var brush: Brush? = none
 
+pub live is_first_stroke = not @game.can_undo() and not @game.can_redo()
+
 pub fn choose_width(chosen: Width) { @width = chosen }
 
 // A press well outside the ring is ignored.

@@ -11,12 +11,12 @@ const star = "M 0 -1 Q 0.12 -0.12 1 0 Q 0.12 0.12 0 1 Q -0.12 0.12 -1 0 Q -0.12 
 const wavelet = "q 16 22 32 0 q 16 22 32 0 q 16 22 32 0"
 const fish = "q -34 -34 -84 -5 l -26 -17 v 44 l 26 -17 q 50 29 84 -5 z"
 
-// The stars keep outside the ring, which is the painter's.
+// The stars keep outside the ring, which is the painter's, and out from behind the page's words.
 pub fn draw_stars(pen: Pen, corner: Vector, seconds: F64) {
   var rng = random.new(12)
   shape = Path2D(star)
-  for number in 0..46 {
-    place = Vector { x: (rng.float() * 2.0 - 1.0) * corner.x, y: -120.0 - rng.float() * corner.y }
+  for number in 0..70 {
+    place = Vector { x: (rng.float() * 2.0 - 1.0) * 930.0, y: -120.0 - rng.float() * corner.y }
     size = (9.0 + 14.0 * rng.float().powi(2)) * (1.0 + 0.2 * (seconds + F64(number)).sin())
     if place.length() < F64(reach) + 70.0 { continue }
     tint(pen, 0.45, () => {

@@ -1,12 +1,14 @@
 // What helps the painter, and is left off a print.
 import browser
-import ../rules/angle { radians }
-import ../rules/grid { reach }
+import math { pi }
+import ../rules/angle { radians, turn_between }
+import ../rules/balance { resting_angle }
+import ../rules/grid { Point, reach }
 import ../rules/sheet { Sheet }
 import ../rules/stroke { Stroke, Width }
 import ../rules/vector { Vector }
 import ./land
-import ./press { Ink, Pen, trace_circle }
+import ./press { Ink, Pen, tint, trace_circle }
 import ./turtle
 
 // It's drawn where the turtle will come to rest, so it stays under the pointer during a roll.
@@ -23,4 +25,30 @@ pub fn draw_cursor(pen: Pen, place: Vector, width: Width) {
   pen.line_width = 6
   trace_circle(pen, place.x, place.y, F64(width.radius))
   pen.stroke()
+}
+
+// A weight on the ring marks the heaviest side, and a line shows its way to the bottom.
+pub fn draw_plumb(pen: Pen, weight: Point, sheet: Sheet) {
+  from = sheet.picture.angle
+  turn = radians(turn_between(from, resting_angle(weight, from)))
+  pen.line_width = 9
+  pen.begin_path()
+  pen.arc(0, 0, reach, pi / 2.0, pi / 2.0 - turn, counterclockwise: turn > 0.0)
+  pen.stroke()
+
+  pen.save()
+  pen.translate(F64(reach) * turn.sin(), F64(reach) * turn.cos())
+  pen.fill(Path2D("M -24 -16 H 24 L 38 36 H -38 Z"))
+  trace_circle(pen, 0.0, -29.0, 14.0)
+  pen.stroke()
+  pen.restore()
+}
+
+// Something to trace on an empty sheet.
+pub fn draw_suggestion(pen: Pen) {
+  tint(pen, 0.6, () => {
+    pen.line_width = 12
+    pen.set_line_dash([22, 30])
+    pen.stroke(Path2D("M -270 -690 C -350 -420 -200 -255 0 -255 C 200 -255 350 -420 270 -690"))
+  })
 }

@@ -1,5 +1,6 @@
 // Turns the pointer's path into a stroke of evenly spaced dabs.
 import ./angle { Tilt, radians }
+import ./balance { weight_of }
 import ./cell_set { CellSet }
 import ./grid { Point, reach }
 import ./sheet { Sheet }
@@ -12,6 +13,9 @@ const dab_spacing = 12.0
 pub type Brush {
   pub readonly stroke: Stroke,
   pub readonly is_blocked: Bool = false,
+  // What `weight_of` would give if the brush were lifted now.
+  pub readonly weight: Point,
+  unpainted: CellSet,
   tilt: Tilt,
   off_limits: CellSet,
   max_dabs: Int,
@@ -20,6 +24,8 @@ pub type Brush {
 pub fn Brush.new(sheet: Sheet, width: Width) -> Brush {
   Brush {
     stroke: Stroke { width, dabs: [] },
+    weight: weight_of(sheet.picture.world.cells),
+    unpainted: CellSet.free_in(sheet.picture.world),
     tilt: Tilt(radians(sheet.picture.angle)),
     off_limits: sheet.off_limits(),
     max_dabs: sheet.max_dabs(),
@@ -32,10 +38,19 @@ pub fn Brush.drag_to(edit self, pointer: Vector) {
   radius = @stroke.width.radius
   target = @tilt.to_grid(pointer).limited_to(F64(reach - radius))
   while @stroke.dabs.size < @max_dabs and @next_dab(target) is some(dab) {
-    @is_blocked = @off_limits.has_any(cells_under(dab, radius))
+    covered = cells_under(dab, radius)
+    @is_blocked = @off_limits.has_any(covered)
     if @is_blocked { return }
     @stroke.dabs.push(dab)
+    for index in covered { @weigh(index) }
   }
+}
+
+fn Brush.weigh(edit self, index: Int) {
+  if not @unpainted.has(index) { return }
+  @unpainted.remove(index)
+  @weight.x += grid.middle_of(index).x
+  @weight.y += grid.middle_of(index).y
 }
 
 fn Brush.next_dab(self, target: Vector) -> Point? {

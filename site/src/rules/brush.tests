@@ -29,3 +29,13 @@ test "the brush crosses its own land, but stops at the rival's" {
   keel = sheet_of(mode, [lines([(0, 300), (0, 900)])])
   expect dragged([(-120.0, 600.0), (120.0, 600.0)], keel).last() == some((end, 600))
 }
+
+test "the brush foresees the weight of a stroke that crosses the shell, old land and itself" {
+  keel = sheet_of(:solo, [lines([(0, 300), (0, 900)])])
+  var brush = Brush(keel, :bold)
+  for (x, y) in [(0.0, 0.0), (300.0, 600.0), (-300.0, 600.0), (700.0, -100.0)] {
+    brush.drag_to(Vector { x, y })
+  }
+
+  expect brush.weight == weight_of(keel.roll_for(brush.stroke).world.cells)
+}

@@ -12,7 +12,7 @@ pub data Catch { cells: List<Int>, middle: Vector, owner: Player?, is_sealed: Bo
 
 pub fn find_all(picture: Picture) -> List<Catch> {
   tilt = Tilt(radians(picture.angle))
-  outdoors = outdoor_cells(picture.world)
+  outdoors = CellSet.free_in(picture.world).joined_to_the_edge()
   var found = List<Catch>()
   for pool in pools.find_all(picture.world) {
     cells = pool.filter(index => tilt.view_of_cell(index).y < 0.0)
@@ -41,15 +41,6 @@ fn owner_of(pool: [Int], world: World) -> Player? {
 
 fn shore_length(pool: [Int], world: World, player: Player) -> Int {
   pool.sum(index => grid.side_steps.count(step => world.at(index + step) == :land(player)))
-}
-
-fn outdoor_cells(world: World) -> CellSet {
-  var free = CellSet()
-  for index, cell in world.cells {
-    if not cell.is_solid() { free.add(index) }
-  }
-
-  free.joined_to_the_edge()
 }
 
 fn middle_of(cells: [Int], tilt: Tilt) -> Vector {

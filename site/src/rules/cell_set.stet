@@ -1,4 +1,5 @@
 import ./grid { cell_count, side }
+import ./world { World }
 
 // A set of the grid's cells. It has a byte for each, which in a browser is several times faster
 // than a Bool.
@@ -6,11 +7,22 @@ pub type CellSet { marks: List<u8> } where marks.size == cell_count
 
 pub fn CellSet.new() -> CellSet { CellSet { marks: List.filled(cell_count, u8(0)) } }
 
+// The cells that aren't solid.
+pub fn CellSet.free_in(world: World) -> CellSet {
+  var free = CellSet()
+  for index, cell in world.cells {
+    if not cell.is_solid() { free.add(index) }
+  }
+
+  free
+}
+
 pub fn CellSet.has(self, index: Int) -> Bool { 0 <= index < cell_count and @marks[index] == 1 }
 
 pub fn CellSet.has_any(self, indexes: [Int]) -> Bool { indexes.any(index => @has(index)) }
 
 pub fn CellSet.add(edit self, index: Int) { @marks[index] = 1 }
+pub fn CellSet.remove(edit self, index: Int) { @marks[index] = 0 }
 
 // The part of the set that can be reached from the grid's edge without leaving it. Land never gets
 // to the edge, so a sea that touches the edge also has one of the corners.

@@ -75,9 +75,17 @@ h1 { margin: 0; font-size: 1.6rem; line-height: 1; }
 /* It keeps its height as its words change, so that the picture doesn't move under the brush. */
 .advice { height: 2lh; margin: 0; font-size: 0.95rem; font-style: italic; line-height: 1.25; }
 
-.water { display: flex; gap: 1.5rem; margin: 0; }
-.water dt { color: inherit; font-size: 0.85rem; }
-.water dd { margin: 0; color: #1769c2; font: 800 1.4rem/1.1 "Helvetica Neue", Arial, sans-serif; }
+.figures { display: grid; grid-template: 4.75rem / 1fr 1fr; gap: 0.5rem; max-width: 24rem; margin: 0; }
+.figures :is(dt, dd) { margin: 0; color: inherit; font-size: 0.85rem; line-height: 1.15; }
+.figures dd.figure { color: #1769c2; font: 800 1.4rem/1.1 "Helvetica Neue", Arial, sans-serif; }
+
+.scores > div { position: relative; padding: 0.2rem 0.5rem; border: 2px solid transparent; border-radius: 0.6rem; }
+.scores > .has-turn { border-color: var(--purple); background: var(--paper); }
+.scores dt { display: flex; align-items: center; gap: 0.4rem; font-weight: 700; }
+.scores dt::after { content: ""; flex: 1; height: 0.75rem; border: 2px solid var(--pink); border-radius: 1rem; }
+.solid dt::after { background: var(--pink); }
+.striped dt::after { background: repeating-linear-gradient(90deg, var(--pink) 0 5px, transparent 0 9px); }
+.ink progress { position: absolute; inset: auto 0.5rem 0.25rem; width: calc(100% - 1rem); height: 0.35rem; }
 
 .widths { grid-area: widths; }
 .actions { grid-area: actions; justify-content: end; }
@@ -123,6 +131,7 @@ h1 { margin: 0; font-size: 1.6rem; line-height: 1; }
   main > header p { display: block; }
   .starts button { padding-inline: 0.7rem; font-size: 0.95rem; }
   .advice { font-size: 1.25rem; }
-  .water dd { font-size: 1.8rem; }
+  .figures { grid-template-rows: 5.4rem; }
+  .figures dd.figure { font-size: 1.8rem; }
   .widths, .actions, .starts { gap: 0.55rem; }
 }

@@ -12,6 +12,7 @@ view Page() {
       <p>"Your brush paints only land, and land is heavy. Any blue you want has to be caught."</p>
       <div class="starts">
         <button on.click={session.start_over(:solo)}>"New picture"</button>
+        <button on.click={session.start_over(:duel)}>"Two-player match"</button>
       </div>
     </header>
     <Panel/>

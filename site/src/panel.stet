@@ -1,29 +1,57 @@
 // The words and figures beside the picture. They follow the stage, so they never spoil a roll.
-import ./rules/sheet { Sheet }
-import ./rules/world { all_water }
+import ./rules/catches { drops_held }
+import ./rules/sheet { dabs_per_turn }
+import ./rules/world { Player, all_water }
+import ./session
 import ./stage
+import ./words
 
 pub view Panel() {
-  live caught = stage.sheet.drops_caught()
-
   <aside class="panel">
-    <p class="advice" role="status">{advice(stage.sheet)}</p>
-    <dl class="water">
-      <div><dt>"Drops caught"</dt><dd>{@caught.with_commas()}</dd></div>
-      <div><dt>"Left in the sea"</dt><dd>{(all_water - @caught).with_commas()}</dd></div>
-    </dl>
+    <p class="advice" role="status">{advice()}</p>
+    match stage.sheet.mode {
+      :solo => <Water/>
+      :duel => <dl class="figures scores">
+        for player in Player.all { <Score player={player}/> }
+      </dl>
+    }
   </aside>
 }
 
-fn advice(sheet: Sheet) -> Text {
-  if stage.moving_stroke is not none { return "The turtle is rolling…" }
-  if sheet.strokes.is_empty() {
-    return "Paint a cup on the turtle’s back, then lift the brush."
+fn advice() -> Text {
+  if session.brush is some(brush)
+      and words.brush_trouble(brush, session.game.sheet) is some(trouble) {
+    return trouble
   }
 
-  if sheet.catches.is_empty() {
-    return "Now paint something huge in the sky, to swing a hollow up out of the sea."
-  }
+  if stage.moving_stroke is none { words.advice(stage.sheet) } else { "The turtle is rolling…" }
+}
 
-  "You’ve caught some blue! A cup can spill, but a closed loop keeps its water."
+view Water() {
+  live caught = stage.sheet.drops_caught()
+
+  <dl class="figures water">
+    <div><dt>"Drops caught"</dt><dd class="figure">{@caught.with_commas()}</dd></div>
+    <div>
+      <dt>"Left in the sea"</dt><dd class="figure">{(all_water - @caught).with_commas()}</dd>
+    </div>
+  </dl>
+}
+
+view Score(player: Player) {
+  live has_turn =
+    not session.game.sheet.is_finished() and session.game.sheet.next_player() == player
+  live held = drops_held(stage.sheet.catches, player)
+  live ink_left = dabs_per_turn - (session.brush?.stroke.dabs.size else 0)
+
+  <div class={player.name} class.has-turn={@has_turn}>
+    <dt>{words.name_of(player)}</dt>
+    <dd class="figure">{stage.sheet.scores.for_player(player).with_commas()}</dd>
+    <dd class="held">"holds {@held.with_commas()}"</dd>
+    if @has_turn {
+      <dd class="ink">
+        <progress aria-label="Ink left" max={dabs_per_turn} value={@ink_left}></progress>
+      </dd>
+    }
+  </div>
 }

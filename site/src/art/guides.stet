@@ -16,7 +16,7 @@ pub fn draw_wet_stroke(pen: Pen, ink: Ink, wet: Stroke, sheet: Sheet) {
   pen.save()
   pen.rotate(radians(sheet.picture.angle))
   pen.clip(turtle.all_but_shell(), :evenodd)
-  if ink == :pink { land.draw(pen, wet) }
+  if ink == :pink { land.draw(pen, wet, sheet.next_player()) }
   pen.restore()
 }
 

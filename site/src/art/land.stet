@@ -1,9 +1,10 @@
 // Strokes of land, on the pink plate.
 import browser
 import ../rules/stroke { Stroke }
-import ./press { Pen }
+import ../rules/world { Player }
+import ./press { Pen, knock_out }
 
-pub fn draw(pen: Pen, painted: Stroke) {
+pub fn draw(pen: Pen, painted: Stroke, player: Player) {
   first = painted.dabs.first() else return
   pen.begin_path()
 
@@ -12,4 +13,15 @@ pub fn draw(pen: Pen, painted: Stroke) {
   for dab in painted.dabs { pen.line_to(dab.x, dab.y) }
   pen.line_width = 2 * painted.width.radius
   pen.stroke()
+  if player == :striped { cut_stripes(pen, F64(painted.width.radius)) }
+}
+
+// The stripes stop short of the edges, so that the land still looks watertight.
+fn cut_stripes(pen: Pen, radius: F64) {
+  knock_out(pen, () => {
+    pen.line_cap = :butt
+    pen.line_width = 1.7 * radius - 10.0
+    pen.set_line_dash([10.0 + radius / 6.0, 12.0 + radius / 4.0])
+    pen.stroke()
+  })
 }

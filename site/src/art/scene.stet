@@ -38,8 +38,8 @@ fn Scene.draw_pink(self, pen: Pen) {
   @on_grid(pen, () => {
     backdrop.draw_ring(pen)
     turtle.draw_limbs(pen, :pink, @seconds, @is_grunting())
-    for painted in @sheet.strokes { land.draw(pen, painted) }
-    if @moving_stroke is some(painted) { land.draw(pen, painted) }
+    for number, painted in @sheet.strokes { land.draw(pen, painted, @sheet.painter_of(number)) }
+    if @moving_stroke is some(painted) { land.draw(pen, painted, @sheet.next_player()) }
     turtle.draw_shell(pen, :pink)
   })
 }
@@ -57,6 +57,7 @@ fn Scene.draw_blue(self, pen: Pen, corner: Vector) {
 
   // The turtle has knocked the sea out, so its sunken half gets a thin coat back.
   tint(pen, 0.4, () => pen.fill(sea))
+  if @sheet.mode == :duel and @moving_stroke is none { water.draw_labels(pen, @sheet.catches) }
 }
 
 fn Scene.on_grid(self, pen: Pen, draw: fn()) {

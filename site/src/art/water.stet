@@ -1,9 +1,11 @@
 // Caught and falling water, on the blue plate.
 import browser
 import ../rules/angle { Tilt }
+import ../rules/catches { Catch }
 import ../rules/world { World }
+import ../words
 import ./outline { pool_outlines }
-import ./press { Pen }
+import ./press { Pen, knock_out, set_type }
 
 // A pool's ink spreads under its shore by half of this, which leaves a purple rim and no gap.
 const spread = 20
@@ -30,4 +32,14 @@ pub fn draw(pen: Pen, world: World, tilt: Tilt) {
 
   pen.line_width = drop_width
   pen.stroke()
+}
+
+// Writes whose each pool is across it, if there's room.
+pub fn draw_labels(pen: Pen, catches: [Catch]) {
+  for caught in catches {
+    size = min(F64(caught.cells.size).sqrt() * 3.0, 64.0)
+    if size < 30.0 { continue }
+    set_type(pen, size)
+    knock_out(pen, () => pen.fill_text(words.label_of(caught), caught.middle.x, caught.middle.y))
+  }
 }

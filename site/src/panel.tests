@@ -1,0 +1,56 @@
+import test_tabs { BrowserTab, css, wait }
+import ./helpers { color_at, drag, open_page, paint }
+
+with test_tabs
+
+const cup: List<(Int, Int)> = [(-150, -800), (-150, -499), (151, -500), (150, -801)]
+
+fn says(tab: BrowserTab) -> Text { tab.texts(css(".advice")).join("") }
+
+fn start_match() -> BrowserTab {
+  tab = open_page()
+  tab.click("Two-player match")
+  tab.click("Fine")
+  tab
+}
+
+test "a whole match, in which a cup scores twice and is then tipped out" {
+  set_time_limit(5m)
+  tab = start_match()
+  expect says(tab) == "Solid, stroke 1 of 4. Paint an open cup or a hook."
+  paint(tab, cup)
+  expect says(tab) == "Stripy, stroke 1 of 4. Paint an open cup or a hook."
+  tab.click("Huge")
+  paint(tab, helpers.tower)
+
+  // The cup is 26 cells wide and its floor is at -520, which gives the height of its water.
+  held = tab.texts(css(".solid .figure"))[0].to_int() else panic("the score isn't a number")
+  surface = -520 - held * 10 / 26
+  expect (color_at(tab, -100, surface + 15), color_at(tab, -100, surface - 25)) == (:blue, :paper)
+  expect tab.texts(css(".held")) == ["holds {held}", "holds 0"]
+
+  paint(tab, [(0, -300)])
+  expect says(tab) == "Stripy, stroke 2 of 4. Tip out your rival’s water!"
+  paint(tab, [(500, -750), (500, -300), (700, -300), (700, -600)])
+  expect tab.texts(css(".held")) == ["holds 0", "holds 0"]
+
+  tab.click("Fine")
+  for x in [-60, 60, -120, 120] { paint(tab, [(x, -950)]) }
+  expect says(tab) == "Solid wins, {(2 * held).with_commas()} to 0."
+}
+
+test "the ink runs out, and the rival's land stops the brush" {
+  set_time_limit(3m)
+  tab = start_match()
+  drag(tab, [(-700, -400), (-579, -400)])
+  expect tab.attribute(css("progress"), "value") == "99"
+  helpers.point_at(tab, 800, -400)
+  wait(250ms)
+  expect says(tab) == "That’s all your ink. Lift the brush."
+  expect (color_at(tab, 590, -400), color_at(tab, 660, -400)) == (:pink, :paper)
+
+  tab.pointer_up()
+  wait(6s)
+  drag(tab, [(0, 300), (0, 600)])
+  expect says(tab) == "You can’t paint on Solid’s land or water."
+}

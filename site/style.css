@@ -32,6 +32,28 @@ button:disabled { opacity: 0.55; box-shadow: none; }
 button:focus-visible { outline: 3px solid var(--purple); outline-offset: 3px; }
 button:is([aria-pressed="true"], .primary):enabled { background: var(--purple); color: var(--paper); }
 
+dialog {
+  border: 2px solid var(--purple);
+  border-radius: 0.8rem;
+  background: var(--paper);
+  box-shadow: 7px 7px 0 var(--pink);
+  color: var(--purple);
+}
+
+dialog::backdrop { background: rgb(40 24 110 / 0.6); }
+dialog footer { display: flex; justify-content: end; gap: 0.6rem; }
+dialog.print { width: fit-content; background: white; }
+
+#print {
+  display: block;
+  width: auto;
+  max-width: 100%;
+  height: auto;
+  max-height: max(100dvh - 14rem, 10rem);
+  margin: 1rem auto;
+  box-shadow: 0 2px 10px rgb(40 24 110 / 0.35);
+}
+
 /* On a tall screen, the words go above the picture and the tools below it. */
 
 main {

@@ -1,7 +1,18 @@
 import ./easel { Easel }
 import ./panel { Panel }
+import ./printing { PrintDialog }
 import ./session
+import ./stage
 import ./toolbar { Actions, Widths }
+
+var is_printing = false
+
+task print_finished_match {
+  run while stage.sheet.is_finished()
+
+  await sleep(1200ms)
+  @is_printing = true
+}
 
 view Page() {
   <main class="light">
@@ -18,6 +29,9 @@ view Page() {
     <Panel/>
     <Easel/>
     <Widths/>
-    <Actions/>
+    <Actions on.print={@is_printing = true}/>
+    if @is_printing {
+      <PrintDialog sheet={session.game.sheet} on.close={@is_printing = false}/>
+    }
   </main>
 }

@@ -37,6 +37,12 @@ test "a whole match, in which a cup scores twice and is then tipped out" {
   tab.click("Fine")
   for x in [-60, 60, -120, 120] { paint(tab, [(x, -950)]) }
   expect says(tab) == "Solid wins, {(2 * held).with_commas()} to 0."
+  expect tab.texts(css("dialog h2")) == [says(tab)]
+
+  tab.click("Close")
+  drag(tab, [(0, -800)])
+  wait(2s)
+  expect color_at(tab, 0, -800) == :paper and tab.count(css("dialog")) == 0
 }
 
 test "the ink runs out, and the rival's land stops the brush" {

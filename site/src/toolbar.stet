@@ -14,7 +14,7 @@ pub view Widths() {
   </div>
 }
 
-pub view Actions() {
+pub view Actions(on.print) {
   <div class="actions">
     <button disabled={not session.game.can_undo()} on.click={session.undo()}>
       <Icon name={icons.undo_2}/>"Undo"
@@ -22,5 +22,6 @@ pub view Actions() {
     <button disabled={not session.game.can_redo()} on.click={session.redo()}>
       <Icon name={icons.redo_2}/>"Redo"
     </button>
+    <button on.click={on.print()}><Icon name={icons.stamp}/>"Print"</button>
   </div>
 }

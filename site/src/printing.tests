@@ -1,0 +1,26 @@
+import test_tabs { becomes_true, css }
+import ./helpers { catch_a_square, open_page }
+
+with test_tabs
+
+test "a print shows the picture, and is kept as a PNG" {
+  set_time_limit(3m)
+  tab = open_page()
+  catch_a_square(tab)
+  tab.click("Print")
+  expect tab.texts(css("dialog h2")) == ["676 drops caught in 2 strokes."]
+  tab.click("Keep this print")
+  expect becomes_true(10s, () => tab.downloads().size == 1)
+
+  file = tab.downloads()[0].body
+  expect (file[1..4].utf8(), file.be32(16), file.be32(20)) == ("PNG", 1600, 2000)
+  expect file.size > 1_000_000  // A blank sheet would compress to far less.
+
+  // These are inside the square, on its top wall, and in the sky beside it.
+  scale = tab.bounding_box(css("#print")).width / 1600.0
+  colors = [(800.0, 387.0), (800.0, 286.0), (500.0, 387.0)].map(((x, y)) => {
+    helpers.color_of_pixel(tab, css("#print"), x * scale, y * scale)
+  })
+
+  expect colors == [:blue, :pink, :paper]
+}

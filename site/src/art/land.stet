@@ -1,27 +1,46 @@
 // Strokes of land, on the pink plate.
 import browser
 import ../rules/stroke { Stroke }
+import ../rules/vector { Vector }
 import ../rules/world { Player }
 import ./press { Pen, knock_out }
 
 pub fn draw(pen: Pen, painted: Stroke, player: Player) {
-  first = painted.dabs.first() else return
-  pen.begin_path()
+  if painted.dabs.is_empty() { return }
 
   // A browser skips a line of no length, which would lose a single dab.
-  pen.move_to(F64(first.x) + 0.1, first.y)
-  for dab in painted.dabs { pen.line_to(dab.x, dab.y) }
+  trace_line(pen, painted, overshoot: 0.1)
   pen.line_width = 2 * painted.width.radius
   pen.stroke()
-  if player == :striped { cut_stripes(pen, F64(painted.width.radius)) }
+  if player == :striped { cut_stripes(pen, painted) }
 }
 
 // The stripes stop short of the edges, so that the land still looks watertight.
-fn cut_stripes(pen: Pen, radius: F64) {
+fn cut_stripes(pen: Pen, painted: Stroke) {
+  radius = F64(painted.width.radius)
+  trace_line(pen, painted, overshoot: 0.5 * radius)
   knock_out(pen, () => {
     pen.line_cap = :butt
-    pen.line_width = 1.7 * radius - 10.0
-    pen.set_line_dash([10.0 + radius / 6.0, 12.0 + radius / 4.0])
+    pen.line_width = 1.6 * radius - 10.0
+    pen.set_line_dash([10.0 + radius / 6.0, 12.0 + radius / 4.5])
     pen.stroke()
   })
+}
+
+// The line goes through the dabs, and on past each end by `overshoot`.
+fn trace_line(pen: Pen, painted: Stroke, overshoot: F64 = 0.0) {
+  places = painted.dabs.map(dab => Vector.to(dab))
+  last = places.size - 1
+  (backward, forward) = if last == 0 {
+    (Vector { x: -1.0 }, Vector { x: 1.0 })
+  } else {
+    (places[0] - places[1], places[last] - places[last - 1])
+  }
+
+  start = places[0] + backward * (overshoot / backward.length())
+  end = places[last] + forward * (overshoot / forward.length())
+  pen.begin_path()
+  pen.move_to(start.x, start.y)
+  for place in places { pen.line_to(place.x, place.y) }
+  pen.line_to(end.x, end.y)
 }

@@ -1,4 +1,5 @@
 // Turns the square cells of the pools into smooth closed curves.
+import ../rules/cell_set { CellSet }
 import ../rules/grid { cell_size, side }
 import ../rules/vector { Vector }
 import ../rules/world { World }
@@ -8,7 +9,7 @@ const smoothing = 3
 
 // A curve goes clockwise round water, and the other way round an island.
 pub fn pool_outlines(world: World) -> List<List<Vector>> {
-  var edges = shore_edges(world), outlines = List<List<Vector>>()
+  var edges = shore_edges(inked_cells(world)), outlines = List<List<Vector>>()
   for start in edges.keys() {
     var corners = List<Vector>(), corner = start
     while edges.get_or_insert(corner, []).pop() is some(next) {
@@ -16,21 +17,35 @@ pub fn pool_outlines(world: World) -> List<List<Vector>> {
       corner = next
     }
 
-    if not corners.is_empty() { outlines.push(smoothed(corners)) }
+    if not corners.is_empty() { outlines.push(smoothed(smoothed(corners))) }
   }
 
   outlines
 }
 
-// For each corner, the corners that the shore leads to. A corner has the index of the cell whose
-// top left it is.
-fn shore_edges(world: World) -> Map<Int, List<Int>> {
-  var edges = Map<Int, List<Int>>()
+// A pool's ink spreads a cell under its shore, which leaves a purple rim and no gap.
+fn inked_cells(world: World) -> CellSet {
+  var inked = CellSet()
   for index, cell in world.cells {
     if cell is not :pool { continue }
+    inked.add(index)
+    for step in grid.all_steps {
+      if world.at(index + step).is_solid() { inked.add(index + step) }
+    }
+  }
+
+  inked
+}
+
+// For each corner, the corners that the shore leads to. A corner has the index of the cell whose
+// top left it is.
+fn shore_edges(inked: CellSet) -> Map<Int, List<Int>> {
+  var edges = Map<Int, List<Int>>()
+  for index in 0..grid.cell_count {
+    if not inked.has(index) { continue }
     corners = [index, index + 1, index + 1 + side, index + side]
     for at, step in [-side, 1, side, -1] {
-      if world.at(index + step) is not :pool {
+      if not inked.has(index + step) {
         edges.get_or_insert(corners[at], []).push(corners[(at + 1) % 4])
       }
     }

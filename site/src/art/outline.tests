@@ -11,7 +11,7 @@ fn area_in_cells(curve: [Vector]) -> F64 {
   doubled / 200.0
 }
 
-test "a square pool with an island has two outlines, whose corners are rounded a little" {
+test "a square pool with an island has two outlines, whose corners each lose four cells" {
   var world = World()
   for y in 400..700 by 10 {
     for x in 400..700 by 10 {
@@ -20,7 +20,8 @@ test "a square pool with an island has two outlines, whose corners are rounded a
   }
 
   [outer, island] = pool_outlines(world) else panic("there should be two outlines")
-  expect 890.0 < area_in_cells(outer) < 900.0 and -100.0 < area_in_cells(island) < -90.0
+  expect area_in_cells(outer).is_near(900.0 - 16.0, 1.0)
+  expect area_in_cells(island).is_near(16.0 - 100.0, 1.0)
   across = outer.map(place => place.rounded().x)
   expect (across.min(), across.max()) == (400, 700)
 }

@@ -7,8 +7,8 @@ import ../words
 import ./outline { pool_outlines }
 import ./press { Pen, knock_out, set_type }
 
-// A pool's ink spreads under its shore by half of this, which leaves a purple rim and no gap.
-const spread = 20
+// Smoothing shrinks a small pool, so each gets an outline this wide.
+const spread = 8
 const drop_width = 14
 
 pub fn draw(pen: Pen, world: World, tilt: Tilt) {

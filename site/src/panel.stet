@@ -19,6 +19,7 @@ pub view Panel() {
 }
 
 fn advice() -> Text {
+  if session.is_repainting { return "Repainting your last picture…" }
   if session.brush is some(brush)
       and words.brush_trouble(brush, session.game.sheet) is some(trouble) {
     return trouble

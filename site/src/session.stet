@@ -1,25 +1,53 @@
 // The picture that's being made, and the stroke that's under way.
+import storage
 import ./rules/brush { Brush }
 import ./rules/game { Game }
 import ./rules/grid { reach }
+import ./rules/recipe { Recipe }
 import ./rules/sheet { Mode, Sheet }
 import ./rules/stroke { Stroke, Width }
 import ./rules/vector { Vector }
 import ./stage
 
-pub var game = Game()
+pub var game = Game(:solo)
 pub var width = Width.bold
 
 // There's a brush from the press until the lift.
 pub var brush: Brush? = none
 
+pub live can_undo = @game.can_undo() and not @is_repainting
 pub live is_first_stroke = not @game.can_undo() and not @game.can_redo()
+
+live saved = storage.slot("picture", Recipe {})
+
+// Nothing can be painted or undone meanwhile, since that would save only part of the picture.
+pub var is_repainting = true
+
+// The saved strokes are made again in quick succession, which also gives Undo its steps back.
+task repaint {
+  run while @is_repainting
+
+  recipe = copy @saved.value
+  @game = Game(recipe.mode)
+  stage.rest(@game.sheet)
+  for painted in recipe.strokes {
+    await sleep(40ms)
+    next = @game.sheet.after(painted) else break
+    @game.go_on_to(next)
+    stage.rest(@game.sheet)
+  }
+
+  @is_repainting = false
+}
+
+fn save() { @saved.set(Recipe.for_sheet(@game.sheet)) }
 
 pub fn choose_width(chosen: Width) { @width = chosen }
 
 // A press well outside the ring is ignored.
 pub fn lower_brush(pointer: Vector) {
-  if @game.sheet.is_finished() or pointer.length() > F64(reach + @width.radius) { return }
+  if @is_repainting or @game.sheet.is_finished() { return }
+  if pointer.length() > F64(reach + @width.radius) { return }
   @brush = Brush(@game.sheet, @width)
   move_brush(pointer)
   stage.hurry()
@@ -41,21 +69,25 @@ fn paint(painted: Stroke) {
   before = copy @game.sheet
   next = before.after(painted) else return
   @game.go_on_to(next)
+  save()
   show_step_from(before)
 }
 
 // A new sheet is a step like any other, so Undo brings the old picture back.
 pub fn start_over(mode: Mode) {
   drop_stroke()
+  @is_repainting = false
   @game.go_on_to(Sheet(mode))
+  save()
   stage.rest(@game.sheet)
 }
 
 // In the middle of a stroke, this takes back just that stroke.
 pub fn undo() {
-  if @brush.take() is not none or not @game.can_undo() { return }
+  if @brush.take() is not none or not @can_undo { return }
   undone = @game.sheet.last_stroke()
   @game.undo()
+  save()
   if undone is some(painted) { stage.rewind(@game.sheet, painted) } else { stage.rest(@game.sheet) }
 }
 
@@ -63,6 +95,7 @@ pub fn redo() {
   if @brush is not none or not @game.can_redo() { return }
   before = copy @game.sheet
   @game.redo()
+  save()
   show_step_from(before)
 }
 

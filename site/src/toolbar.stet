@@ -16,7 +16,7 @@ pub view Widths() {
 
 pub view Actions(on.print) {
   <div class="actions">
-    <button disabled={not session.game.can_undo()} on.click={session.undo()}>
+    <button disabled={not session.can_undo} on.click={session.undo()}>
       <Icon name={icons.undo_2}/>"Undo"
     </button>
     <button disabled={not session.game.can_redo()} on.click={session.redo()}>

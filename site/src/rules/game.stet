@@ -1,11 +1,11 @@
 // The sheet that's being painted, with its earlier and later versions. A sheet has the turtle's
 // angle, all the land and the place of every drop, so bringing one back restores them all.
-import ./sheet { Sheet }
+import ./sheet { Mode, Sheet }
 
 // The last item of each list is the nearest to the present.
 pub type Game { pub readonly sheet: Sheet, past: List<Sheet> = [], future: List<Sheet> = [] }
 
-pub fn Game.new() -> Game { Game { sheet: Sheet(:solo) } }
+pub fn Game.new(mode: Mode) -> Game { Game { sheet: Sheet(mode) } }
 
 pub fn Game.can_undo(self) -> Bool { not @past.is_empty() }
 pub fn Game.can_redo(self) -> Bool { not @future.is_empty() }

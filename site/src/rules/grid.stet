@@ -1,5 +1,6 @@
 // The grid of cells that turns with the turtle. Its origin is the middle of the shell, and y points
 // to the turtle's belly.
+import json { Json }
 
 pub const cell_size = 10
 
@@ -21,6 +22,7 @@ pub const side_steps: [Int; 4] = [-side, -1, 1, side]
 pub const all_steps: [Int; 8] = [-side, -1, 1, side, -side - 1, -side + 1, side - 1, side + 1]
 
 pub data Point { x: Int, y: Int }
+pub Point is Json
 
 pub fn Point.is_within(self, distance: Int, other: Point) -> Bool {
   (across, down) = (@x - other.x, @y - other.y)

@@ -1,5 +1,6 @@
 // A sheet of paper: the strokes that have been made on it, and the picture that they came to. The
 // rules of a match are here too.
+import json { Json }
 import ./catches { Catch, drops_held }
 import ./cell_set { CellSet }
 import ./roll { Picture, Roll }
@@ -10,6 +11,7 @@ pub const strokes_each = 4
 pub const dabs_per_turn = 110
 
 pub type Mode = solo | duel
+pub Mode is Json
 
 pub data Scores { solid: Int = 0, striped: Int = 0 }
 

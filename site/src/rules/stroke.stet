@@ -1,4 +1,5 @@
 // A stroke of the brush, and the land that it leaves.
+import json { Json }
 import ./grid { Point, cell_count, reach, side }
 import ./world { Player, World }
 
@@ -8,8 +9,11 @@ pub table Width | label: Str | radius: Int {
   huge          | "Huge"     | 72
 }
 
+pub Width is Json
+
 // The brush leaves a round dab of land at each point, on the grid.
 pub data Stroke { width: Width, dabs: List<Point> }
+pub Stroke is Json
 
 pub fn paint(edit world: World, stroke: Stroke, player: Player) {
   // The brush paints nothing but land, and never takes over land that's already there.

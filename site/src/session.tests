@@ -1,0 +1,54 @@
+import test_tabs { css, wait }
+import ./helpers { catch_a_square, color_at, drag, open_page, water }
+
+with test_tabs
+
+test "a reload repaints the picture, down to the last drop, and it can still be undone" {
+  set_time_limit(3m)
+  tab = open_page()
+  catch_a_square(tab)
+  tab.reload()
+  wait(1s)
+  expect water(tab) == ["676", "99,324"] and color_at(tab, 0, -650) == :blue
+
+  tab.click("Undo")
+  tab.reload()
+  wait(1s)
+  expect water(tab) == ["0", "100,000"] and color_at(tab, 0, 800) == :purple
+}
+
+test "a press while the picture is being repainted loses none of it" {
+  set_time_limit(3m)
+  tab = open_page()
+  catch_a_square(tab)
+  tab.reload()
+  expect tab.has_text(css(".advice"), "Repainting")
+  helpers.paint(tab, [(600, -600)])
+  expect water(tab) == ["676", "99,324"] and color_at(tab, 0, -650) == :blue
+}
+
+test "a damaged save gives a bare turtle" {
+  tab = open_page()
+  far_out = `{"mode":"solo","strokes":[{"width":"fine","dabs":[{"x":9000000000000000000,"y":0}]}]}`
+  tab.store(:local, "picture", each("nonsense", far_out))
+  tab.reload()
+  wait(500ms)
+  expect tab.has_text(css(".advice"), "Paint a cup")
+}
+
+test "an open cup catches the same water, whether or not the painter waits for the roll" {
+  set_time_limit(3m)
+  caught = [6s, 250ms].map(pause => {
+    tab = open_page(frame_rate: if pause == 6s { 4 } else { 7 }, browser: "{pause}")
+    drag(tab, [(-250, -700), (-200, -400), (200, -400), (250, -700)])
+    tab.pointer_up()
+    tab.click("Huge")
+    wait(pause)
+    helpers.paint(tab, [(0, -200), (60, -920)])
+    figures = water(tab)
+    tab.close()
+    figures
+  })
+
+  expect caught[0] == caught[1] and caught[0][0] != "0"
+}

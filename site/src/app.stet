@@ -1,3 +1,5 @@
+import ./commands
+import ./demo
 import ./easel { Easel }
 import ./panel { Panel }
 import ./printing { PrintDialog }
@@ -22,8 +24,9 @@ view Page() {
       </h1>
       <p>"Your brush paints only land, and land is heavy. Any blue you want has to be caught."</p>
       <div class="starts">
-        <button on.click={session.start_over(:solo)}>"New picture"</button>
-        <button on.click={session.start_over(:duel)}>"Two-player match"</button>
+        <button class="primary" on.click={demo.show()}>"Show me"</button>
+        <button on.click={commands.run(:start(:solo))}>"New picture"</button>
+        <button on.click={commands.run(:start(:duel))}>"Two-player match"</button>
       </div>
     </header>
     <Panel/>

@@ -1,4 +1,5 @@
 // The words and figures beside the picture. They follow the stage, so they never spoil a roll.
+import ./demo
 import ./rules/catches { drops_held }
 import ./rules/sheet { dabs_per_turn }
 import ./rules/world { Player, all_water }
@@ -19,6 +20,7 @@ pub view Panel() {
 }
 
 fn advice() -> Text {
+  if demo.caption is some(caption) { return caption }
   if session.is_repainting { return "Repainting your last picture…" }
   if session.brush is some(brush)
       and words.brush_trouble(brush, session.game.sheet) is some(trouble) {

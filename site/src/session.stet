@@ -45,10 +45,10 @@ fn save() { @saved.set(Recipe.for_sheet(@game.sheet)) }
 pub fn choose_width(chosen: Width) { @width = chosen }
 
 // A press well outside the ring is ignored.
-pub fn lower_brush(pointer: Vector) {
+pub fn lower_brush(pointer: Vector, chosen: Width) {
   if @is_repainting or @game.sheet.is_finished() { return }
-  if pointer.length() > F64(reach + @width.radius) { return }
-  @brush = Brush(@game.sheet, @width)
+  if pointer.length() > F64(reach + chosen.radius) { return }
+  @brush = Brush(@game.sheet, chosen)
   move_brush(pointer)
   stage.hurry()
 }

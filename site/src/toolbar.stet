@@ -1,12 +1,13 @@
 // The buttons under the picture.
 import icons { Icon }
+import ./commands
 import ./rules/stroke { Width }
 import ./session
 
 pub view Widths() {
   <div class="widths" role="group" aria-label="Brush width">
     for width in Width.all {
-      <button aria-pressed={session.width == width} on.click={session.choose_width(width)}>
+      <button aria-pressed={session.width == width} on.click={commands.run(:choose(width))}>
         <span class="dab" style.width="{width.radius * 4 / 9}px"></span>
         {width.label}
       </button>
@@ -16,10 +17,10 @@ pub view Widths() {
 
 pub view Actions(on.print) {
   <div class="actions">
-    <button disabled={not session.can_undo} on.click={session.undo()}>
+    <button disabled={not session.can_undo} on.click={commands.run(:undo)}>
       <Icon name={icons.undo_2}/>"Undo"
     </button>
-    <button disabled={not session.game.can_redo()} on.click={session.redo()}>
+    <button disabled={not session.game.can_redo()} on.click={commands.run(:redo)}>
       <Icon name={icons.redo_2}/>"Redo"
     </button>
     <button on.click={on.print()}><Icon name={icons.stamp}/>"Print"</button>

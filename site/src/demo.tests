@@ -1,0 +1,26 @@
+import test_tabs { becomes_true, css, wait }
+import ./helpers { color_at, open_page, point_at }
+
+with test_tabs
+
+test "the cat ends up with blue eyes, even if the mouse wanders over it" {
+  set_time_limit(5m)
+  tab = open_page()
+  helpers.paint(tab, [(0, 600)])
+  tab.click("Show me")
+  wait(500ms)
+  point_at(tab, 900, 0)
+  expect becomes_true(40s, () => tab.has_text(css(".advice"), "caught some blue"))
+  expect [-175, 0, 175].map(x => color_at(tab, x, -610)) == [:blue, :paper, :blue]
+}
+
+test "painting takes the brush back, and drops the half-made stroke" {
+  set_time_limit(3m)
+  tab = open_page()
+  tab.click("Show me")
+  wait(1s)
+  expect color_at(tab, 454, -520) == :pink
+  helpers.paint(tab, [(0, 600)])
+  expect (color_at(tab, 454, -520), color_at(tab, 0, 600)) == (:paper, :purple)
+  expect tab.has_text(css(".advice"), "something huge in the sky")
+}

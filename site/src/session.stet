@@ -1,5 +1,6 @@
 // The picture that's being made, and the stroke that's under way.
 import storage
+import ./noises
 import ./rules/brush { Brush }
 import ./rules/game { Game }
 import ./rules/grid { reach }
@@ -102,6 +103,7 @@ pub fn redo() {
 fn show_step_from(before: Sheet) {
   if @game.sheet.last_stroke() is some(painted) {
     stage.play(before, painted, @game.sheet)
+    noises.play(stage.shown.swing)
   } else {
     stage.rest(@game.sheet)
   }

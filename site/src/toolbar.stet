@@ -1,6 +1,7 @@
 // The buttons under the picture.
 import icons { Icon }
 import ./commands
+import ./noises
 import ./rules/stroke { Width }
 import ./session
 
@@ -24,5 +25,8 @@ pub view Actions(on.print) {
       <Icon name={icons.redo_2}/>"Redo"
     </button>
     <button on.click={on.print()}><Icon name={icons.stamp}/>"Print"</button>
+    <button aria-pressed={not noises.is_on} on.click={noises.toggle()}>
+      <Icon name={icons.volume_x}/>"Mute"
+    </button>
   </div>
 }

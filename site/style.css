@@ -42,6 +42,9 @@ dialog {
 
 dialog::backdrop { background: rgb(40 24 110 / 0.6); }
 dialog footer { display: flex; justify-content: end; gap: 0.6rem; }
+dialog.help { width: 40rem; }
+.help ul { margin: 0.4rem 0 1rem; padding-left: 1.2rem; line-height: 1.35; }
+.help li::marker { color: var(--pink); }
 dialog.print { width: fit-content; background: white; }
 
 #print {
@@ -62,7 +65,7 @@ main {
     "header header" auto
     "panel panel" auto
     "easel easel" minmax(20rem, 1fr)
-    "widths actions" auto / 3fr 4fr;
+    "widths actions" auto / 3fr 5fr;
   min-height: 100dvh;
 }
 
@@ -131,7 +134,7 @@ h1 { margin: 0; font-size: 1.6rem; line-height: 1; }
 /* On a wide screen, the picture fills the window, and the rest sits in its four corners. */
 
 @media (min-aspect-ratio: 3 / 2) {
-  main { grid-template: "header . panel" 1fr "widths . actions" auto / 1fr 88dvh 1fr; height: 100dvh; }
+  main { grid-template: "header . panel" 1fr "widths . actions" auto / minmax(0, 1fr) 88dvh minmax(0, 1fr); height: 100dvh; }
   #easel { grid-area: 1 / 1 / -1 / -1; }
 
   main > header, .panel, .widths, .actions {
@@ -142,6 +145,7 @@ h1 { margin: 0; font-size: 1.6rem; line-height: 1; }
   }
 
   button { pointer-events: auto; }
+  :is(.widths, .actions) button { flex: none; width: clamp(2.6rem, 4.6vw, 3.75rem); }
   main > header, .panel { align-self: start; max-width: 22rem; gap: 2dvh; }
   .panel { justify-self: end; width: 100%; }
   .advice { height: auto; min-height: 3lh; }

@@ -1,6 +1,8 @@
+import widgets/shortcuts
 import ./commands
 import ./demo
 import ./easel { Easel }
+import ./help { HelpDialog }
 import ./panel { Panel }
 import ./printing { PrintDialog }
 import ./session
@@ -17,24 +19,35 @@ task print_finished_match {
 }
 
 view Page() {
-  <main class="light">
-    <header>
-      <h1>
-        <span class="heavy">"Heavy Ink,"</span>" "<span class="sleeping">"Sleeping Turtle"</span>
-      </h1>
-      <p>"Your brush paints only land, and land is heavy. Any blue you want has to be caught."</p>
-      <div class="starts">
-        <button class="primary" on.click={demo.show()}>"Show me"</button>
-        <button on.click={commands.run(:start(:solo))}>"New picture"</button>
-        <button on.click={commands.run(:start(:duel))}>"Two-player match"</button>
-      </div>
-    </header>
+  var listener = shortcuts.Listener()
+  var is_helping = false
+
+  <main
+    class="light"
+    on.keydown={if @listener.press(event, commands.keys) is some(command) { commands.run(command) }}
+  >
+    <Masthead/>
     <Panel/>
     <Easel/>
     <Widths/>
-    <Actions on.print={@is_printing = true}/>
+    <Actions on.print={@is_printing = true} on.help={@is_helping = true}/>
+    if @is_helping { <HelpDialog on.close={@is_helping = false}/> }
     if @is_printing {
       <PrintDialog sheet={session.game.sheet} on.close={@is_printing = false}/>
     }
   </main>
+}
+
+view Masthead() {
+  <header>
+    <h1>
+      <span class="heavy">"Heavy Ink,"</span>" "<span class="sleeping">"Sleeping Turtle"</span>
+    </h1>
+    <p>"Your brush paints only land, and land is heavy. Any blue you want has to be caught."</p>
+    <div class="starts">
+      <button class="primary" on.click={demo.show()}>"Show me"</button>
+      <button on.click={commands.run(:start(:solo))}>"New picture"</button>
+      <button on.click={commands.run(:start(:duel))}>"Two-player match"</button>
+    </div>
+  </header>
 }

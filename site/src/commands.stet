@@ -1,10 +1,19 @@
-// What the buttons do to the picture.
+// What the buttons and keys do to the picture.
+import widgets/shortcuts
 import ./demo
 import ./rules/sheet { Mode }
 import ./rules/stroke { Width }
 import ./session
 
 pub type Command = undo | redo | start(Mode) | choose(Width)
+
+pub const keys: List<shortcuts.Command<Command>> = [
+  shortcuts.Command { id: :undo, label: "Undo", keys: "mod+z" },
+  shortcuts.Command { id: :redo, label: "Redo", keys: "mod+shift+z" },
+  shortcuts.Command { id: :choose(:fine), label: "Fine line", keys: "1" },
+  shortcuts.Command { id: :choose(:bold), label: "Bold line", keys: "2" },
+  shortcuts.Command { id: :choose(:huge), label: "Huge line", keys: "3" },
+]
 
 // Any command takes the brush back from the demonstration.
 pub fn run(command: Command) {

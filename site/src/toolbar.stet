@@ -16,7 +16,7 @@ pub view Widths() {
   </div>
 }
 
-pub view Actions(on.print) {
+pub view Actions(on.print, on.help) {
   <div class="actions">
     <button disabled={not session.can_undo} on.click={commands.run(:undo)}>
       <Icon name={icons.undo_2}/>"Undo"
@@ -28,5 +28,6 @@ pub view Actions(on.print) {
     <button aria-pressed={not noises.is_on} on.click={noises.toggle()}>
       <Icon name={icons.volume_x}/>"Mute"
     </button>
+    <button on.click={on.help()}><Icon name={icons.life_buoy}/>"Help"</button>
   </div>
 }

@@ -1,0 +1,41 @@
+import test_tabs { css, wait }
+import ./helpers { color_at, drag, open_page, paint }
+
+with test_tabs
+
+test "Undo in the middle of a stroke takes back only that stroke" {
+  set_time_limit(3m)
+  tab = open_page()
+  paint(tab, [(0, 600)])
+  drag(tab, helpers.tower)
+  tab.press("ctrl+z")
+  helpers.point_at(tab, 500, -500)
+  tab.pointer_up()
+  wait(2s)
+  expect (color_at(tab, 0, -600), color_at(tab, 0, 600)) == (:paper, :purple)
+
+  tab.press("ctrl+z")
+  tab.press("ctrl+z")
+  wait(1s)
+  expect color_at(tab, 0, 600) == :blue
+  tab.press("ctrl+shift+z")
+  wait(2s)
+  expect color_at(tab, 0, 600) == :purple
+}
+
+test "the number keys choose a width" {
+  tab = open_page()
+  tab.press("3")
+  expect tab.texts(css(".widths [aria-pressed=true]")) == ["Huge"]
+  drag(tab, [(600, -600)])
+  wait(250ms)
+  expect (color_at(tab, 600, -655), color_at(tab, 600, -690)) == (:pink, :paper)
+}
+
+test "the help opens and closes" {
+  tab = open_page()
+  tab.click("Help")
+  expect tab.is_visible("Catching blue")
+  tab.press("escape")
+  expect not tab.is_visible("Catching blue")
+}

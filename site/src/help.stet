@@ -1,0 +1,32 @@
+import widgets/dialog
+import widgets/shortcuts
+import ./commands
+import ./rules/sheet { strokes_each }
+
+pub view HelpDialog(on.close) {
+  <dialog.Dialog class="help" aria-label="How to play" on.close={on.close()}>
+    <h2 tabindex="-1" autofocus>"Catching blue"</h2>
+    <ul>
+      <li>"Paint anywhere inside the dotted ring, even under water."</li>
+      <li>
+        "When you lift the brush, the turtle rolls until the land’s weight hangs lowest. " "The little weight on the ring shows which side that will be."
+      </li>
+      <li>
+        "Whatever goes under gets wet. Cups and hooks scoop water as they rise, " "and a closed loop comes up full."
+      </li>
+      <li>"To raise something, paint more land opposite it. Land pulls harder further out."</li>
+    </ul>
+    <h2>"A match"</h2>
+    <ul>
+      <li>"Solid and Stripy take turns, with {strokes_each} strokes each, of limited length."</li>
+      <li>"After every roll, you both score a point for each drop that you hold above the sea."</li>
+      <li>
+        "A pool is yours if you painted more of its shore. Water that’s sealed in scores nothing."
+      </li>
+      <li>"You can’t paint on your rival’s land or water, so tip it out instead."</li>
+    </ul>
+    <h2>"Keys"</h2>
+    <shortcuts.Sheet commands={commands.keys}/>
+    <footer><button on.click={on.close()}>"Close"</button></footer>
+  </dialog.Dialog>
+}

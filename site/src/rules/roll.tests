@@ -24,6 +24,20 @@ test "a cup that's swung up out of the sea keeps some water, until it's tipped o
   expect (tipped.angle, pooled(tipped.world), tipped.world.sea) == (1800, 0, 100_000)
 }
 
+test "a big tank with a pinhole drains completely, so a leak can't pass for a cup" {
+  (gap, lean) = (each(21, 30), each(0, 60))
+  tank =
+    lines([(5 - gap, -300), (-700, -600), (-400, -880), (400, -880), (700, -600), (5 + gap, -300)])
+  keel = lines([(lean - 400, 800), (lean + 400, 800), (lean, 400), (lean - 400, 800)], width: :huge)
+  raised = picture_of([tank, keel])
+  expect angle.turn_between(raised.angle, 0).abs() < 150
+  tilt = angle.Tilt(angle.radians(raised.angle))
+  expect pools.find_all(raised.world)
+      .filter(pool => tilt.view_of_cell(pool[0]).y < 0.0)
+      .map(pool => pool.size)
+    == []
+}
+
 test "a tiny pocket under the sea stays wet" {
   world = picture_of([lines([(0, 0), (-376, 0), (0, 152)])]).world
   expect 0 < pooled(world) < smallest_pool

@@ -131,6 +131,11 @@ h1 { margin: 0; font-size: 1.6rem; line-height: 1; }
 .actions svg { width: 1.35rem; height: 1.35rem; }
 .dab { aspect-ratio: 1; border-radius: 50%; background: var(--pink); }
 
+@media (min-width: 46rem) {
+  main { grid-template: "header panel" auto "easel easel" minmax(20rem, 1fr) "widths actions" auto / 1fr 1fr; }
+  main > header { align-content: start; }
+}
+
 /* On a wide screen, the picture fills the window, and the rest sits in its four corners. */
 
 @media (min-aspect-ratio: 3 / 2) {

@@ -98,3 +98,32 @@ test "a weight on the ring shows which side will go under" {
   wait(500ms)
   expect (color_at(tab, -595, -785), color_at(tab, 595, -785)) == (:purple, :paper)
 }
+
+test "on a phone, everything fits, and the picture stays put as the words change" {
+  tab = open_page()
+  tab.resize(360, 640)
+  wait(250ms)
+  easel = tab.bounding_box(css("#easel"))
+  tab.click("Two-player match")
+  drag(tab, [(-700, -400), (800, -400)])
+  expect tab.bounding_box(css("#easel")) == easel and easel.height >= 320.0
+  expect not tab.overflows_horizontally(css("html"))
+  for button in tab.bounding_boxes(css("button")) { expect button.y + button.height <= 640.0 }
+}
+
+test "a press on the shell or outside the ring does nothing" {
+  tab = open_page()
+  for place in [(0, -100), (-1500, 200)] {
+    drag(tab, [place])
+    tab.pointer_up()
+  }
+
+  expect tab.is_disabled("Undo")
+}
+
+test "clicking about at random breaks nothing" {
+  set_time_limit(5m)
+  tab = open_page(frame_rate: 1)
+  tab.run_random_steps(30)
+  expect tab.count(css("#easel")) == 1
+}

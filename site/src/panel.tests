@@ -60,3 +60,19 @@ test "the ink runs out, and the rival's land stops the brush" {
   drag(tab, [(0, 300), (0, 600)])
   expect says(tab) == "You can’t paint on Solid’s land or water."
 }
+
+test "the second player's land is striped, and Undo gives a turn back" {
+  set_time_limit(3m)
+  tab = start_match()
+  tab.click("Huge")
+  paint(tab, [(0, 600)])
+  drag(tab, helpers.tower)
+  wait(250ms)
+  along_the_line = List.filled_by(12, step => color_at(tab, 0, -500 - 8 * step))
+  expect along_the_line.has(:pink) and along_the_line.has(:paper)
+
+  tab.pointer_up()
+  tab.click("Undo")
+  wait(1s)
+  expect says(tab).starts_with("Stripy, stroke 1 of 4.")
+}

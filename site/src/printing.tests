@@ -23,4 +23,9 @@ test "a print shows the picture, and is kept as a PNG" {
   })
 
   expect colors == [:blue, :pink, :paper]
+
+  // The frame is on both plates, so its left side shows the slip as a pink edge and a blue one.
+  outer = tab.color_at(css("#print"), 101.0 * scale, 400.0 * scale)
+  inner = tab.color_at(css("#print"), 109.0 * scale, 400.0 * scale)
+  expect outer.r > outer.g + 50 and inner.g > inner.r + 30
 }

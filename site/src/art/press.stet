@@ -15,7 +15,7 @@ pub table Ink | color: Str | grain_seed: u64 {
   blue        | "#3f97f2"  | 2
 }
 
-type Plate { ink: Ink, pen: Pen, grain: CanvasPattern }
+type Plate { pen: Pen, grain: CanvasPattern }
 
 pub type Press { pink: Plate, blue: Plate, fibers: CanvasPattern }
 
@@ -81,7 +81,7 @@ pub fn trace_circle(pen: Pen, x: F64, y: F64, radius: F64) {
 pub fn set_type(pen: Pen, size: F64) { pen.font = "italic 700 {size.round()}px Georgia, serif" }
 
 fn Plate.new(ink: Ink) -> Plate {
-  Plate { ink, pen: new_pen(1), grain: speckles(ink.grain_seed, strength: 0.75) }
+  Plate { pen: new_pen(1), grain: speckles(ink.grain_seed, strength: 0.75) }
 }
 
 fn Plate.roughen(self, layout: Layout) {

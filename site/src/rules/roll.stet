@@ -2,6 +2,7 @@
 // There's no clock and no chance here, so the same stroke on the same picture gives the same roll.
 import ./angle { Angle }
 import ./balance { hangs_lowest, water_weighs_nothing, weight_of }
+import ./grid { cell_count }
 import ./pools
 import ./sea { Waterline }
 import ./spray
@@ -27,6 +28,11 @@ pub fn Picture.new() -> Picture {
 pub fn Picture.after(self, painted: Stroke, player: Player) -> Picture {
   claim hangs_lowest(result.world, result.angle)
   claim result.world.spray.is_empty()
+
+  // Nobody ever loses land that they've painted.
+  claim every index in 0..cell_count {
+    if @world.cells[index].is_solid() { result.world.cells[index] == @world.cells[index] }
+  }
 
   var roll = Roll(self, painted, player)
   spec start = roll
@@ -57,7 +63,7 @@ pub fn Roll.at_rest(picture: Picture) -> Roll {
   }
 }
 
-pub fn Roll.advance(edit self) {
+pub fn Roll.advance(edit self) uses nothing {
   // Water never wears land away, or gets inside it.
   claim has_same_land(@world, old @world)
   claim @swing == old @swing

@@ -1,4 +1,3 @@
-import ./grid
 import ./shapes { box, cup, lines, pooled }
 
 fn picture_of(strokes: [Stroke]) -> Picture {

@@ -77,8 +77,9 @@ fn Sheet.is_fair(self, painted: Stroke) -> Bool {
     and not painted.dabs.any(dab => off_limits.has_any(cells_under(dab, painted.width.radius)))
 }
 
-// This is none if the stroke adds no land, or breaks a rule of the match.
-pub fn Sheet.after(self, painted: Stroke) -> Sheet? {
+// This is none if the stroke adds no land, or breaks a rule of the match. With no clock, chance or
+// device to ask, the same stroke always causes the same roll.
+pub fn Sheet.after(self, painted: Stroke) -> Sheet? uses nothing {
   claim if result is some(next) {
     next.mode == @mode
       and next.strokes.size == @strokes.size + 1

@@ -20,6 +20,15 @@ test "a tower stands while the brush is down, and then hangs under the turtle" {
   expect (color_at(tab, -500, -500), color_at(tab, 0, 800)) == (:paper, :purple)
 }
 
+test "wet ink shows under the pointer when the turtle lies on its side" {
+  set_time_limit(3m)
+  tab = open_page()
+  paint(tab, [(800, 0)])
+  drag(tab, [(-500, -500), (-700, -500)])
+  wait(250ms)
+  expect color_at(tab, -550, -500) == :pink
+}
+
 test "a second finger doesn't paint, and an interrupted touch leaves nothing" {
   tab = open_page()
   (first, second) = (pixel_of(tab, 0, -600), pixel_of(tab, -600, -600))

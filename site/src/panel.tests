@@ -20,6 +20,7 @@ test "a whole match, in which a cup scores twice and is then tipped out" {
   expect says(tab) == "Solid, stroke 1 of 4. Paint an open cup or a hook."
   paint(tab, cup)
   expect says(tab) == "Stripy, stroke 1 of 4. Paint an open cup or a hook."
+  expect tab.texts(css(".has-turn dt")) == ["Stripy"]
   tab.click("Huge")
   paint(tab, helpers.tower)
 

@@ -21,6 +21,15 @@ pub const belly_depth = 110
 pub const side_steps: [Int; 4] = [-side, -1, 1, side]
 pub const all_steps: [Int; 8] = [-side, -1, 1, side, -side - 1, -side + 1, side - 1, side + 1]
 
+pub fn are_beside(a: Int, b: Int) -> Bool {
+  b == a - side or b == a - 1 or b == a + 1 or b == a + side
+}
+
+// Whether a cell is on the grid, and not in its outermost rows or columns.
+pub fn is_inner(index: Int) -> Bool {
+  side <= index < cell_count - side and 0 < index % side < side - 1
+}
+
 pub data Point { x: Int, y: Int }
 pub Point is Json
 

@@ -79,12 +79,13 @@ fn flow_pool(edit world: World, pool: [Int], tilt: Tilt) -> Bool {
   moved > 0
 }
 
-// The free cells beside a pool, lowest first.
+// The free cells that a pool can flow into, lowest first.
 fn outlets(world: World, pool: [Int], tilt: Tilt) -> List<Int> {
   var found = List<Int>()
   for index in pool {
     for step in grid.all_steps {
-      if world.at(index + step) is :air | :sea { found.push(index + step) }
+      next = index + step
+      if world.at(next) is :air | :sea and world.has_way(index, next) { found.push(next) }
     }
   }
 

@@ -15,6 +15,15 @@ test "a loop is dunked by its own weight, and a counterweight brings it up full"
   expect (raised.angle, pooled(raised.world), raised.world.sea) == (0, 256, 100_000 - 256)
 }
 
+test "a loop whose ends touch only at a corner keeps its water" {
+  var picture = picture_of([shapes.pinched_loop(), lines([(0, 300), (0, 920)], width: :huge)])
+  expect pooled(picture.world) == 1248
+  for x in [-110, 110] {
+    picture = picture.after(lines([(x, 600)]), :solid)
+    expect pooled(picture.world) == 1248
+  }
+}
+
 test "a cup that's swung up out of the sea keeps some water, until it's tipped over" {
   raised = picture_of([cup(0, -500), counterweight(0)])
   expect 288 / 4 < pooled(raised.world) <= 288 + 2

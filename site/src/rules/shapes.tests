@@ -32,6 +32,13 @@ pub fn box(x: Int, y: Int) -> Stroke {
   lines([(left, top), (right, top), (right, bottom), (left, bottom), (left, top)])
 }
 
+// A loop whose ends touch only at the corner of a cell, the one at (20, -410). It has 1,248 cells
+// inside.
+pub fn pinched_loop() -> Stroke {
+  around = lines([(0, -400), (-200, -400), (-200, -800), (200, -800), (200, -431)])
+  Stroke { width: :fine, dabs: around.dabs + lines([(202, -431), (32, -431)]).dabs }
+}
+
 // The turtle hasn't rolled, and there's no water on the grid.
 pub fn dry_world(strokes: [Stroke]) -> World {
   var world = World()

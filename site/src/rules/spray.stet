@@ -32,9 +32,8 @@ fn fate_of(drop: Drop, world: World, waterline: Waterline, turn: Tilt) -> Fate {
   var place = drop.place
   for step in 1..=steps {
     next = drop.place + flight * (F64(step) / F64(steps))
-    if world.at(next.cell_index()) is not (:air | :sea) {
-      return landing_near(place.cell_index(), world)
-    }
+    (from, to) = (place.cell_index(), next.cell_index())
+    if world.at(to) is :pool or not world.has_way(from, to) { return landing_near(from, world) }
 
     if waterline.covers(next) { return :sinks }
     place = next

@@ -34,3 +34,21 @@ test "a drop is left behind when the land turns" {
   :flies(moved) = fate_of(drop, World(), waterline, waterline.tilt) else panic("it should fly")
   expect waterline.tilt.to_view(moved.place).rounded() == grid.Point { x: 0, y: -899 }
 }
+
+test "a drop can't slip between two cells of land that touch at a corner" {
+  var world = World()
+  drop = Drop { place: Vector { x: 606.0, y: -504.0 }, velocity: Vector { x: 6.0, y: 5.1 } }
+  waterline = Waterline(Swing { from: 0, to: 0 }, 0)
+  corner = each([(615, -505), (605, -495)], [(605, -495), (615, -505)])
+  world.fill(index_of(corner[0].0, corner[0].1), :land(:solid))
+  expect fate_of(drop, world, waterline, waterline.tilt) is :flies(_)
+  world.fill(index_of(corner[1].0, corner[1].1), :land(:solid))
+  expect fate_of(drop, world, waterline, waterline.tilt) == :lands(index_of(605, -505))
+}
+
+test "the grid's edge doesn't stop a drop that's leaving or coming back" {
+  (x, speed) = each((1015.0, 20.0), (1035.0, -20.0))
+  drop = Drop { place: Vector { x, y: -500.0 }, velocity: Vector { x: speed } }
+  waterline = Waterline(Swing { from: 0, to: 0 }, 0)
+  expect fate_of(drop, World(), waterline, waterline.tilt) is :flies(_)
+}

@@ -51,6 +51,15 @@ pub fn World.at(self, index: Int) -> Cell {
   if 0 <= index < cell_count { @cells[index] } else { :sea }
 }
 
+// Whether water can get from a cell to one that touches it. It only crosses the sides of cells, so
+// two cells of land that meet at a corner are a wall.
+pub fn World.has_way(self, from: Int, to: Int) -> Bool {
+  if @at(from).is_solid() or @at(to).is_solid() { return false }
+  if from == to or grid.are_beside(from, to) { return true }
+  if not grid.is_inner(from) and not grid.is_inner(to) { return true }
+  grid.side_steps.any(step => not @at(from + step).is_solid() and grid.are_beside(from + step, to))
+}
+
 pub spec fn has_same_land(a: World, b: World) -> Bool {
   every index in 0..cell_count {
     if a.cells[index].is_solid() or b.cells[index].is_solid() { a.cells[index] == b.cells[index] }

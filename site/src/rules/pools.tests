@@ -1,12 +1,5 @@
 import ./angle { radians }
-import ./shapes { box, cup, dry_world, index_of, pooled }
-
-// Fills a rectangle of cells, whose corners are given in the grid's units.
-fn pour_in(edit world: World, left: Int, top: Int, right: Int, bottom: Int) {
-  for y in top..bottom by 10 {
-    for x in left..right by 10 { world.fill(index_of(x, y), :pool) }
-  }
-}
+import ./shapes { box, cup, dry_world, pooled, pour_in }
 
 fn let_settle(edit world: World, angle: Int) {
   for _ in 0..1000 {

@@ -2,6 +2,7 @@
 // There's no clock and no chance here, so the same stroke on the same picture gives the same roll.
 import ./angle { Angle }
 import ./balance { hangs_lowest, water_weighs_nothing, weight_of }
+import ./cell_set { CellSet }
 import ./grid { cell_count }
 import ./pools
 import ./sea { Waterline }
@@ -52,7 +53,11 @@ pub fn Roll.new(before: Picture, painted: Stroke, player: Player) -> Roll {
   var world = copy before.world
   stroke.paint(edit world, painted, player)
   to = balance.resting_angle(weight_of(world.cells), before.angle)
-  Roll { world, swing: Swing { from: before.angle, to } }
+  swing = Swing { from: before.angle, to }
+
+  // Sea that the stroke has shut in is caught water from the start.
+  sea.wash(edit world, Waterline(swing, 0))
+  Roll { world, swing }
 }
 
 pub fn Roll.at_rest(picture: Picture) -> Roll {
@@ -91,13 +96,22 @@ fn needs_wash(ticks_at_rest: Int, speed: F64) -> Bool {
   ticks_at_rest <= 0 and (speed.abs() > 0.01 or ticks_at_rest % 4 == 0)
 }
 
+// Sends the last stray drops back to the sea, unless a closed loop holds them.
 fn dry_off(edit world: World) {
   claim has_same_land(world, old world)
   claim world.spray.is_empty()
 
-  while not world.spray.is_empty() { world.move_drop(0, :sinks) }
+  outdoors = CellSet.free_in(world).joined_to_the_edge()
+  while world.spray.first() is some(drop) {
+    index = drop.place.cell_index()
+    world.move_drop(
+      0,
+      if outdoors.has(index) or index < 0 { :sinks } else { spray.landing_near(index, world) },
+    )
+  }
+
   for pool in pools.find_all(world) {
-    if pool.size >= smallest_pool { continue }
+    if pool.size >= smallest_pool or not outdoors.has(pool[0]) { continue }
     for index in pool { world.fill(index, :air) }
   }
 }

@@ -1,4 +1,4 @@
-import ./shapes { box, cup, lines, pooled }
+import ./shapes { box, cup, lines, pooled, pooled_in }
 
 fn picture_of(strokes: [Stroke]) -> Picture {
   var picture = Picture()
@@ -51,6 +51,36 @@ test "a tiny pocket under the sea stays wet" {
   expect 0 < pooled(world) < smallest_pool
 }
 
+// The last tick of a roll that has run out of time.
+fn cut_off(take world: World) -> World {
+  swing = Swing { from: 0, to: 0 }
+  var roll = Roll { world, swing, tick: swing.last_tick() + max_draining_ticks }
+  roll.advance()
+  expect roll.is_over
+  roll.world
+}
+
+test "five drops run off from a cup, and six stay" {
+  (drops, kept) = each((5, 0), (6, 6))
+  var world = shapes.dry_world([cup(0, -500)])
+  shapes.pour_in(edit world, 0, -530, 10 * drops, -520)
+  expect pooled(cut_off(world)) == kept
+}
+
+test "a closed loop keeps even a bead, and a drop that's in the air when the roll is cut off" {
+  var world = shapes.dry_world([box(0, -600)])
+  shapes.pour_in(edit world, 0, -530, 30, -520)
+  shapes.drip(edit world, 5, -655)
+  shapes.drip(edit world, 505, -655)
+  after = cut_off(world)
+  expect (pooled_in(after, shapes.closed_loops(after)[0]), after.sea) == (4, 100_000 - 4)
+}
+
+test "a loop that's drawn across the surface shuts in its part of the sea at once" {
+  world = Roll(Picture(), box(600, 0), :solid).world
+  expect pooled(world) == 16 * 8
+}
+
 // Up to three zigzags, each with four corners anywhere on the grid.
 type Scribbles = List<([(i8, i8); 4], stroke.Width)> where it.size <= 3
 
@@ -76,4 +106,38 @@ test "after any strokes, the water lies still, and no pool has a way down" (scri
       }
     }
   }
+}
+
+// Follows each roll a tick at a time, and counts the drops in each loop's pools and in its air.
+fn expect_loops_to_keep_their_water(strokes: [Stroke]) {
+  var picture = Picture()
+  for painted in strokes {
+    var roll = Roll(picture, painted, :solid)
+    loops = shapes.closed_loops(roll.world)
+    var held = loops.map(inside => pooled_in(picture.world, inside))
+    while not roll.is_over {
+      roll.advance()
+      for number, inside in loops {
+        flying = roll.world.spray.count(drop => inside.has(drop.place.cell_index()))
+        drops = min(pooled_in(roll.world, inside) + flying, inside.size)
+        expect drops >= held[number]
+        held[number] = drops
+      }
+    }
+
+    expect roll.tick < roll.swing.last_tick() + max_draining_ticks
+    picture = Picture { angle: roll.swing.to, world: roll.world }
+  }
+}
+
+test "no closed loop ever loses a drop, and no roll has to be cut off" (scribbles: Scribbles) {
+  set_time_limit(5m)
+  expect_loops_to_keep_their_water(strokes_of(scribbles))
+}
+
+test "a scribbled loop that's partly full doesn't lose the beads on its walls" {
+  expect_loops_to_keep_their_water([
+    lines([(44, 210), (-272, 301), (182, 446), (-199, 91)]),
+    lines([(757, 235), (135, 303), (531, 529), (638, 702)], width: :bold),
+  ])
 }

@@ -3,7 +3,7 @@ import ./grid { Point }
 import ./sheet { Mode, Sheet }
 import ./stroke { Stroke, Width }
 import ./vector { Vector }
-import ./world { World }
+import ./world { Drop, World }
 
 // A stroke of straight lines from corner to corner.
 pub fn lines(corners: [(Int, Int)], width: Width = :fine) -> Stroke {
@@ -47,6 +47,44 @@ pub fn dry_world(strokes: [Stroke]) -> World {
 }
 
 pub fn pooled(world: World) -> Int { world.cells.count(cell => cell is :pool) }
+
+// The cells inside each closed loop, found a cell at a time and with none of the rules' code.
+pub fn closed_loops(world: World) -> List<List<Int>> {
+  var is_done = world.cells.map(cell => cell is :shell | :land(_)), rooms = List<List<Int>>()
+  for start in 0..is_done.size {
+    if is_done[start] { continue }
+    var room = List<Int>(), waiting: List<(Int, Int)> = [(start / 206, start % 206)]
+    while waiting.pop() is some((row, column)) {
+      index = row * 206 + column
+      if not (0 <= row < 206 and 0 <= column < 206) or is_done[index] { continue }
+      is_done[index] = true
+      room.push(index)
+      waiting.extend([(row - 1, column), (row + 1, column), (row, column - 1), (row, column + 1)])
+    }
+
+    // The first cell is in a corner of the grid, so its room is the outdoors.
+    if start > 0 { rooms.push(room) }
+  }
+
+  rooms
+}
+
+pub fn pooled_in(world: World, cells: [Int]) -> Int {
+  cells.count(index => world.at(index) is :pool)
+}
+
+// Fills a rectangle of cells, whose corners are given in the grid's units.
+pub fn pour_in(edit world: World, left: Int, top: Int, right: Int, bottom: Int) {
+  for y in top..bottom by 10 {
+    for x in left..right by 10 { world.fill(index_of(x, y), :pool) }
+  }
+}
+
+// Takes a drop from the sea, and lets it go in the air.
+pub fn drip(edit world: World, x: Int, y: Int) {
+  world.fill(index_of(x, y), :pool)
+  world.spill(index_of(x, y), Drop { place: Vector.to(Point { x, y }), velocity: Vector {} })
+}
 
 pub fn index_of(x: Int, y: Int) -> Int {
   grid.index_at(Point { x, y }) else panic("the point is off the grid")

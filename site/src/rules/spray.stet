@@ -10,9 +10,6 @@ import ./world { Drop, Fate, World, has_same_land }
 const gravity = 0.9
 const top_speed = 26.0
 
-// How many cells of a pool a drop searches for a free place.
-const search_limit = 400
-
 pub fn fall(edit world: World, waterline: Waterline) {
   claim has_same_land(world, old world)
   claim world.sea >= old world.sea
@@ -35,7 +32,8 @@ fn fate_of(drop: Drop, world: World, waterline: Waterline, turn: Tilt) -> Fate {
     (from, to) = (place.cell_index(), next.cell_index())
     if world.at(to) is :pool or not world.has_way(from, to) { return landing_near(from, world) }
 
-    if waterline.covers(next) { return :sinks }
+    // A hollow can reach below the sea's level, and what falls into it still belongs to it.
+    if world.at(to) is :sea and waterline.covers(next) { return :sinks }
     place = next
   }
 
@@ -43,11 +41,11 @@ fn fate_of(drop: Drop, world: World, waterline: Waterline, turn: Tilt) -> Fate {
 }
 
 // Other drops may have got there first, so this looks through them for the nearest free cell. If
-// there's no room at all, the drop runs off to the sea.
-fn landing_near(start: Int, world: World) -> Fate {
+// there's none, the sea has filled a closed loop while the drop was in the air, and gets one back.
+pub fn landing_near(start: Int, world: World) -> Fate {
   var waiting = Deque<Int>(), seen = Set.of([start])
   waiting.push_back(start)
-  while seen.size < search_limit and waiting.pop_front() is some(index) {
+  while waiting.pop_front() is some(index) {
     match world.at(index) {
       :air => return :lands(index)
       :sea => return :sinks

@@ -1,19 +1,16 @@
-import ./shapes { cup, dry_world, index_of, pooled }
+import ./shapes { box, cup, drip, dry_world, index_of, pooled, pour_in }
 import ./swing { Swing }
+
+fn let_fall(edit world: World) {
+  for _ in 0..60 { fall(edit world, Waterline(Swing { from: 0, to: 0 }, 0)) }
+}
 
 // Lets three drops go from the same place, high above a cup or beside it.
 fn after_dripping(x: Int) -> World {
   var world = dry_world([cup(600, -100)])
-  for _ in 0..3 {
-    world.fill(index_of(x, -705), :pool)
-    world.spill(index_of(x, -705), Drop {
-      place: Vector { x: F64(x), y: -705.0 },
-      velocity: Vector {},
-    })
-  }
-
-  for _ in 0..60 { fall(edit world, Waterline(Swing { from: 0, to: 0 }, 0)) }
-
+  sea.wash(edit world, Waterline(Swing { from: 0, to: 0 }, 0))
+  for _ in 0..3 { drip(edit world, x, -705) }
+  let_fall(edit world)
   world
 }
 
@@ -51,4 +48,27 @@ test "the grid's edge doesn't stop a drop that's leaving or coming back" {
   drop = Drop { place: Vector { x, y: -500.0 }, velocity: Vector { x: speed } }
   waterline = Waterline(Swing { from: 0, to: 0 }, 0)
   expect fate_of(drop, World(), waterline, waterline.tilt) is :flies(_)
+}
+
+test "a drop in a closed loop doesn't join the sea by falling below its level" {
+  var world = dry_world([box(600, 0)])
+  drip(edit world, 605, -55)
+  let_fall(edit world)
+  expect pooled(world) == 1 and world.at(index_of(605, 75)) is :pool
+}
+
+test "a drop that's deep in a big pool still finds the surface" {
+  var world = dry_world([shapes.pinched_loop()])
+  drip(edit world, 5, -605)
+  pour_in(edit world, -180, -770, 180, -450)
+  let_fall(edit world)
+  expect pooled(world) == 36 * 32 + 1
+}
+
+test "a drop goes back to the sea if its loop has filled up without it" {
+  var world = dry_world([box(0, -600)])
+  drip(edit world, 5, -605)
+  pour_in(edit world, -80, -680, 80, -520)
+  let_fall(edit world)
+  expect (pooled(world), world.spray.size, world.sea) == (256, 0, 100_000 - 256)
 }

@@ -2,7 +2,8 @@
 import ./demo
 import ./rules/catches { drops_held }
 import ./rules/sheet { dabs_per_turn }
-import ./rules/world { Player, all_water }
+import ./rules/tally { Tally }
+import ./rules/world { Player }
 import ./session
 import ./stage
 import ./words
@@ -31,12 +32,12 @@ fn advice() -> Text {
 }
 
 view Water() {
-  live caught = stage.sheet.drops_caught()
+  live tally = Tally(stage.sheet.picture)
 
   <dl class="figures water">
-    <div><dt>"Drops caught"</dt><dd class="figure">{@caught.with_commas()}</dd></div>
+    <div><dt>"Drops caught"</dt><dd class="figure">{@tally.caught.with_commas()}</dd></div>
     <div>
-      <dt>"Left in the sea"</dt><dd class="figure">{(all_water - @caught).with_commas()}</dd>
+      <dt>"Left in the sea"</dt><dd class="figure">{@tally.in_sea.with_commas()}</dd>
     </div>
   </dl>
 }

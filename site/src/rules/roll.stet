@@ -19,6 +19,7 @@ const smallest_pool = 6
 
 // The turtle at rest, with all that it carries.
 pub type Picture { pub readonly world: World, pub readonly angle: Angle }
+  claim @world.spray.is_empty()
 
 pub fn Picture.new() -> Picture {
   var world = World()
@@ -28,7 +29,6 @@ pub fn Picture.new() -> Picture {
 
 pub fn Picture.after(self, painted: Stroke, player: Player) -> Picture {
   claim hangs_lowest(result.world, result.angle)
-  claim result.world.spray.is_empty()
 
   // Nobody ever loses land that they've painted.
   claim every index in 0..cell_count {

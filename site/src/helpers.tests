@@ -63,6 +63,7 @@ pub const square: List<(Int, Int)> = [
   (-150, -800), (151, -800), (150, -499), (-151, -500), (-150, -801),
 ]
 
+pub const cup: List<(Int, Int)> = [(-150, -800), (-150, -499), (151, -500), (150, -801)]
 pub const tower: List<(Int, Int)> = [(0, -300), (0, -920)]
 
 // Leaves the square where it was painted, full of water.

@@ -1,9 +1,7 @@
 import test_tabs { BrowserTab, css, wait }
-import ./helpers { color_at, drag, open_page, paint }
+import ./helpers { color_at, cup, drag, open_page, paint }
 
 with test_tabs
-
-const cup: List<(Int, Int)> = [(-150, -800), (-150, -499), (151, -500), (150, -801)]
 
 fn says(tab: BrowserTab) -> Text { tab.texts(css(".advice")).join("") }
 

@@ -24,6 +24,14 @@ live saved = storage.slot("picture", Recipe {})
 // Nothing can be painted or undone meanwhile, since that would save only part of the picture.
 pub var is_repainting = true
 
+// However its acts are interrupted, the stage comes to rest on the sheet that's kept. This is
+// checked at every frame, so it doesn't compare the cells.
+tested claim if stage.moving_stroke is none {
+  stage.sheet.strokes.size == @game.sheet.strokes.size
+    and stage.shown.swing.to == @game.sheet.picture.angle
+    and stage.shown.world.sea == @game.sheet.picture.world.sea
+}
+
 // The saved strokes are made again in quick succession, which also gives Undo its steps back.
 task repaint {
   run while @is_repainting

@@ -62,7 +62,7 @@ pub fn advance(seconds: F64) {
   @ticks_due += min(seconds * @pace, longest_frame_seconds) * F64(ticks_per_second)
   while @ticks_due >= 1.0 {
     @ticks_due -= 1.0
-    if show_next_tick() is some(settled) { rest(settled) }
+    if show_next_tick() is some(settled) { finish(@shown, @moving_stroke, settled) }
   }
 }
 
@@ -78,4 +78,22 @@ fn show_next_tick() -> Sheet? {
   }
 
   none
+}
+
+// Jumping to the sheet's picture would hide an act that ended anywhere else, so every page test
+// checks the last frame, cell by cell.
+fn finish(last_frame: Roll, moving: Stroke?, settled: Sheet) {
+  tested claim leads_to(last_frame, moving, settled)
+
+  rest(settled)
+}
+
+// A roll ends on its outcome, and a rewind where the roll began.
+fn leads_to(last_frame: Roll, moving: Stroke?, settled: Sheet) -> Bool {
+  if last_frame.is_over {
+    return last_frame.world == settled.picture.world
+      and last_frame.swing.to == settled.picture.angle
+  }
+
+  moving is some(undone) and last_frame == settled.roll_for(undone)
 }

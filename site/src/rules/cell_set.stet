@@ -24,6 +24,20 @@ pub fn CellSet.has_any(self, indexes: [Int]) -> Bool { indexes.any(index => @has
 pub fn CellSet.add(edit self, index: Int) { @marks[index] = 1 }
 pub fn CellSet.remove(edit self, index: Int) { @marks[index] = 0 }
 
+pub fn CellSet.add_all(edit self, indexes: [Int]) {
+  claim every index in 0..cell_count {
+    @has(index) == ((old self).has(index) or indexes.has(index))
+  }
+
+  for at, added in indexes {
+    invariant every index in 0..cell_count {
+      @has(index) == ((old self).has(index) or indexes[..at].has(index))
+    }
+
+    @add(added)
+  }
+}
+
 // The part of the set that can be reached from the grid's edge without leaving it. Land never gets
 // to the edge, so a sea that touches the edge also has one of the corners.
 pub fn CellSet.joined_to_the_edge(self) -> CellSet {

@@ -7,7 +7,7 @@ import ./grid { cell_count }
 import ./pools
 import ./sea { Waterline }
 import ./spray
-import ./stroke { Stroke }
+import ./stroke { Stroke, is_painted }
 import ./swing { Swing, ticks_per_second }
 import ./world { Player, World, has_same_land }
 
@@ -20,15 +20,18 @@ const smallest_pool = 6
 // The turtle at rest, with all that it carries.
 pub type Picture { pub readonly world: World, pub readonly angle: Angle }
   claim @world.spray.is_empty()
+  // This is on the type, so it holds for every picture on every sheet.
+  claim hangs_lowest(@world, @angle)
 
 pub fn Picture.new() -> Picture {
   var world = World()
   sea.wash(edit world, Waterline(Swing { from: 0, to: 0 }, 0))
+  proof balance.a_bare_turtle_is_balanced(world, 0)
   Picture { world, angle: 0 }
 }
 
 pub fn Picture.after(self, painted: Stroke, player: Player) -> Picture {
-  claim hangs_lowest(result.world, result.angle)
+  claim is_painted(@world, painted, player, result.world)
 
   // Nobody ever loses land that they've painted.
   claim every index in 0..cell_count {

@@ -3,8 +3,9 @@
 import json { Json }
 import ./catches { Catch, drops_held }
 import ./cell_set { CellSet }
+import ./grid { cell_count }
 import ./roll { Picture, Roll }
-import ./stroke { Stroke, cells_under }
+import ./stroke { Stroke, cells_under, is_painted }
 import ./world { Player }
 
 pub const strokes_each = 4
@@ -57,21 +58,49 @@ pub fn Sheet.drops_caught(self) -> Int { @catches.sum(caught => caught.cells.siz
 // The rival's land and water, which the next stroke mustn't touch. Water has to be tipped out, and
 // can't just be painted over or shut in with a lid.
 pub fn Sheet.off_limits(self) -> CellSet {
+  claim every index in 0..cell_count { result.has(index) == @is_rivals(index) }
+
+  if @mode == :solo { return CellSet() }
   rival = @next_player().rival()
   var cells = CellSet()
   for index, cell in @picture.world.cells {
+    invariant every other in 0..cell_count {
+      cells.has(other) == (other < index and @picture.world.cells[other] == :land(rival))
+    }
+
     if cell == :land(rival) { cells.add(index) }
   }
 
-  for caught in @catches {
-    if caught.owner != rival { continue }
-    for index in caught.cells { cells.add(index) }
+  for at, caught in @catches {
+    invariant every index in 0..cell_count {
+      cells.has(index)
+        == (@picture.world.cells[index] == :land(rival) or is_held(@catches[..at], index, rival))
+    }
+
+    if caught.owner == rival { cells.add_all(caught.cells) }
   }
 
   cells
 }
 
+spec fn Sheet.is_rivals(self, index: Int) -> Bool {
+  rival = @next_player().rival()
+  @mode == :duel and (@picture.world.at(index) == :land(rival) or is_held(@catches, index, rival))
+}
+
+spec fn is_held(pools: [Catch], index: Int, player: Player) -> Bool {
+  any caught in pools { caught.owner == player and caught.cells.has(index) }
+}
+
+spec fn Sheet.spares_the_rival(self, painted: Stroke) -> Bool {
+  every index in 0..cell_count {
+    if painted.covers(index) { not @is_rivals(index) }
+  }
+}
+
 fn Sheet.is_fair(self, painted: Stroke) -> Bool {
+  claim result == (painted.covers_a_free_cell(@picture.world) and @spares_the_rival(painted))
+
   off_limits = @off_limits()
   painted.adds_land_to(@picture.world)
     and not painted.dabs.any(dab => off_limits.has_any(cells_under(dab, painted.width.radius)))
@@ -86,6 +115,20 @@ pub fn Sheet.after(self, painted: Stroke) -> Sheet? uses nothing {
       and (@mode == :solo
         or (next.next_player() != @next_player() and painted.dabs.size <= dabs_per_turn))
   }
+
+  // The stroke's land is added, and no other. The canvas draws the land from the list of strokes.
+  claim if result is some(next) {
+    is_painted(@picture.world, painted, @next_player(), next.picture.world)
+      and next.strokes == @strokes + [Frozen.of(painted)]
+  }
+
+  // A stroke is refused for these reasons, and for no other.
+  claim (result is not none)
+    == (painted.covers_a_free_cell(@picture.world)
+      and (@mode == :solo
+        or (@strokes.size < 2 * strokes_each
+          and painted.dabs.size <= dabs_per_turn
+          and @spares_the_rival(painted))))
 
   // Points that have been scored are never lost.
   claim if result is some(next) {

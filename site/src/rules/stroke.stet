@@ -1,7 +1,7 @@
 // A stroke of the brush, and the land that it leaves.
 import json { Json }
 import ./grid { Point, cell_count, reach, side }
-import ./world { Player, World }
+import ./world { Cell, Player, World }
 
 pub table Width | label: Str | radius: Int {
   fine          | "Fine"     | 18
@@ -15,23 +15,110 @@ pub Width is Json
 pub data Stroke { width: Width, dabs: List<Point> }
 pub Stroke is Json
 
+// The cell is within reach, and the dab covers its middle.
+spec fn is_under(index: Int, dab: Point, radius: Int) -> Bool {
+  opaque
+
+  if not (0 <= index < cell_count) { return false }
+  Point { x, y } = grid.middle_of(index)
+  (x - dab.x) * (x - dab.x) + (y - dab.y) * (y - dab.y) <= radius * radius
+    and x * x + y * y <= reach * reach
+}
+
+pub spec fn Stroke.covers(self, index: Int) -> Bool {
+  any dab in @dabs { is_under(index, dab, @width.radius) }
+}
+
+pub spec fn Stroke.covers_a_free_cell(self, world: World) -> Bool {
+  any index in 0..cell_count { @covers(index) and not world.cells[index].is_solid() }
+}
+
+// All the old land is as it was, each free cell that the stroke covers is now the painter's, and
+// nothing else is solid.
+pub spec fn is_painted(before: World, stroke: Stroke, player: Player, after: World) -> Bool {
+  every index in 0..cell_count {
+    if before.cells[index].is_solid() {
+      after.cells[index] == before.cells[index]
+    } else if stroke.covers(index) {
+      after.cells[index] == :land(player)
+    } else {
+      not after.cells[index].is_solid()
+    }
+  }
+}
+
 pub fn paint(edit world: World, stroke: Stroke, player: Player) {
+  claim is_painted(old world, stroke, player, world)
+
   // The brush paints nothing but land, and never takes over land that's already there.
   claim every index in 0..grid.cell_count {
     world.cells[index] == (old world).cells[index]
       or (world.cells[index] == :land(player) and not (old world).cells[index].is_solid())
   }
 
-  for dab in stroke.dabs {
-    for index in cells_under(dab, stroke.width.radius) { world.fill(index, :land(player)) }
+  for at, dab in stroke.dabs {
+    invariant every index in 0..cell_count {
+      world.cells[index] == inked((old world).cells[index], player, any done in stroke.dabs[..at] {
+        is_under(index, done, stroke.width.radius)
+      })
+    }
+
+    paint_cells(edit world, cells_under(dab, stroke.width.radius), player)
   }
+}
+
+fn paint_cells(edit world: World, covered: [Int], player: Player) {
+  claim every index in 0..cell_count {
+    world.cells[index] == inked((old world).cells[index], player, covered.has(index))
+  }
+
+  for at, next in covered {
+    invariant every index in 0..cell_count {
+      world.cells[index] == inked((old world).cells[index], player, covered[..at].has(index))
+    }
+
+    world.fill(next, :land(player))
+  }
+}
+
+spec fn inked(cell: Cell, player: Player, is_covered: Bool) -> Cell {
+  if is_covered and not cell.is_solid() { :land(player) } else { cell }
 }
 
 // The cells within reach whose middles a dab covers.
 pub fn cells_under(dab: Point, radius: Int) -> List<Int> {
+  require radius >= 0
+  claim every index in result { is_under(index, dab, radius) }
+  claim every index in 0..cell_count {
+    if is_under(index, dab, radius) { result.has(index) }
+  }
+
+  (top, bottom) = (grid.line_at(dab.y - radius), grid.line_at(dab.y + radius) + 1)
+  (left, right) = (grid.line_at(dab.x - radius), grid.line_at(dab.x + radius) + 1)
+  prove every index in 0..cell_count {
+    if is_under(index, dab, radius) {
+      top <= index / side < bottom and left <= index % side < right
+    }
+  } by {
+    fits_in_a_square(index, dab, radius)
+  }
+
   var covered = List<Int>()
-  for row in grid.line_at(dab.y - radius)..=grid.line_at(dab.y + radius) {
-    for column in grid.line_at(dab.x - radius)..=grid.line_at(dab.x + radius) {
+  for row in top..bottom {
+    invariant every index in covered { is_under(index, dab, radius) }
+    invariant every index in 0..cell_count {
+      if is_under(index, dab, radius) and index / side < row { covered.has(index) }
+    }
+
+    for column in left..right {
+      invariant every index in covered { is_under(index, dab, radius) }
+      invariant every index in 0..cell_count {
+        if is_under(index, dab, radius)
+            and (index / side < row or (index / side == row and index % side < column)) {
+          covered.has(index)
+        }
+      }
+
       middle = Point { x: grid.line_middle(column), y: grid.line_middle(row) }
       if middle.is_within(radius, dab) and middle.is_within(reach, Point { x: 0, y: 0 }) {
         covered.push(row * side + column)
@@ -42,7 +129,28 @@ pub fn cells_under(dab: Point, radius: Int) -> List<Int> {
   covered
 }
 
+proof fn fits_in_a_square(index: Int, dab: Point, radius: Int) {
+  require radius >= 0 and is_under(index, dab, radius)
+  claim dab.x - radius <= grid.middle_of(index).x <= dab.x + radius
+  claim dab.y - radius <= grid.middle_of(index).y <= dab.y + radius
+
+  (across, down) = (grid.middle_of(index).x - dab.x, grid.middle_of(index).y - dab.y)
+  a_leg_is_no_longer(across, down, radius)
+  a_leg_is_no_longer(down, across, radius)
+}
+
+proof fn a_leg_is_no_longer(leg: Int, other: Int, radius: Int) {
+  require radius >= 0 and leg * leg + other * other <= radius * radius
+  claim -radius <= leg <= radius
+
+  prove other * other >= 0
+  prove if leg > radius { (leg - radius) * (leg + radius) > 0 }
+  prove if -leg > radius { (-leg - radius) * (radius - leg) > 0 }
+}
+
 // Ink that only goes over the shell, or over older land, weighs nothing.
 pub fn Stroke.adds_land_to(self, world: World) -> Bool {
+  claim result == @covers_a_free_cell(world)
+
   @dabs.any(dab => cells_under(dab, @width.radius).any(index => not world.at(index).is_solid()))
 }

@@ -37,6 +37,7 @@ pub type World {
 
 pub fn World.new() -> World {
   claim result.sea == all_water
+  claim every cell in result.cells { cell is :air | :shell }
 
   cells = List.filled_by(cell_count, index => bare_cell(index))
   World { cells, sea: all_water, spray: [] }

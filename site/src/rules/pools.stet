@@ -3,14 +3,26 @@
 import ./angle { Tilt }
 import ./cell_set { CellSet }
 import ./grid { Point, cell_count, side }
+import ./loops { are_joined, is_watertight, walls_of }
 import ./vector { Vector }
 import ./world { Drop, World, has_same_land }
 
 // A drop moves only if it ends up at least this much lower, so a level pool lies still.
 const least_fall = 0.5
 
+spec fn are_all_joined(walls: [Bool], start: Int, cells: [Int]) -> Bool {
+  every index in cells { are_joined(walls, start, index) }
+}
+
+// No wall divides the pool.
+pub spec fn is_undivided(walls: [Bool], pool: [Int]) -> Bool {
+  pool.size > 0 and are_all_joined(walls, pool[0], pool)
+}
+
 // The cells of each body of caught water.
 pub fn find_all(world: World) -> List<List<Int>> {
+  claim every pool in result { is_undivided(walls_of(world), pool) }
+
   var pools = List<List<Int>>(), found = CellSet()
   for start, cell in world.cells {
     if cell is :pool and not found.has(start) { pools.push(gather(world, start, edit found)) }
@@ -20,12 +32,24 @@ pub fn find_all(world: World) -> List<List<Int>> {
 }
 
 fn gather(world: World, start: Int, edit found: CellSet) -> List<Int> {
+  proved require world.at(start) is :pool
+  claim is_undivided(walls_of(world), result)
+
+  proof loops.a_cell_is_joined_to_itself(walls_of(world), start)
   var pool: List<Int> = [start], searched = 0
   found.add(start)
   while searched < pool.size {
+    invariant pool.size > 0 and pool[0] == start and are_all_joined(walls_of(world), start, pool)
+    invariant every index in pool { world.at(index) is :pool }
+
     for step in grid.side_steps {
+      invariant pool.size > 0 and pool[0] == start and are_all_joined(walls_of(world), start, pool)
+      invariant every index in pool { world.at(index) is :pool }
+
       next = pool[searched] + step
       if world.at(next) is :pool and not found.has(next) {
+        proof loops.free_neighbors_are_joined(walls_of(world), pool[searched], next)
+        proof loops.joins_add_up(walls_of(world), start, pool[searched], next)
         found.add(next)
         pool.push(next)
       }
@@ -41,18 +65,27 @@ fn gather(world: World, start: Int, edit found: CellSet) -> List<Int> {
 pub fn flow(edit world: World, tilt: Tilt) -> Bool {
   claim has_same_land(world, old world)
   claim world.sea == old world.sea
+  claim is_watertight(old world, world)
 
   var has_moved = false
   for pool in find_all(world) {
+    invariant is_watertight(old world, world)
+    invariant has_same_land(world, old world) and world.sea == old world.sea
+
+    spec before = world
+    proof loops.same_land_has_same_walls(world, old world)
     if flow_pool(edit world, pool, tilt) { has_moved = true }
+    proof loops.stays_watertight(old world, before, world)
   }
 
   has_moved
 }
 
 fn flow_pool(edit world: World, pool: [Int], tilt: Tilt) -> Bool {
+  proved require is_undivided(walls_of(world), pool)
   claim has_same_land(world, old world)
   claim world.sea == old world.sea
+  claim is_watertight(old world, world)
 
   down = step_down(tilt)
   sources = pool
@@ -63,7 +96,14 @@ fn flow_pool(edit world: World, pool: [Int], tilt: Tilt) -> Bool {
   max_poured = 5 + pool.size / 32
   var moved = 0, poured = 0
   for outlet in outlets(world, pool, tilt) {
+    invariant is_watertight(old world, world)
+    invariant has_same_land(world, old world) and world.sea == old world.sea
+
+    spec before = world
     source = sources.get(moved) else break
+    proof loops.same_land_has_same_walls(world, old world)
+    prove pool.has(source)
+    proof loops.joins_add_up(walls_of(world), source, pool[0], outlet)
     if tilt.view_of_cell(outlet).y < tilt.view_of_cell(source).y + least_fall { break }
 
     if world.at(outlet) is :air and world.at(outlet + down) is not (:air | :sea) {
@@ -74,6 +114,8 @@ fn flow_pool(edit world: World, pool: [Int], tilt: Tilt) -> Bool {
       moved += 1
       poured += 1
     }
+
+    proof loops.stays_watertight(old world, before, world)
   }
 
   moved > 0
@@ -81,11 +123,18 @@ fn flow_pool(edit world: World, pool: [Int], tilt: Tilt) -> Bool {
 
 // The free cells that a pool can flow into, lowest first.
 fn outlets(world: World, pool: [Int], tilt: Tilt) -> List<Int> {
+  proved require is_undivided(walls_of(world), pool)
+  claim are_all_joined(walls_of(world), pool[0], result)
+
   var found = List<Int>()
   for index in pool {
     for step in grid.all_steps {
       next = index + step
-      if world.at(next) is :air | :sea and world.has_way(index, next) { found.push(next) }
+      if world.at(next) is :air | :sea and world.has_way(index, next) {
+        proof loops.a_way_joins_its_ends(world, index, next)
+        proof loops.joins_add_up(walls_of(world), pool[0], index, next)
+        found.push(next)
+      }
     }
   }
 
@@ -106,5 +155,5 @@ fn step_down(tilt: Tilt) -> Int {
 fn drop_from(source: Int, outlet: Int, tilt: Tilt) -> Drop {
   outward = (tilt.view_of_cell(outlet).x - tilt.view_of_cell(source).x).sign()
   velocity = Vector { x: outward * F64(source * 7 % 11) * 0.3, y: F64(source * 5 % 13) * 0.4 }
-  Drop { place: Vector.to(grid.middle_of(outlet)), velocity }
+  Drop { place: Vector.to(grid.middle_of(outlet)), cell: outlet, velocity }
 }

@@ -106,10 +106,14 @@ fn dry_off(edit world: World) {
 
   outdoors = CellSet.free_in(world).joined_to_the_edge()
   while world.spray.first() is some(drop) {
-    index = drop.place.cell_index()
+    index = drop.cell
     world.move_drop(
       0,
-      if outdoors.has(index) or index < 0 { :sinks } else { spray.landing_near(index, world) },
+      if outdoors.has(index) or not grid.is_inner(index) {
+        :sinks
+      } else {
+        spray.landing_near(index, world)
+      },
     )
   }
 

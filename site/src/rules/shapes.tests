@@ -80,10 +80,15 @@ pub fn pour_in(edit world: World, left: Int, top: Int, right: Int, bottom: Int) 
   }
 }
 
+pub fn drop_at(x: Int, y: Int, velocity: Vector = Vector {}) -> Drop {
+  place = Vector.to(Point { x, y })
+  Drop { place, cell: place.cell_index(), velocity }
+}
+
 // Takes a drop from the sea, and lets it go in the air.
 pub fn drip(edit world: World, x: Int, y: Int) {
   world.fill(index_of(x, y), :pool)
-  world.spill(index_of(x, y), Drop { place: Vector.to(Point { x, y }), velocity: Vector {} })
+  world.spill(index_of(x, y), drop_at(x, y))
 }
 
 pub fn index_of(x: Int, y: Int) -> Int {

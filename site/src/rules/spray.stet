@@ -26,18 +26,19 @@ fn fate_of(drop: Drop, world: World, waterline: Waterline, turn: Tilt) -> Fate {
 
   // The flight is followed a cell at a time, so that a drop can't jump over a thin wall.
   steps = (flight.length() / F64(cell_size)).to_int_clamped(0, 100) + 1
-  var place = drop.place
+  var place = drop.place, cell = drop.cell
   for step in 1..=steps {
     next = drop.place + flight * (F64(step) / F64(steps))
-    (from, to) = (place.cell_index(), next.cell_index())
-    if world.at(to) is :pool or not world.has_way(from, to) { return landing_near(from, world) }
+    to = next.cell_index()
+    if world.at(to) is :pool or not world.has_way(cell, to) { return landing_near(cell, world) }
 
     // A hollow can reach below the sea's level, and what falls into it still belongs to it.
     if world.at(to) is :sea and waterline.covers(next) { return :sinks }
     place = next
+    cell = to
   }
 
-  :flies(Drop { place, velocity })
+  :flies(Drop { place, cell, velocity })
 }
 
 // Other drops may have got there first, so this looks through them for the nearest free cell. If

@@ -1,4 +1,4 @@
-import ./shapes { box, cup, drip, dry_world, index_of, pooled, pour_in }
+import ./shapes { box, cup, drip, drop_at, dry_world, index_of, pooled, pour_in }
 import ./swing { Swing }
 
 fn let_fall(edit world: World) {
@@ -26,7 +26,7 @@ test "drops that miss the land join the sea" {
 }
 
 test "a drop is left behind when the land turns" {
-  drop = Drop { place: Vector { y: -900.0 }, velocity: Vector {} }
+  drop = drop_at(0, -900)
   waterline = Waterline(Swing { from: 100, to: 100 }, 0)
   :flies(moved) = fate_of(drop, World(), waterline, waterline.tilt) else panic("it should fly")
   expect waterline.tilt.to_view(moved.place).rounded() == grid.Point { x: 0, y: -899 }
@@ -34,7 +34,7 @@ test "a drop is left behind when the land turns" {
 
 test "a drop can't slip between two cells of land that touch at a corner" {
   var world = World()
-  drop = Drop { place: Vector { x: 606.0, y: -504.0 }, velocity: Vector { x: 6.0, y: 5.1 } }
+  drop = drop_at(606, -504, velocity: Vector { x: 6.0, y: 5.1 })
   waterline = Waterline(Swing { from: 0, to: 0 }, 0)
   corner = each([(615, -505), (605, -495)], [(605, -495), (615, -505)])
   world.fill(index_of(corner[0].0, corner[0].1), :land(:solid))
@@ -44,8 +44,8 @@ test "a drop can't slip between two cells of land that touch at a corner" {
 }
 
 test "the grid's edge doesn't stop a drop that's leaving or coming back" {
-  (x, speed) = each((1015.0, 20.0), (1035.0, -20.0))
-  drop = Drop { place: Vector { x, y: -500.0 }, velocity: Vector { x: speed } }
+  (x, speed) = each((1015, 20.0), (1035, -20.0))
+  drop = drop_at(x, -500, velocity: Vector { x: speed })
   waterline = Waterline(Swing { from: 0, to: 0 }, 0)
   expect fate_of(drop, World(), waterline, waterline.tilt) is :flies(_)
 }

@@ -1,6 +1,7 @@
 // Where the land is, and where each drop of water is. Only the functions here can change a World,
 // and each of them moves water from one place to another, so no other code can make or lose a drop.
 import ./grid { cell_count }
+import ./loops { are_joined, is_watertight, walls_of }
 import ./vector { Vector }
 
 pub const all_water = 100_000
@@ -19,7 +20,8 @@ pub type Cell = air | sea | pool | shell | land(Player)
 pub fn Cell.is_solid(self) -> Bool { self is :shell | :land(_) }
 
 // A drop in the air. Its place is on the grid, and its velocity is as the viewer sees it.
-pub data Drop { place: Vector, velocity: Vector }
+// `cell` is the one that has its place, which the proofs can follow without working out floats.
+pub data Drop { place: Vector, cell: Int, velocity: Vector }
 
 // What becomes of a drop in the air.
 pub type Fate = flies(Drop) | lands(index: Int) | sinks
@@ -82,19 +84,31 @@ pub fn World.fill(edit self, index: Int, cell: Cell) {
 // Moves a pool's drop to an empty cell.
 pub fn World.shift(edit self, from: Int, to: Int) {
   require @at(from) is :pool and @at(to) is :air
+  proved require are_joined(walls_of(self), from, to)
   claim @sea == old @sea
+  claim has_same_land(self, old self)
+  claim is_watertight(old self, self)
 
   @cells[from] = :air
+  proof loops.one_cell_changes(old @cells, @cells, from)
+  spec lifted = @cells
   @cells[to] = :pool
+  proof loops.one_cell_changes(lifted, @cells, to)
+  proof loops.same_land_has_same_walls(self, old self)
 }
 
 // Throws a pool's drop into the air.
 pub fn World.spill(edit self, from: Int, drop: Drop) {
   require @at(from) is :pool
+  proved require are_joined(walls_of(self), from, drop.cell)
   claim @sea == old @sea
+  claim has_same_land(self, old self)
+  claim is_watertight(old self, self)
 
   @cells[from] = :air
   @spray.push(drop)
+  proof loops.one_cell_changes(old @cells, @cells, from)
+  proof loops.same_land_has_same_walls(self, old self)
 }
 
 // If the drop leaves the air, the last one in the spray takes its number.

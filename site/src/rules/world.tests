@@ -1,4 +1,4 @@
-const drop = Drop { place: Vector {}, velocity: Vector {} }
+const drop = Drop { place: Vector {}, cell: 8, velocity: Vector {} }
 
 test "a drop goes from the sea to a pool, through the air and back" {
   var world = World()

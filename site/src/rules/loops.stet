@@ -1,7 +1,7 @@
 // What the claims mean by a closed loop, and by keeping its water. None of this runs, and it
 // doesn't depend on how the code finds the open sea.
 import ./grid { cell_count, side }
-import ./world { Cell, Drop, World, has_same_land }
+import ./world { Cell, Drop, Fate, World, has_same_land }
 
 part proofs/loops
 
@@ -73,13 +73,67 @@ pub spec fn drops_in(world: World, inside: [Int]) -> Int {
   pooled_in(world.cells, inside) + falling_in(world.spray, inside)
 }
 
+pub spec fn room_in(inside: [Int]) -> Int {
+  opaque
+
+  range_list(0, cell_count).count(index => inside.has(index))
+}
+
+// If the cell is in a closed loop, that has no room for another drop.
+pub spec fn is_outdoors_or_full(world: World, index: Int) -> Bool {
+  opaque
+
+  every inside: List<Int> {
+    if is_closed_loop(walls_of(world), inside) and inside.has(index) {
+      pooled_in(world.cells, inside) == room_in(inside)
+    }
+  }
+}
+
+pub spec fn is_sea_outdoors(world: World) -> Bool {
+  every index in 0..cell_count {
+    if world.cells[index] is :sea { is_outdoors(walls_of(world), index) }
+  }
+}
+
+pub spec fn has_same_walls_and_sea(a: World, b: World) -> Bool {
+  walls_of(a) == walls_of(b)
+    and every index in 0..cell_count { (a.cells[index] is :sea) == (b.cells[index] is :sea) }
+}
+
 // Each closed loop has just as many drops as it had.
 pub spec fn is_watertight(before: World, after: World) -> Bool {
   opaque
 
-  walls_of(after) == walls_of(before) and every inside: List<Int> {
+  has_same_walls_and_sea(before, after) and every inside: List<Int> {
     if is_closed_loop(walls_of(before), inside) {
       drops_in(after, inside) == drops_in(before, inside)
     }
+  }
+}
+
+// The sea can fill a loop while some of its drops are in the air, and then those don't fit.
+pub spec fn keeps_all_that_fit(before: World, after: World, inside: [Int]) -> Bool {
+  drops_in(after, inside) >= min(drops_in(before, inside), room_in(inside))
+}
+
+// No closed loop has gained a drop, or lost one that it had room for.
+pub spec fn only_overflows(before: World, after: World) -> Bool {
+  opaque
+
+  has_same_walls_and_sea(before, after) and every inside: List<Int> {
+    if is_closed_loop(walls_of(before), inside) {
+      keeps_all_that_fit(before, after, inside)
+        and drops_in(after, inside) <= drops_in(before, inside)
+    }
+  }
+}
+
+// A drop that's in this cell gets through no wall by meeting this fate.
+pub spec fn respects_walls(world: World, from: Int, fate: Fate) -> Bool {
+  match fate {
+    :flies(drop) => are_joined(walls_of(world), from, drop.cell)
+    :lands(index) => are_joined(walls_of(world), from, index)
+    :sinks => is_outdoors_or_full(world, from)
   }
 }

@@ -10,6 +10,9 @@ import ./world { Drop, World, has_same_land }
 // A drop moves only if it ends up at least this much lower, so a level pool lies still.
 const least_fall = 0.5
 
+// Smaller pools are only beads on the grid's rough edges.
+pub const smallest_pool = 6
+
 spec fn are_all_joined(walls: [Bool], start: Int, cells: [Int]) -> Bool {
   every index in cells { are_joined(walls, start, index) }
 }
@@ -29,6 +32,11 @@ pub fn find_all(world: World) -> List<List<Int>> {
   }
 
   pools
+}
+
+// The cells of the pools that are too small to last.
+pub fn beads(world: World) -> List<Int> {
+  find_all(world).filter(pool => pool.size < smallest_pool).flat_map(pool => pool)
 }
 
 fn gather(world: World, start: Int, edit found: CellSet) -> List<Int> {

@@ -4,22 +4,21 @@ import ./angle { Angle }
 import ./balance { hangs_lowest, water_weighs_nothing, weight_of }
 import ./cell_set { CellSet }
 import ./grid { cell_count }
+import ./loops { is_outdoors, is_sea_outdoors, only_overflows, walls_of }
 import ./pools
 import ./sea { Waterline }
 import ./spray
 import ./stroke { Stroke, is_painted }
 import ./swing { Swing, ticks_per_second }
-import ./world { Player, World, has_same_land }
+import ./world { Fate, Player, World, has_same_land }
 
 // Water that's still on the move this long after the swing is left where it is.
 const max_draining_ticks = 6 * ticks_per_second
 
-// Smaller pools are only beads on the grid's rough edges, and run off at the end of a roll.
-const smallest_pool = 6
-
 // The turtle at rest, with all that it carries.
 pub type Picture { pub readonly world: World, pub readonly angle: Angle }
   claim @world.spray.is_empty()
+  claim is_sea_outdoors(@world)
   // This is on the type, so it holds for every picture on every sheet.
   claim hangs_lowest(@world, @angle)
 
@@ -51,6 +50,7 @@ pub type Roll {
   pub readonly tick: Int = 0,
   pub readonly is_over: Bool = false,
 }
+  claim is_sea_outdoors(@world)
 
 pub fn Roll.new(before: Picture, painted: Stroke, player: Player) -> Roll {
   var world = copy before.world
@@ -101,24 +101,54 @@ fn needs_wash(ticks_at_rest: Int, speed: F64) -> Bool {
 
 // Sends the last stray drops back to the sea, unless a closed loop holds them.
 fn dry_off(edit world: World) {
+  proved require is_sea_outdoors(world)
   claim has_same_land(world, old world)
   claim world.spray.is_empty()
+  claim only_overflows(old world, world)
 
-  outdoors = CellSet.free_in(world).joined_to_the_edge()
+  outdoors = outdoor_cells(world)
   while world.spray.first() is some(drop) {
-    index = drop.cell
-    world.move_drop(
-      0,
-      if outdoors.has(index) or not grid.is_inner(index) {
-        :sinks
-      } else {
-        spray.landing_near(index, world)
-      },
-    )
+    invariant has_same_land(world, old world)
+    invariant only_overflows(old world, world) and is_sea_outdoors(world)
+
+    spec before = world
+    proof loops.same_land_has_same_walls(world, old world)
+    world.move_drop(0, last_fate(drop.cell, world, outdoors))
+    proof loops.still_only_overflows(old world, before, world)
   }
 
-  for pool in pools.find_all(world) {
-    if pool.size >= smallest_pool or not outdoors.has(pool[0]) { continue }
-    for index in pool { world.fill(index, :air) }
+  for index in pools.beads(world) {
+    invariant has_same_land(world, old world) and world.spray.is_empty()
+    invariant only_overflows(old world, world)
+
+    if not outdoors.has(index) { continue }
+    spec before = world
+    proof loops.same_land_has_same_walls(world, old world)
+    world.run_off(index)
+    proof loops.still_only_overflows(old world, before, world)
   }
+}
+
+fn outdoor_cells(world: World) -> CellSet {
+  claim are_outdoors(result, walls_of(world))
+
+  free = CellSet.free_in(world)
+  prove free.is_free_in(world)
+  free.joined_to_the_edge()
+}
+
+spec fn are_outdoors(cells: CellSet, walls: [Bool]) -> Bool {
+  every index in 0..cell_count {
+    if cells.has(index) { is_outdoors(walls, index) }
+  }
+}
+
+fn last_fate(cell: Int, world: World, outdoors: CellSet) -> Fate {
+  proved require is_sea_outdoors(world) and are_outdoors(outdoors, walls_of(world))
+  claim loops.respects_walls(world, cell, result)
+
+  if grid.is_inner(cell) and not outdoors.has(cell) { return spray.landing_near(cell, world) }
+  proof if loops.is_outermost(cell) { loops.the_edge_is_outdoors(walls_of(world), cell) }
+  proof loops.outdoor_drops_may_sink(world, cell)
+  :sinks
 }

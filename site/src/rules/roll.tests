@@ -48,7 +48,7 @@ test "a big tank with a pinhole drains completely, so a leak can't pass for a cu
 
 test "a tiny pocket under the sea stays wet" {
   world = picture_of([lines([(0, 0), (-376, 0), (0, 152)])]).world
-  expect 0 < pooled(world) < smallest_pool
+  expect 0 < pooled(world) < pools.smallest_pool
 }
 
 // The last tick of a roll that has run out of time.

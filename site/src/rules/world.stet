@@ -1,7 +1,7 @@
 // Where the land is, and where each drop of water is. Only the functions here can change a World,
 // and each of them moves water from one place to another, so no other code can make or lose a drop.
 import ./grid { cell_count }
-import ./loops { are_joined, is_watertight, walls_of }
+import ./loops { are_joined, is_watertight, only_overflows, respects_walls, walls_of }
 import ./vector { Vector }
 
 pub const all_water = 100_000
@@ -81,6 +81,19 @@ pub fn World.fill(edit self, index: Int, cell: Cell) {
   @cells[index] = cell
 }
 
+// Gives a pool's drop back to the sea.
+pub fn World.run_off(edit self, from: Int) {
+  require @at(from) is :pool
+  proved require loops.is_outdoors(walls_of(self), from)
+  claim has_same_land(self, old self)
+  claim only_overflows(old self, self)
+
+  @cells[from] = :air
+  @sea += 1
+  proof loops.one_cell_changes(old @cells, @cells, from)
+  proof loops.same_land_has_same_walls(self, old self)
+}
+
 // Moves a pool's drop to an empty cell.
 pub fn World.shift(edit self, from: Int, to: Int) {
   require @at(from) is :pool and @at(to) is :air
@@ -115,12 +128,17 @@ pub fn World.spill(edit self, from: Int, drop: Drop) {
 pub fn World.move_drop(edit self, number: Int, fate: Fate) {
   require 0 <= number < @spray.size
   require if fate is :lands(index) { @at(index) is :air } else { true }
+  proved require respects_walls(self, @spray[number].cell, fate)
+  claim has_same_land(self, old self)
+  claim only_overflows(old self, self)
 
   match fate {
     :flies(drop) => @spray[number] = drop
     :lands(index) => {
       @spray.swap_remove(number)
       @cells[index] = :pool
+      proof loops.one_cell_changes(old @cells, @cells, index)
+      proof loops.same_land_has_same_walls(self, old self)
     }
     :sinks => {
       @spray.swap_remove(number)

@@ -1,0 +1,46 @@
+part of cell_set
+
+spec fn CellSet.is_outdoor_run(self, first: Int, last: Int) -> Bool {
+  0 <= first <= last < cell_count
+    and every index in first..=last { @has(index) and @leads_outdoors(index) }
+}
+
+proof fn the_edge_leads_outdoors(set: CellSet) {
+  claim every index in 0..cell_count {
+    if loops.is_outermost(index) { set.leads_outdoors(index) }
+  } by {
+    prove every world: World { is_outdoors(walls_of(world), index) } by {
+      loops.the_edge_is_outdoors(walls_of(world), index)
+    }
+  }
+}
+
+proof fn a_neighbor_leads_outdoors(set: CellSet, member: Int, next: Int) {
+  require 0 <= member < cell_count and set.has(member) and set.leads_outdoors(member)
+  require loops.share_a_side(member, next)
+  claim if set.has(next) { set.leads_outdoors(next) }
+
+  if set.has(next) {
+    prove every world: World {
+      if set.is_free_in(world) { is_outdoors(walls_of(world), next) }
+    } by {
+      loops.free_neighbors_are_joined(walls_of(world), member, next)
+      loops.joined_to_the_outdoors(walls_of(world), member, next)
+    }
+  }
+}
+
+proof fn the_next_rows_lead_outdoors(set: CellSet, first: Int, last: Int) {
+  require set.is_outdoor_run(first, last)
+  claim every index in first - side..=last - side {
+    if set.has(index) { set.leads_outdoors(index) }
+  } by {
+    a_neighbor_leads_outdoors(set, index + side, index)
+  }
+
+  claim every index in first + side..=last + side {
+    if set.has(index) { set.leads_outdoors(index) }
+  } by {
+    a_neighbor_leads_outdoors(set, index - side, index)
+  }
+}

@@ -4,13 +4,17 @@ import ./angle { Angle }
 import ./balance { hangs_lowest, water_weighs_nothing, weight_of }
 import ./cell_set { CellSet }
 import ./grid { cell_count }
-import ./loops { is_outdoors, is_sea_outdoors, only_overflows, walls_of }
+import ./loops {
+  drops_in, is_closed_loop, is_outdoors, is_sea_outdoors, only_overflows, pooled_in, walls_of,
+}
 import ./pools
 import ./sea { Waterline }
 import ./spray
 import ./stroke { Stroke, is_painted }
 import ./swing { Swing, ticks_per_second }
 import ./world { Fate, Player, World, has_same_land }
+
+part proofs/roll
 
 // Water that's still on the move this long after the swing is left where it is.
 const max_draining_ticks = 6 * ticks_per_second
@@ -29,19 +33,59 @@ pub fn Picture.new() -> Picture {
   Picture { world, angle: 0 }
 }
 
+// At some tick of the swing, one of these cells is under the waves.
+spec fn is_dipped(inside: [Int], swing: Swing) -> Bool {
+  opaque
+
+  any tick: Int {
+    any index in inside { Waterline(swing, tick).is_over(index) }
+  }
+}
+
+// A closed loop keeps its water, and gets no more unless it's been in the sea.
+pub spec fn loops_keep_their_water(before: Picture, after: Picture) -> Bool {
+  every inside: List<Int> {
+    (had, has) = (pooled_in(before.world.cells, inside), pooled_in(after.world.cells, inside))
+    if is_closed_loop(walls_of(after.world), inside) {
+      has >= had
+        and (has == had
+          or has_sea(before.world, inside)
+          or is_dipped(inside, Swing { from: before.angle, to: after.angle }))
+    }
+  }
+}
+
+spec fn has_sea(world: World, inside: [Int]) -> Bool {
+  any index in 0..cell_count { inside.has(index) and world.cells[index] is :sea }
+}
+
+// The same between two moments of a roll, when some of a loop's drops may be in the air.
+spec fn loops_keep_their_drops(before: World, swing: Swing, after: World) -> Bool {
+  opaque
+
+  walls_of(after) == walls_of(before) and every inside: List<Int> {
+    if is_closed_loop(walls_of(before), inside) {
+      loops.keeps_all_that_fit(before, after, inside)
+        and (drops_in(after, inside) <= drops_in(before, inside) or is_dipped(inside, swing))
+    }
+  }
+}
+
 pub fn Picture.after(self, painted: Stroke, player: Player) -> Picture {
   claim is_painted(@world, painted, player, result.world)
+  claim loops_keep_their_water(self, result)
+  claim identical(result, Roll(self, painted, player).outcome())
 
   // Nobody ever loses land that they've painted.
   claim every index in 0..cell_count {
     if @world.cells[index].is_solid() { result.world.cells[index] == @world.cells[index] }
   }
 
-  var roll = Roll(self, painted, player)
+  roll = Roll(self, painted, player)
   spec start = roll
-  while not roll.is_over { roll.advance() }
-  proof water_weighs_nothing(roll.world, start.world)
-  Picture { angle: roll.swing.to, world: roll.world }
+  outcome = roll.outcome()
+  proof a_whole_roll_keeps_water(self, start.world, start.swing, outcome)
+  outcome
 }
 
 pub type Roll {
@@ -50,16 +94,26 @@ pub type Roll {
   pub readonly tick: Int = 0,
   pub readonly is_over: Bool = false,
 }
+  claim hangs_lowest(@world, @swing.to)
+  claim if @is_over { @world.spray.is_empty() }
   claim is_sea_outdoors(@world)
 
 pub fn Roll.new(before: Picture, painted: Stroke, player: Player) -> Roll {
+  claim is_painted(before.world, painted, player, result.world)
+  claim result.swing.from == before.angle
+  claim starts_with_its_water(before.world, result.swing, result.world)
+
   var world = copy before.world
   stroke.paint(edit world, painted, player)
+  spec inked = world
   to = balance.resting_angle(weight_of(world.cells), before.angle)
   swing = Swing { from: before.angle, to }
 
   // Sea that the stroke has shut in is caught water from the start.
-  sea.wash(edit world, Waterline(swing, 0))
+  waterline = Waterline(swing, 0)
+  sea.wash(edit world, waterline)
+  proof water_weighs_nothing(world, inked)
+  proof painting_spills_nothing(before.world, inked, swing, waterline, world)
   Roll { world, swing }
 }
 
@@ -71,27 +125,64 @@ pub fn Roll.at_rest(picture: Picture) -> Roll {
   }
 }
 
+// The picture that's left once the roll has been advanced to its end.
+pub fn Roll.outcome(take self) -> Picture {
+  claim has_same_land(result.world, (old self).world) and result.angle == (old self).swing.to
+  claim loops_keep_their_drops((old self).world, (old self).swing, result.world)
+
+  spec start = self
+  var roll = self
+  while not roll.is_over {
+    invariant has_same_land(roll.world, start.world) and roll.swing == start.swing
+    invariant loops_keep_their_drops(start.world, start.swing, roll.world)
+
+    spec before = roll.world
+    roll.advance()
+    proof keeping_adds_up(start.world, before, roll.world, start.swing)
+  }
+
+  Picture { angle: roll.swing.to, world: roll.world }
+}
+
 pub fn Roll.advance(edit self) uses nothing {
   // Water never wears land away, or gets inside it.
   claim has_same_land(@world, old @world)
   claim @swing == old @swing
-  claim if @is_over and not old @is_over { @world.spray.is_empty() }
+  claim loops_keep_their_drops(old @world, @swing, @world)
+
+  // Only `fill` can take a drop from the sea, so any blue has to be caught in a wash.
+  claim never uses World.fill except [sea.wash]
 
   if @is_over { return }
 
   @tick += 1
   waterline = Waterline(@swing, @tick)
+  proof a_tick_is_part_of_its_swing(@swing, @tick, waterline)
   ticks_at_rest = @tick - @swing.last_tick()
-  if needs_wash(ticks_at_rest, waterline.speed) { sea.wash(edit @world, waterline) }
+  if needs_wash(ticks_at_rest, waterline.speed) {
+    sea.wash(edit @world, waterline)
+    proof a_wash_keeps_drops(old @world, old @world, @world, @swing, waterline)
+  }
+
+  spec washed = @world
   has_flowed = pools.flow(edit @world, waterline.tilt)
+  spec flowed = @world
   is_still = not has_flowed and @world.spray.is_empty()
+  proof moving_keeps_drops(old @world, washed, flowed, @swing)
   spray.fall(edit @world, waterline)
+  proof moving_keeps_drops(old @world, flowed, @world, @swing)
 
   @is_over = ticks_at_rest >= max_draining_ticks or (ticks_at_rest >= 0 and is_still)
   if @is_over {
+    spec fallen = @world
     dry_off(edit @world)
+    spec dried = @world
+    proof moving_keeps_drops(old @world, fallen, dried, @swing)
     sea.wash(edit @world, waterline)
+    proof a_wash_keeps_drops(old @world, dried, @world, @swing, waterline)
   }
+
+  proof water_weighs_nothing(@world, old @world)
 }
 
 // Washing is most of the work, so it's done less often while the turtle is barely moving.

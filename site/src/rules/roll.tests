@@ -1,4 +1,4 @@
-import ./shapes { box, cup, lines, pooled, pooled_in }
+import ./shapes { box, cup, lines, pooled }
 
 fn picture_of(strokes: [Stroke]) -> Picture {
   var picture = Picture()
@@ -73,7 +73,7 @@ test "a closed loop keeps even a bead, and a drop that's in the air when the rol
   shapes.drip(edit world, 5, -655)
   shapes.drip(edit world, 505, -655)
   after = cut_off(world)
-  expect (pooled_in(after, shapes.closed_loops(after)[0]), after.sea) == (4, 100_000 - 4)
+  expect (shapes.pooled_in(after, shapes.closed_loops(after)[0]), after.sea) == (4, 100_000 - 4)
 }
 
 test "a loop that's drawn across the surface shuts in its part of the sea at once" {
@@ -114,12 +114,12 @@ fn expect_loops_to_keep_their_water(strokes: [Stroke]) {
   for painted in strokes {
     var roll = Roll(picture, painted, :solid)
     loops = shapes.closed_loops(roll.world)
-    var held = loops.map(inside => pooled_in(picture.world, inside))
+    var held = loops.map(inside => shapes.pooled_in(picture.world, inside))
     while not roll.is_over {
       roll.advance()
       for number, inside in loops {
         flying = roll.world.spray.count(drop => inside.has(drop.place.cell_index()))
-        drops = min(pooled_in(roll.world, inside) + flying, inside.size)
+        drops = min(shapes.pooled_in(roll.world, inside) + flying, inside.size)
         expect drops >= held[number]
         held[number] = drops
       }

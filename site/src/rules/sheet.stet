@@ -4,7 +4,7 @@ import json { Json }
 import ./catches { Catch, drops_held }
 import ./cell_set { CellSet }
 import ./grid { cell_count }
-import ./roll { Picture, Roll }
+import ./roll { Picture, Roll, loops_keep_their_water }
 import ./stroke { Stroke, cells_under, is_painted }
 import ./world { Player }
 
@@ -121,6 +121,11 @@ pub fn Sheet.after(self, painted: Stroke) -> Sheet? uses nothing {
     is_painted(@picture.world, painted, @next_player(), next.picture.world)
       and next.strokes == @strokes + [Frozen.of(painted)]
   }
+
+  claim if result is some(next) { loops_keep_their_water(@picture, next.picture) }
+
+  // The picture that's kept is the one that the stage's roll comes to.
+  claim if result is some(next) { identical(next.picture, @roll_for(painted).outcome()) }
 
   // A stroke is refused for these reasons, and for no other.
   claim (result is not none)

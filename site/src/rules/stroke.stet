@@ -49,6 +49,7 @@ pub spec fn is_painted(before: World, stroke: Stroke, player: Player, after: Wor
 
 pub fn paint(edit world: World, stroke: Stroke, player: Player) {
   claim is_painted(old world, stroke, player, world)
+  claim identical(world.spray, (old world).spray)
 
   // The brush paints nothing but land, and never takes over land that's already there.
   claim every index in 0..grid.cell_count {

@@ -191,3 +191,22 @@ pub proof fn all_pool_is_full(world: World, inside: [Int]) {
     index => inside.has(index),
   )
 }
+
+pub proof fn no_pool_goes(before: World, after: World, inside: [Int]) {
+  require every index in 0..cell_count {
+    if inside.has(index) and before.cells[index] is :pool { after.cells[index] is :pool }
+  }
+
+  claim pooled_in(after.cells, inside) >= pooled_in(before.cells, inside)
+}
+
+pub proof fn pools_fit(world: World, inside: [Int]) {
+  claim pooled_in(world.cells, inside) <= room_in(inside)
+}
+
+pub proof fn a_loop_has_no_land(world: World, inside: [Int]) {
+  require is_closed_loop(walls_of(world), inside)
+  claim every index in 0..cell_count {
+    if inside.has(index) { not world.cells[index].is_solid() }
+  }
+}

@@ -15,6 +15,43 @@ test "a loop is dunked by its own weight, and a counterweight brings it up full"
   expect (raised.angle, pooled(raised.world), raised.world.sea) == (0, 256, 100_000 - 256)
 }
 
+test "loops of other shapes come up full too" {
+  triangle = lines([(-200, -500), (230, -560), (-40, -830), (-200, -500)])
+  bow_tie = lines([(-200, -800), (200, -500), (200, -800), (-200, -500), (-200, -800)])
+  arch = lines([(-150, -150), (0, -600), (150, -150)], width: :bold)
+  raised = picture_of([each(triangle, bow_tie, arch), counterweight(0)])
+  expect angle.turn_between(raised.angle, 0).abs() < 100
+  rooms = shapes.closed_loops(raised.world)
+  expect rooms.sum(inside => inside.size) > 200
+  for inside in rooms { expect shapes.pooled_in(raised.world, inside) == inside.size }
+}
+
+test "hollows that are rocked about, but never go under, stay dry" {
+  rocked = picture_of([
+    lines([(-400, 800), (400, 800)], width: :huge),
+    box(-150, -600),
+    cup(150, -500),
+    lines([(800, 100), (800, -100)], width: :huge),
+  ])
+  expect 150 < rocked.angle < 450
+  expect (pooled(rocked.world), rocked.world.sea) == (0, 100_000)
+}
+
+test "an open cup that's rocked gently keeps every drop" {
+  raised = picture_of([cup(0, -500), counterweight(0)])
+  rocked = raised.after(lines([(900, 100)], width: :bold), :solid)
+  expect rocked.angle > 20 and pooled(raised.world) > 0
+  expect (pooled(rocked.world), rocked.world.sea) == (pooled(raised.world), raised.world.sea)
+}
+
+test "water that's poured from high above an open cup all gets there" {
+  var world = shapes.dry_world([cup(0, -400)])
+  shapes.pour_in(edit world, -30, -800, 30, -700)
+  var roll = Roll { world, swing: Swing { from: 0, to: 0 } }
+  while not roll.is_over { roll.advance() }
+  expect pools.find_all(roll.world).map(pool => pool.size) == [60]
+}
+
 test "a loop whose ends touch only at a corner keeps its water" {
   var picture = picture_of([shapes.pinched_loop(), lines([(0, 300), (0, 920)], width: :huge)])
   expect pooled(picture.world) == 1248
@@ -117,6 +154,11 @@ fn expect_loops_to_keep_their_water(strokes: [Stroke]) {
     var held = loops.map(inside => shapes.pooled_in(picture.world, inside))
     while not roll.is_over {
       roll.advance()
+      for drop in roll.world.spray {
+        expect drop.place.cell_index() == drop.cell
+          or (drop.place.cell_index() == -1 and not grid.is_inner(drop.cell))
+      }
+
       for number, inside in loops {
         flying = roll.world.spray.count(drop => inside.has(drop.place.cell_index()))
         drops = min(shapes.pooled_in(roll.world, inside) + flying, inside.size)

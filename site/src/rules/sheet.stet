@@ -135,6 +135,15 @@ pub fn Sheet.after(self, painted: Stroke) -> Sheet? uses nothing {
           and painted.dabs.size <= dabs_per_turn
           and @spares_the_rival(painted))))
 
+  // Both players score for what they hold in the new picture.
+  claim if result is some(next) {
+    identical(next.catches, catches.find_all(next.picture)) and every player: Player {
+      next.scores.for_player(player)
+        == @scores.for_player(player)
+          + next.catches.sum(caught => if caught.owner == player { caught.cells.size } else { 0 })
+    }
+  }
+
   // Points that have been scored are never lost.
   claim if result is some(next) {
     next.scores.solid >= @scores.solid and next.scores.striped >= @scores.striped

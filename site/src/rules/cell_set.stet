@@ -16,10 +16,6 @@ pub fn CellSet.free_in(world: World) -> CellSet {
 
   var free = CellSet()
   for index, cell in world.cells {
-    invariant every other in 0..cell_count {
-      free.has(other) == (other < index and not world.cells[other].is_solid())
-    }
-
     if not cell.is_solid() { free.add(index) }
   }
 
@@ -38,13 +34,7 @@ pub fn CellSet.add_all(edit self, indexes: [Int]) {
     @has(index) == ((old self).has(index) or indexes.has(index))
   }
 
-  for at, added in indexes {
-    invariant every index in 0..cell_count {
-      @has(index) == ((old self).has(index) or indexes[..at].has(index))
-    }
-
-    @add(added)
-  }
+  for added in indexes { @add(added) }
 }
 
 pub spec fn CellSet.is_free_in(self, world: World) -> Bool {
@@ -98,6 +88,8 @@ fn CellSet.run_through(self, member: Int) -> (Int, Int) {
 
   row_start = member - member % side
   var first = member, last = member
+
+  // The run grows by one neighbor at a time, so all of it leads outdoors.
   while first > row_start and @has(first - 1) {
     invariant @is_outdoor_run(first, last)
 

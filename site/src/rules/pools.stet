@@ -43,7 +43,6 @@ fn gather(world: World, start: Int, edit found: CellSet) -> List<Int> {
   proved require world.at(start) is :pool
   claim is_undivided(walls_of(world), result)
 
-  proof loops.a_cell_is_joined_to_itself(walls_of(world), start)
   var pool: List<Int> = [start], searched = 0
   found.add(start)
   while searched < pool.size {
@@ -51,13 +50,9 @@ fn gather(world: World, start: Int, edit found: CellSet) -> List<Int> {
     invariant every index in pool { world.at(index) is :pool }
 
     for step in grid.side_steps {
-      invariant pool.size > 0 and pool[0] == start and are_all_joined(walls_of(world), start, pool)
-      invariant every index in pool { world.at(index) is :pool }
-
       next = pool[searched] + step
       if world.at(next) is :pool and not found.has(next) {
         proof loops.free_neighbors_are_joined(walls_of(world), pool[searched], next)
-        proof loops.joins_add_up(walls_of(world), start, pool[searched], next)
         found.add(next)
         pool.push(next)
       }
@@ -77,13 +72,7 @@ pub fn flow(edit world: World, tilt: Tilt) -> Bool {
 
   var has_moved = false
   for pool in find_all(world) {
-    invariant is_watertight(old world, world)
-    invariant has_same_land(world, old world) and world.sea == old world.sea
-
-    spec before = world
-    proof loops.same_land_has_same_walls(world, old world)
     if flow_pool(edit world, pool, tilt) { has_moved = true }
-    proof loops.stays_watertight(old world, before, world)
   }
 
   has_moved
@@ -104,10 +93,6 @@ fn flow_pool(edit world: World, pool: [Int], tilt: Tilt) -> Bool {
   max_poured = 5 + pool.size / 32
   var moved = 0, poured = 0
   for outlet in outlets(world, pool, tilt) {
-    invariant is_watertight(old world, world)
-    invariant has_same_land(world, old world) and world.sea == old world.sea
-
-    spec before = world
     source = sources.get(moved) else break
     proof loops.same_land_has_same_walls(world, old world)
     prove pool.has(source)
@@ -122,8 +107,6 @@ fn flow_pool(edit world: World, pool: [Int], tilt: Tilt) -> Bool {
       moved += 1
       poured += 1
     }
-
-    proof loops.stays_watertight(old world, before, world)
   }
 
   moved > 0

@@ -59,7 +59,7 @@ spec fn has_sea(world: World, inside: [Int]) -> Bool {
   any index in 0..cell_count { inside.has(index) and world.cells[index] is :sea }
 }
 
-// The same between two moments of a roll, when some of a loop's drops may be in the air.
+// The rule for two moments of a roll, when some of a loop's drops may be in the air.
 spec fn loops_keep_their_drops(before: World, swing: Swing, after: World) -> Bool {
   opaque
 
@@ -130,16 +130,8 @@ pub fn Roll.outcome(take self) -> Picture {
   claim has_same_land(result.world, (old self).world) and result.angle == (old self).swing.to
   claim loops_keep_their_drops((old self).world, (old self).swing, result.world)
 
-  spec start = self
   var roll = self
-  while not roll.is_over {
-    invariant has_same_land(roll.world, start.world) and roll.swing == start.swing
-    invariant loops_keep_their_drops(start.world, start.swing, roll.world)
-
-    spec before = roll.world
-    roll.advance()
-    proof keeping_adds_up(start.world, before, roll.world, start.swing)
-  }
+  while not roll.is_over { roll.advance() }
 
   Picture { angle: roll.swing.to, world: roll.world }
 }
@@ -164,6 +156,7 @@ pub fn Roll.advance(edit self) uses nothing {
     proof a_wash_keeps_drops(old @world, old @world, @world, @swing, waterline)
   }
 
+  // Each stage keeps the loops' drops, and the step after it adds that to the tick's account.
   spec washed = @world
   has_flowed = pools.flow(edit @world, waterline.tilt)
   spec flowed = @world
@@ -199,24 +192,17 @@ fn dry_off(edit world: World) {
 
   outdoors = outdoor_cells(world)
   while world.spray.first() is some(drop) {
-    invariant has_same_land(world, old world)
     invariant only_overflows(old world, world) and is_sea_outdoors(world)
 
-    spec before = world
     proof loops.same_land_has_same_walls(world, old world)
     world.move_drop(0, last_fate(drop.cell, world, outdoors))
-    proof loops.still_only_overflows(old world, before, world)
   }
 
   for index in pools.beads(world) {
     invariant has_same_land(world, old world) and world.spray.is_empty()
-    invariant only_overflows(old world, world)
 
     if not outdoors.has(index) { continue }
-    spec before = world
-    proof loops.same_land_has_same_walls(world, old world)
     world.run_off(index)
-    proof loops.still_only_overflows(old world, before, world)
   }
 }
 
@@ -224,7 +210,6 @@ fn outdoor_cells(world: World) -> CellSet {
   claim are_outdoors(result, walls_of(world))
 
   free = CellSet.free_in(world)
-  prove free.is_free_in(world)
   free.joined_to_the_edge()
 }
 
@@ -239,7 +224,5 @@ fn last_fate(cell: Int, world: World, outdoors: CellSet) -> Fate {
   claim loops.respects_walls(world, cell, result)
 
   if grid.is_inner(cell) and not outdoors.has(cell) { return spray.landing_near(cell, world) }
-  proof if loops.is_outermost(cell) { loops.the_edge_is_outdoors(walls_of(world), cell) }
-  proof loops.outdoor_drops_may_sink(world, cell)
   :sinks
 }

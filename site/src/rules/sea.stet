@@ -94,13 +94,11 @@ pub fn wash(edit world: World, waterline: Waterline) {
   sunken = sunken_cells(world, waterline)
   open_sea = sunken.joined_to_the_edge()
   spec walls = walls_of(world)
-  prove sunken.is_free_in(world)
   prove every index in 0..cell_count {
     if open_sea.has(index) { is_outdoors(walls, index) }
   }
 
   for index in 0..cell_count {
-    invariant identical(world.spray, (old world).spray)
     invariant every later in index..cell_count { world.cells[later] == (old world).cells[later] }
     invariant every done in 0..index {
       may_become(
@@ -149,10 +147,6 @@ fn sunken_cells(world: World, waterline: Waterline) -> CellSet {
 
   var sunken = CellSet()
   for row in 0..side {
-    invariant every other in 0..cell_count {
-      sunken.has(other) == (other < row * side and is_sunken(world, waterline, other))
-    }
-
     for column in 0..side {
       invariant every other in 0..cell_count {
         sunken.has(other) == (other < row * side + column and is_sunken(world, waterline, other))

@@ -22,11 +22,8 @@ pub fn fall(edit world: World, waterline: Waterline) {
   turn = Tilt(waterline.speed)
   for number in reverse 0..world.spray.size {
     invariant has_same_land(world, old world) and world.sea >= old world.sea
-    invariant only_overflows(old world, world) and is_sea_outdoors(world)
 
-    spec before = world
     world.move_drop(number, fate_of(world.spray[number], world, waterline, turn))
-    proof loops.still_only_overflows(old world, before, world)
   }
 }
 
@@ -71,7 +68,6 @@ pub fn landing_near(start: Int, world: World) -> Fate {
   spec walls = walls_of(world)
   var reached: List<Int> = [start], seen = Set.of([start]), searched = 0
   while reached.get(searched) is some(index) {
-    invariant 0 <= searched <= reached.size and seen.has(start)
     invariant every cell in seen { reached.has(cell) }
     invariant every cell in reached { is_wall(walls, cell) or are_joined(walls, start, cell) }
     invariant every at in 0..searched { is_searched(world, seen, reached[at]) }

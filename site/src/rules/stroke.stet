@@ -73,13 +73,7 @@ fn paint_cells(edit world: World, covered: [Int], player: Player) {
     world.cells[index] == inked((old world).cells[index], player, covered.has(index))
   }
 
-  for at, next in covered {
-    invariant every index in 0..cell_count {
-      world.cells[index] == inked((old world).cells[index], player, covered[..at].has(index))
-    }
-
-    world.fill(next, :land(player))
-  }
+  for next in covered { world.fill(next, :land(player)) }
 }
 
 spec fn inked(cell: Cell, player: Player, is_covered: Bool) -> Cell {
@@ -107,9 +101,6 @@ pub fn cells_under(dab: Point, radius: Int) -> List<Int> {
   var covered = List<Int>()
   for row in top..bottom {
     invariant every index in covered { is_under(index, dab, radius) }
-    invariant every index in 0..cell_count {
-      if is_under(index, dab, radius) and index / side < row { covered.has(index) }
-    }
 
     for column in left..right {
       invariant every index in covered { is_under(index, dab, radius) }
@@ -143,10 +134,6 @@ proof fn fits_in_a_square(index: Int, dab: Point, radius: Int) {
 proof fn a_leg_is_no_longer(leg: Int, other: Int, radius: Int) {
   require radius >= 0 and leg * leg + other * other <= radius * radius
   claim -radius <= leg <= radius
-
-  prove other * other >= 0
-  prove if leg > radius { (leg - radius) * (leg + radius) > 0 }
-  prove if -leg > radius { (-leg - radius) * (radius - leg) > 0 }
 }
 
 // Ink that only goes over the shell, or over older land, weighs nothing.

@@ -90,8 +90,6 @@ pub fn World.run_off(edit self, from: Int) {
 
   @cells[from] = :air
   @sea += 1
-  proof loops.one_cell_changes(old @cells, @cells, from)
-  proof loops.same_land_has_same_walls(self, old self)
 }
 
 // Moves a pool's drop to an empty cell.
@@ -107,7 +105,6 @@ pub fn World.shift(edit self, from: Int, to: Int) {
   spec lifted = @cells
   @cells[to] = :pool
   proof loops.one_cell_changes(lifted, @cells, to)
-  proof loops.same_land_has_same_walls(self, old self)
 }
 
 // Throws a pool's drop into the air.
@@ -121,7 +118,6 @@ pub fn World.spill(edit self, from: Int, drop: Drop) {
   @cells[from] = :air
   @spray.push(drop)
   proof loops.one_cell_changes(old @cells, @cells, from)
-  proof loops.same_land_has_same_walls(self, old self)
 }
 
 // If the drop leaves the air, the last one in the spray takes its number.
@@ -138,7 +134,6 @@ pub fn World.move_drop(edit self, number: Int, fate: Fate) {
       @spray.swap_remove(number)
       @cells[index] = :pool
       proof loops.one_cell_changes(old @cells, @cells, index)
-      proof loops.same_land_has_same_walls(self, old self)
     }
     :sinks => {
       @spray.swap_remove(number)

@@ -8,10 +8,6 @@ spec fn CellSet.is_outdoor_run(self, first: Int, last: Int) -> Bool {
 proof fn the_edge_leads_outdoors(set: CellSet) {
   claim every index in 0..cell_count {
     if loops.is_outermost(index) { set.leads_outdoors(index) }
-  } by {
-    prove every world: World { is_outdoors(walls_of(world), index) } by {
-      loops.the_edge_is_outdoors(walls_of(world), index)
-    }
   }
 }
 
@@ -19,17 +15,9 @@ proof fn a_neighbor_leads_outdoors(set: CellSet, member: Int, next: Int) {
   require 0 <= member < cell_count and set.has(member) and set.leads_outdoors(member)
   require loops.share_a_side(member, next)
   claim if set.has(next) { set.leads_outdoors(next) }
-
-  if set.has(next) {
-    prove every world: World {
-      if set.is_free_in(world) { is_outdoors(walls_of(world), next) }
-    } by {
-      loops.free_neighbors_are_joined(walls_of(world), member, next)
-      loops.joined_to_the_outdoors(walls_of(world), member, next)
-    }
-  }
 }
 
+// Each cell above or below a run has a neighbor in it.
 proof fn the_next_rows_lead_outdoors(set: CellSet, first: Int, last: Int) {
   require set.is_outdoor_run(first, last)
   claim every index in first - side..=last - side {

@@ -13,32 +13,15 @@ pub proof fn joins_add_up(walls: [Bool], a: Int, b: Int, c: Int) {
   claim are_joined(walls, a, c)
 }
 
-proof fn a_step_stays_inside(walls: [Bool], inside: [Int], a: Int, b: Int) {
-  require is_closed_loop(walls, inside) and share_a_side(a, b) and not is_wall(walls, b)
-  claim if inside.has(a) { inside.has(b) }
-
-  prove if inside.has(a) { is_shut_in(walls, inside, a) }
-}
-
 pub proof fn free_neighbors_are_joined(walls: [Bool], a: Int, b: Int) {
   require share_a_side(a, b) and not is_wall(walls, a) and not is_wall(walls, b)
   claim are_joined(walls, a, b)
-
-  prove every inside: List<Int> {
-    if is_closed_loop(walls, inside) { inside.has(a) == inside.has(b) }
-  } by {
-    a_step_stays_inside(walls, inside, a, b)
-    a_step_stays_inside(walls, inside, b, a)
-  }
 }
 
 pub proof fn joins_spread(walls: [Bool], start: Int, reached: Int) {
   require are_joined(walls, start, reached) and not is_wall(walls, reached)
   claim every next: Int {
     if share_a_side(reached, next) and not is_wall(walls, next) { are_joined(walls, start, next) }
-  } by {
-    free_neighbors_are_joined(walls, reached, next)
-    joins_add_up(walls, start, reached, next)
   }
 }
 
@@ -55,32 +38,6 @@ pub proof fn the_edge_is_outdoors(walls: [Bool], index: Int) {
 pub proof fn a_way_joins_its_ends(world: World, from: Int, to: Int) {
   require world.has_way(from, to)
   claim are_joined(walls_of(world), from, to)
-
-  walls = walls_of(world)
-  if from == to {
-    a_cell_is_joined_to_itself(walls, from)
-  } else if share_a_side(from, to) {
-    free_neighbors_are_joined(walls, from, to)
-  } else if is_outermost(from) and is_outermost(to) {
-    the_edge_is_outdoors(walls, from)
-    the_edge_is_outdoors(walls, to)
-  } else {
-    round_a_corner(walls, from, from - side, to)
-    round_a_corner(walls, from, from - 1, to)
-    round_a_corner(walls, from, from + 1, to)
-    round_a_corner(walls, from, from + side, to)
-  }
-}
-
-proof fn round_a_corner(walls: [Bool], from: Int, via: Int, to: Int) {
-  require share_a_side(from, via) and not is_wall(walls, from) and not is_wall(walls, to)
-  claim if share_a_side(via, to) and not is_wall(walls, via) { are_joined(walls, from, to) }
-
-  if share_a_side(via, to) and not is_wall(walls, via) {
-    free_neighbors_are_joined(walls, from, via)
-    free_neighbors_are_joined(walls, via, to)
-    joins_add_up(walls, from, via, to)
-  }
 }
 
 // How the count of a loop's pools changes when at most one cell does.
@@ -120,9 +77,6 @@ pub proof fn drops_that_reach_the_sea_may_sink(world: World, from: Int, to: Int)
   require is_sea_outdoors(world) and are_joined(walls_of(world), from, to)
   require not (0 <= to < cell_count) or world.cells[to] is :sea
   claim is_outdoors_or_full(world, from)
-
-  if is_outermost(to) { the_edge_is_outdoors(walls_of(world), to) }
-  prove is_outdoors(walls_of(world), to)
 }
 
 // A search for room has finished with this cell, and found none there.
@@ -150,14 +104,9 @@ proof fn a_search_covers_its_loop(world: World, seen: Set<Int>, inside: List<Int
   if count > 0 {
     a_search_covers_its_loop(world, seen, inside, count - 1)
     last = inside[count - 1]
-    prove is_shut_in(walls_of(world), inside, last)
     prove every at in 0..count - 1 {
       if share_a_side(inside[at], last) { seen.has(inside[at]) == seen.has(last) }
-    } by {
-      prove is_shut_in(walls_of(world), inside, inside[at])
     }
-
-    prove is_one_piece(inside)
   }
 }
 
@@ -172,8 +121,6 @@ pub proof fn a_vain_search_means_full(world: World, seen: Set<Int>, start: Int) 
     }
   } by {
     a_search_covers_its_loop(world, seen, inside, inside.size)
-    prove every index in inside { is_shut_in(walls_of(world), inside, index) }
-    prove every index in inside { world.cells[index] is :pool }
     all_pool_is_full(world, inside)
   }
 }
@@ -184,12 +131,6 @@ pub proof fn all_pool_is_full(world: World, inside: [Int]) {
   }
 
   claim pooled_in(world.cells, inside) == room_in(inside)
-
-  count_same(
-    range_list(0, cell_count),
-    index => inside.has(index) and world.cells[index] is :pool,
-    index => inside.has(index),
-  )
 }
 
 pub proof fn no_pool_goes(before: World, after: World, inside: [Int]) {

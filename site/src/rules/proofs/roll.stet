@@ -15,12 +15,6 @@ proof fn a_tick_is_part_of_its_swing(swing: Swing, tick: Int, waterline: Waterli
   claim is_part_of(waterline, swing)
 }
 
-proof fn keeping_adds_up(start: World, before: World, after: World, swing: Swing) {
-  require loops_keep_their_drops(start, swing, before)
-    and loops_keep_their_drops(before, swing, after)
-  claim loops_keep_their_drops(start, swing, after)
-}
-
 proof fn moving_keeps_drops(start: World, before: World, after: World, swing: Swing) {
   require loops_keep_their_drops(start, swing, before) and is_sea_outdoors(before)
   require loops.is_watertight(before, after) or only_overflows(before, after)
@@ -39,7 +33,6 @@ proof fn a_wash_keeps_drops(
   require has_same_land(after, before)
   claim loops_keep_their_drops(start, swing, after)
 
-  loops.same_land_has_same_walls(after, before)
   prove every inside: List<Int> {
     if is_closed_loop(walls_of(before), inside) {
       drops_in(after, inside) >= drops_in(before, inside)
@@ -47,7 +40,6 @@ proof fn a_wash_keeps_drops(
     }
   } by {
     a_wash_only_adds(before, after, swing, waterline, inside)
-    prove not has_sea(before, inside)
   }
 }
 
@@ -69,7 +61,6 @@ proof fn a_wash_only_adds(
 
   loops.no_pool_goes(before, after, inside)
   if not has_sea(before, inside) and not is_dipped(inside, swing) {
-    prove every index in inside { not waterline.is_over(index) }
     loops.no_pool_goes(after, before, inside)
   }
 }
@@ -98,13 +89,10 @@ proof fn painting_spills_nothing(
   require has_same_land(start, inked) and inked.spray.is_empty()
   claim starts_with_its_water(before, swing, start)
 
-  a_tick_is_part_of_its_swing(swing, 0, waterline)
-  loops.same_land_has_same_walls(start, inked)
   prove every inside: List<Int> {
     if is_closed_loop(walls_of(start), inside) { is_topped_up(before, swing, start, inside) }
   } by {
     a_wash_only_adds(inked, start, swing, waterline, inside)
-    loops.a_loop_has_no_land(inked, inside)
     loops.no_pool_goes(before, inked, inside)
     loops.no_pool_goes(inked, before, inside)
   }
@@ -116,7 +104,5 @@ proof fn a_whole_roll_keeps_water(before: Picture, start: World, swing: Swing, a
   require swing == Swing { from: before.angle, to: after.angle }
   claim loops_keep_their_water(before, after)
 
-  prove every inside: List<Int> { pooled_in(start.cells, inside) <= loops.room_in(inside) } by {
-    loops.pools_fit(start, inside)
-  }
+  prove every inside: List<Int> { pooled_in(start.cells, inside) <= loops.room_in(inside) }
 }

@@ -188,6 +188,7 @@ fn dry_off(edit world: World) {
   proved require is_sea_outdoors(world)
   claim has_same_land(world, old world)
   claim world.spray.is_empty()
+  claim world.sea >= old world.sea
   claim only_overflows(old world, world)
 
   outdoors = outdoor_cells(world)

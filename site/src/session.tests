@@ -1,5 +1,7 @@
+import json
 import test_tabs { css, wait }
 import ./helpers { catch_a_square, color_at, drag, open_page, water }
+import ./rules/shapes { lines }
 
 with test_tabs
 
@@ -51,4 +53,15 @@ test "an open cup catches the same water, whether or not the painter waits for t
   })
 
   expect caught[0] == caught[1] and caught[0][0] != "0"
+}
+
+// The last stroke is in Solid's cup, which an older version of the page may have left dry there.
+test "a saved match comes back whole, even if one of its strokes would be refused today" {
+  keel = lines([(0, 500), (0, 900)], width: :huge)
+  strokes: List<Stroke> = [shapes.cup(0, -500), keel, lines([(0, 300)]), lines([(0, -545)])]
+  tab = open_page()
+  tab.store(:local, "picture", json.encode(Recipe { mode: :duel, strokes }))
+  tab.reload()
+  wait(2s)
+  expect tab.has_text(css(".advice"), "Solid, stroke 3 of 4.")
 }

@@ -41,7 +41,7 @@ task repaint {
   stage.rest(@game.sheet)
   for painted in recipe.strokes {
     await sleep(40ms)
-    next = @game.sheet.after(painted) else break
+    next = @game.sheet.repainted_with(painted) else break
     @game.go_on_to(next)
     stage.rest(@game.sheet)
   }

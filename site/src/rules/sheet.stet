@@ -106,6 +106,15 @@ fn Sheet.is_fair(self, painted: Stroke) -> Bool {
     and not painted.dabs.any(dab => off_limits.has_any(cells_under(dab, painted.width.radius)))
 }
 
+// Both players score for what they hold in the new picture.
+spec fn is_scored(before: Sheet, next: Sheet) -> Bool {
+  identical(next.catches, catches.find_all(next.picture)) and every player: Player {
+    next.scores.for_player(player)
+      == before.scores.for_player(player)
+        + next.catches.sum(caught => if caught.owner == player { caught.cells.size } else { 0 })
+  }
+}
+
 // This is none if the stroke adds no land, or breaks a rule of the match. With no clock, chance or
 // device to ask, the same stroke always causes the same roll.
 pub fn Sheet.after(self, painted: Stroke) -> Sheet? uses nothing {
@@ -135,14 +144,7 @@ pub fn Sheet.after(self, painted: Stroke) -> Sheet? uses nothing {
           and painted.dabs.size <= dabs_per_turn
           and @spares_the_rival(painted))))
 
-  // Both players score for what they hold in the new picture.
-  claim if result is some(next) {
-    identical(next.catches, catches.find_all(next.picture)) and every player: Player {
-      next.scores.for_player(player)
-        == @scores.for_player(player)
-          + next.catches.sum(caught => if caught.owner == player { caught.cells.size } else { 0 })
-    }
-  }
+  claim if result is some(next) { is_scored(self, next) }
 
   // Points that have been scored are never lost.
   claim if result is some(next) {
@@ -158,6 +160,19 @@ pub fn Sheet.after(self, painted: Stroke) -> Sheet? uses nothing {
   }
 
   Sheet { mode: @mode, picture, strokes: @strokes + [Frozen.of(painted)], catches: caught, scores }
+}
+
+// A saved stroke was fair when it was made, so it isn't judged again by today's water and rules.
+pub fn Sheet.repainted_with(self, saved: Stroke) -> Sheet? uses nothing {
+  claim (result is none) == @is_finished()
+  claim if result is some(next) {
+    next.mode == @mode
+      and next.strokes == @strokes + [Frozen.of(saved)]
+      and identical(next.picture, @roll_for(saved).outcome())
+      and is_scored(self, next)
+  }
+
+  @after(saved)
 }
 
 // The roll that `after` works out, to be watched a tick at a time.

@@ -152,14 +152,7 @@ pub fn Sheet.after(self, painted: Stroke) -> Sheet? uses nothing {
   }
 
   if @is_finished() or painted.dabs.size > @max_dabs() or not @is_fair(painted) { return none }
-  picture = @picture.after(painted, @next_player())
-  caught = catches.find_all(picture)
-  scores = Scores {
-    solid: @scores.solid + drops_held(caught, :solid),
-    striped: @scores.striped + drops_held(caught, :striped),
-  }
-
-  Sheet { mode: @mode, picture, strokes: @strokes + [Frozen.of(painted)], catches: caught, scores }
+  @with_stroke(painted)
 }
 
 // A saved stroke was fair when it was made, so it isn't judged again by today's water and rules.
@@ -172,7 +165,20 @@ pub fn Sheet.repainted_with(self, saved: Stroke) -> Sheet? uses nothing {
       and is_scored(self, next)
   }
 
-  @after(saved)
+  if @is_finished() { none } else { @with_stroke(saved) }
+}
+
+fn Sheet.with_stroke(self, painted: Stroke) -> Sheet {
+  proved require not @is_finished()
+
+  picture = @picture.after(painted, @next_player())
+  caught = catches.find_all(picture)
+  scores = Scores {
+    solid: @scores.solid + drops_held(caught, :solid),
+    striped: @scores.striped + drops_held(caught, :striped),
+  }
+
+  Sheet { mode: @mode, picture, strokes: @strokes + [Frozen.of(painted)], catches: caught, scores }
 }
 
 // The roll that `after` works out, to be watched a tick at a time.

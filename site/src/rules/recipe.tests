@@ -1,0 +1,19 @@
+import ./shapes { box, cup, lines }
+
+// These figures were recorded, not worked out. A save is only its strokes, so a change that moves
+// them also changes the pictures and the scores that people have saved.
+test "saved strokes catch the water that they always have" {
+  var sheet = Sheet(:solo), rests = List<(Int, Int)>()
+  for saved in [
+    cup(-250, -500),
+    box(500, -200),
+    lines([(0, -850), (130, -560), (480, -700)], width: :bold),
+    lines([(0, 300), (-100, 900), (-500, 600)], width: :huge),
+    lines([(800, 100), (850, -100)], width: :huge),
+  ] {
+    sheet = sheet.repainted_with(saved) else panic("only a match ends")
+    rests.push((sheet.picture.angle, sheet.drops_caught()))
+  }
+
+  expect rests == [(2039, 0), (1530, 0), (1595, 0), (3504, 430), (258, 77)]
+}

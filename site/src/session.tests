@@ -65,3 +65,27 @@ test "a saved match comes back whole, even if one of its strokes would be refuse
   wait(2s)
   expect tab.has_text(css(".advice"), "Solid, stroke 3 of 4.")
 }
+
+test "starting afresh while the picture is being repainted loses none of it" {
+  set_time_limit(3m)
+  tab = open_page()
+  catch_a_square(tab)
+  tab.reload()
+  expect tab.has_text(css(".advice"), "Repainting")
+  tab.click("New picture")
+  tab.click("Undo")
+  wait(1s)
+  expect water(tab) == ["676", "99,324"]
+}
+
+test "a picture that Show me has replaced can be brought back after a reload" {
+  set_time_limit(3m)
+  tab = open_page()
+  catch_a_square(tab)
+  tab.click("Show me")
+  tab.reload()
+  expect tab.is_enabled("Undo")
+  tab.click("Undo")
+  wait(1s)
+  expect water(tab) == ["676", "99,324"]
+}

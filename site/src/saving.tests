@@ -1,0 +1,96 @@
+// Compares the page's history with a plain list, whatever comes between the strokes.
+import test_tabs { BrowserTab, becomes_true, css, wait }
+import ./helpers { color_at, drag, open_page }
+
+with test_tabs
+
+type Step = paint | start | undo | redo | reload | start_while_repainting
+type Steps = List<Step> where it.size <= 6
+
+// Each stroke is a numbered dot, straight below the turtle so that it never turns.
+type Dots = List<Int>
+const most_dots = 8
+
+fn depth_of(dot: Int) -> Int { 300 + 80 * dot }
+
+// The last of `versions` is the one that shows.
+type Model { versions: List<Dots> = [[]], undone: List<Dots> = [] }
+
+fn Model.shown(self) -> Dots { @versions[@versions.size - 1] }
+
+fn Model.go_on_to(edit self, take dots: Dots) {
+  @versions.push(dots)
+  @undone.clear()
+}
+
+// Neither what's been undone nor a picture that was left bare is saved.
+fn Model.reopen(edit self) {
+  @undone.clear()
+  @versions.dedup()
+}
+
+// Waits for any roll or repaint to end.
+fn dots_on(tab: BrowserTab) -> Dots {
+  expect becomes_true(10s, () => not tab.has_text(css(".advice"), "…"))
+  wait(250ms)
+  List
+    .filled_by(most_dots, dot => dot)
+    .filter(dot => color_at(tab, 0, depth_of(dot)) is :pink | :purple)
+}
+
+fn expect_nothing_lost(steps: [Step]) {
+  tab = open_page()
+  var model = Model {}
+  for number, step in steps {
+    match step {
+      :paint => {
+        drag(tab, [(0, depth_of(number))])
+        tab.pointer_up()
+        model.go_on_to(model.shown() + [number])
+      }
+      :start => {
+        tab.click("New picture")
+        model.go_on_to([])
+      }
+      :undo => {
+        tab.press("ctrl+z")
+        if model.versions.size > 1 and model.versions.pop() is some(dots) {
+          model.undone.push(dots)
+        }
+      }
+      :redo => {
+        tab.press("ctrl+shift+z")
+        if model.undone.pop() is some(dots) { model.versions.push(dots) }
+      }
+      :reload => {
+        tab.reload()
+        model.reopen()
+      }
+      :start_while_repainting => {
+        tab.reload()
+        tab.click("New picture")
+        model.reopen()
+        model.go_on_to([])
+      }
+    }
+
+    expect dots_on(tab) == model.shown()
+  }
+
+  for dots in model.versions.reversed() {
+    expect dots_on(tab) == dots
+    tab.press("ctrl+z")
+  }
+
+  expect tab.is_disabled("Undo")
+}
+
+test "Undo goes back through all that was painted" (steps: Steps) {
+  set_time_limit(10m)
+  expect_nothing_lost([Step.paint, :paint] + steps)
+}
+
+test "Redo goes forward again from a picture that had to be repainted" {
+  set_time_limit(5m)
+  expect_nothing_lost([:paint, :start, :paint, :reload, :undo, :undo, :redo, :redo, :reload])
+}

@@ -1,11 +1,11 @@
 // Compares the page's history with a plain list, whatever comes between the strokes.
+import random
 import test_tabs { BrowserTab, becomes_true, css, wait }
 import ./helpers { color_at, drag, open_page }
 
 with test_tabs
 
 type Step = paint | start | undo | redo | reload | start_while_repainting
-type Steps = List<Step> where it.size <= 6
 
 // Each stroke is a numbered dot, straight below the turtle so that it never turns.
 type Dots = List<Int>
@@ -85,8 +85,11 @@ fn expect_nothing_lost(steps: [Step]) {
   expect tab.is_disabled("Undo")
 }
 
-test "Undo goes back through all that was painted" (steps: Steps) {
-  set_time_limit(10m)
+// Each run takes seconds in a browser, so there are fewer than a parameter would give.
+test "Undo goes back through all that was painted" {
+  set_time_limit(5m)
+  var rng = random.new(u64(each(0..8)))
+  steps = List.filled_by(most_dots - 2, _ => Step.all[rng.below(Step.all.size)])
   expect_nothing_lost([Step.paint, :paint] + steps)
 }
 

@@ -10,7 +10,10 @@ import ./rules/stroke { Stroke, Width }
 import ./rules/vector { Vector }
 import ./stage
 
-pub var game = Game(:solo)
+live saved = storage.slot("picture", Recipe {})
+live earlier = storage.slot("earlier", List<Recipe>())
+
+pub var game = Game(@earlier.value, @saved.value)
 pub var width = Width.bold
 
 // There's a brush from the press until the lift.
@@ -19,10 +22,8 @@ pub var brush: Brush? = none
 pub live can_undo = @game.can_undo() and not @is_repainting
 pub live is_first_stroke = not @game.can_undo() and not @game.can_redo()
 
-live saved = storage.slot("picture", Recipe {})
-
 // Nothing can be painted or undone meanwhile, since that would save only part of the picture.
-pub var is_repainting = true
+pub live is_repainting = @game.is_repainting()
 
 // However its acts are interrupted, the stage comes to rest on the sheet that's kept. This is
 // checked at every frame, so it doesn't compare the cells.
@@ -32,24 +33,23 @@ tested claim if stage.moving_stroke is none {
     and stage.shown.world.sea == @game.sheet.picture.world.sea
 }
 
-// The saved strokes are made again in quick succession, which also gives Undo its steps back.
+task show_first_sheet { stage.rest(@game.sheet) }
+
 task repaint {
   run while @is_repainting
 
-  recipe = copy @saved.value
-  @game = Game(recipe.mode)
-  stage.rest(@game.sheet)
-  for painted in recipe.strokes {
+  loop {
     await sleep(40ms)
-    next = @game.sheet.repainted_with(painted) else break
-    @game.go_on_to(next)
+    @game.repaint_a_stroke()
     stage.rest(@game.sheet)
   }
-
-  @is_repainting = false
 }
 
-fn save() { @saved.set(Recipe.for_sheet(@game.sheet)) }
+fn save() {
+  kept = recipe.worth_keeping(@game.earlier_pictures())
+  if kept != @earlier.value { @earlier.set(kept) }
+  @saved.set(@game.current_picture())
+}
 
 pub fn choose_width(chosen: Width) { @width = chosen }
 
@@ -85,7 +85,6 @@ fn paint(painted: Stroke) {
 // A new sheet is a step like any other, so Undo brings the old picture back.
 pub fn start_over(mode: Mode) {
   drop_stroke()
-  @is_repainting = false
   @game.go_on_to(Sheet(mode))
   save()
   stage.rest(@game.sheet)

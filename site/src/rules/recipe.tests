@@ -17,3 +17,15 @@ test "saved strokes catch the water that they always have" {
 
   expect rests == [(2039, 0), (1530, 0), (1595, 0), (3504, 430), (258, 77)]
 }
+
+fn sizes_kept(sizes: [Int]) -> List<Int> {
+  pictures = sizes.map(size => {
+    dabs = List.filled(size, grid.Point { x: 0, y: 500 })
+    Recipe { strokes: [Stroke { width: :fine, dabs }] }
+  })
+
+  worth_keeping(pictures).map(picture => picture.strokes[0].dabs.size)
+}
+
+expect sizes_kept([1, 2, 3, 4, 5, 0, 6, 7, 8, 9, 10, 11]) == [2, 3, 4, 5, 6, 7, 8, 9, 10, 11]
+expect sizes_kept([1, 40_000, 100_001, 60_000]) == [40_000, 60_000]

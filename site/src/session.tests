@@ -89,3 +89,17 @@ test "a picture that Show me has replaced can be brought back after a reload" {
   wait(1s)
   expect water(tab) == ["676", "99,324"]
 }
+
+test "a stroke in a second tab adds to the first tab's picture" {
+  set_time_limit(5m)
+  (first, second) = (open_page(), open_page())
+  second.hide()
+  catch_a_square(first)
+  first.close()
+  second.show()
+  wait(1s)
+  helpers.paint(second, [(0, -300)])
+  second.reload()
+  wait(2s)
+  expect water(second) == ["676", "99,324"] and color_at(second, 0, -300) == :pink
+}

@@ -5,7 +5,15 @@ import ./helpers { color_at, drag, open_page }
 
 with test_tabs
 
-type Step = paint | start | undo | redo | reload | start_while_repainting
+type Step =
+  | paint
+  | start
+  | undo
+  | redo
+  | reload
+  | start_while_repainting
+  | paint_elsewhere
+  | start_elsewhere
 
 // Each stroke is a numbered dot, straight below the turtle so that it never turns.
 type Dots = List<Int>
@@ -38,14 +46,25 @@ fn dots_on(tab: BrowserTab) -> Dots {
     .filter(dot => color_at(tab, 0, depth_of(dot)) is :pink | :purple)
 }
 
+fn paint_dot(tab: BrowserTab, dot: Int) {
+  drag(tab, [(0, depth_of(dot))])
+  tab.pointer_up()
+}
+
+fn in_another_tab(act: fn(BrowserTab)) {
+  other = open_page()
+  _ = dots_on(other)
+  act(other)
+  other.close()
+}
+
 fn expect_nothing_lost(steps: [Step]) {
   tab = open_page()
   var model = Model {}
   for number, step in steps {
     match step {
       :paint => {
-        drag(tab, [(0, depth_of(number))])
-        tab.pointer_up()
+        paint_dot(tab, number)
         model.go_on_to(model.shown() + [number])
       }
       :start => {
@@ -71,6 +90,16 @@ fn expect_nothing_lost(steps: [Step]) {
         tab.click("New picture")
         model.reopen()
         model.go_on_to([])
+      }
+      :paint_elsewhere => {
+        in_another_tab(other => paint_dot(other, number))
+        model.go_on_to(model.shown() + [number])
+        model.reopen()
+      }
+      :start_elsewhere => if not model.shown().is_empty() {
+        in_another_tab(other => other.click("New picture"))
+        model.go_on_to([])
+        model.reopen()
       }
     }
 

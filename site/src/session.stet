@@ -1,5 +1,6 @@
 // The picture that's being made, and the stroke that's under way.
 import storage
+import ./demo
 import ./noises
 import ./rules/brush { Brush }
 import ./rules/game { Game }
@@ -10,8 +11,8 @@ import ./rules/stroke { Stroke, Width }
 import ./rules/vector { Vector }
 import ./stage
 
-live saved = storage.slot("picture", Recipe {})
-live earlier = storage.slot("earlier", List<Recipe>())
+live saved = storage.slot("picture", Recipe {}, on.outside_change: reopen())
+live earlier = storage.slot("earlier", List<Recipe>(), on.outside_change: reopen())
 
 pub var game = Game(@earlier.value, @saved.value)
 pub var width = Width.bold
@@ -35,11 +36,30 @@ tested claim if stage.moving_stroke is none {
 
 task show_first_sheet { stage.rest(@game.sheet) }
 
+// Every tab takes up what another has saved, or its own next save would erase that.
+fn reopen() {
+  demo.stop()
+  drop_stroke()
+  @game = Game(@earlier.value, @saved.value)
+  stage.rest(@game.sheet)
+}
+
+// A tab that the browser had frozen hasn't heard of those saves.
+task catch_up {
+  loop {
+    await Window.wait_for(["visibilitychange"])
+    @earlier.read_again()
+    @saved.read_again()
+  }
+}
+
+// A hidden tab has no frames, so it doesn't repaint after each stroke that's made in another.
 task repaint {
   run while @is_repainting
 
   loop {
     await sleep(40ms)
+    _ = await Window.next_frame()
     @game.repaint_a_stroke()
     stage.rest(@game.sheet)
   }

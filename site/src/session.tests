@@ -103,3 +103,35 @@ test "a stroke in a second tab adds to the first tab's picture" {
   wait(2s)
   expect water(second) == ["676", "99,324"] and color_at(second, 0, -300) == :pink
 }
+
+const saved_dot = `{"mode":"solo","strokes":[{"width":"bold","dabs":[{"x":0,"y":600}]}]}`
+
+test "a tab that was frozen catches up, and one that missed nothing keeps its Redo" {
+  tab = open_page()
+  drag(tab, [(0, 400)])
+  tab.pointer_up()
+  tab.click("Undo")
+  tab.hide()
+  tab.show()
+  expect tab.is_enabled("Redo")
+
+  tab.hide()
+  tab.store(:local, "picture", saved_dot, is_heard: false)
+  tab.show()
+  wait(1s)
+  expect color_at(tab, 0, 600) == :purple and tab.is_disabled("Redo")
+}
+
+test "neither a half-made stroke nor the demonstration lands on another tab's picture" {
+  set_time_limit(3m)
+  (painter, watcher) = (open_page(), open_page())
+  watcher.click("Show me")
+  drag(painter, helpers.tower)
+  third = open_page()
+  drag(third, [(0, 600)])
+  third.pointer_up()
+  painter.pointer_up()
+  wait(4s)
+  expect watcher.stored(:local, "picture") == saved_dot
+  expect color_at(painter, 0, 600) == :purple and color_at(watcher, 0, 600) == :purple
+}

@@ -54,3 +54,22 @@ test "a match ends after eight strokes, and a solo picture doesn't" {
   sheet = sheet_of(mode, List.filled_by(8, number => pebble(300 + 60 * number)))
   expect (sheet.after(pebble(900)) is none) == (mode == :duel)
 }
+
+// Each player has a tall cup that stands in the sea, with its rim and some of its water above the
+// surface. Solid's is on the right, and it's Stripy's turn.
+fn wading_cups() -> Sheet {
+  sheet_of(:duel, [
+    lines([(0, 400), (0, 920)], width: :huge),
+    lines([(-300, 800), (-300, 600)], width: :huge),
+    lines([(500, -100), (500, 250), (700, 250), (700, -100)]),
+    lines([(-500, -100), (-500, 250), (-700, 250), (-700, -100)]),
+    lines([(300, 800), (300, 600)], width: :huge),
+  ])
+}
+
+test "a rival can't paint in the part of a pool that's below the sea's level" {
+  sheet = wading_cups()
+  expect sheet.catches.map(caught => caught.owner) == [:striped, :solid]
+  expect sheet.after(lines([(560, 30), (560, 200), (640, 200), (640, 30)])) is none
+  expect sheet.after(lines([(-600, 100)])) is not none
+}

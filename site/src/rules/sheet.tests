@@ -73,3 +73,19 @@ test "a rival can't paint in the part of a pool that's below the sea's level" {
   expect sheet.after(lines([(560, 30), (560, 200), (640, 200), (640, 30)])) is none
   expect sheet.after(lines([(-600, 100)])) is not none
 }
+
+test "however the turtle leans, a pool is all off limits or not at all" {
+  tilt = lines([(each(-900, -400, 400, 900), each(-300, 350))], width: :huge)
+  sheet = wading_cups().after(tilt) else panic("the stroke touches nothing")
+  (world, off_limits) = (sheet.picture.world, sheet.off_limits())
+  var guarded = 0
+  for index, cell in world.cells {
+    if cell is not :pool or not off_limits.has(index) { continue }
+    guarded += 1
+    for step in grid.side_steps {
+      if world.at(index + step) is :pool { expect off_limits.has(index + step) }
+    }
+  }
+
+  expect guarded > 0
+}

@@ -7,8 +7,8 @@ import ./roll { Picture }
 import ./vector { Vector }
 import ./world { Player, World }
 
-// The part of one pool that's above the sea. `middle` is a place in the view.
-pub data Catch { cells: List<Int>, middle: Vector, owner: Player?, is_sealed: Bool }
+// `cells` is the part of `pool` that's above the sea, and `middle` is its place in the view.
+pub data Catch { pool: List<Int>, cells: List<Int>, middle: Vector, owner: Player?, is_sealed: Bool }
 
 pub fn find_all(picture: Picture) -> List<Catch> {
   tilt = Tilt(radians(picture.angle))
@@ -21,7 +21,7 @@ pub fn find_all(picture: Picture) -> List<Catch> {
     // Water in a closed loop could never be tipped out, so it scores for nobody.
     is_sealed = not outdoors.has(cells[0])
     owner = if is_sealed { none } else { owner_of(pool, picture.world) }
-    found.push(Catch { middle: middle_of(cells, tilt), cells, owner, is_sealed })
+    found.push(Catch { middle: middle_of(cells, tilt), pool, cells, owner, is_sealed })
   }
 
   found

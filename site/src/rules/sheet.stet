@@ -77,7 +77,7 @@ pub fn Sheet.off_limits(self) -> CellSet {
         == (@picture.world.cells[index] == :land(rival) or is_held(@catches[..at], index, rival))
     }
 
-    if caught.owner == rival { cells.add_all(caught.cells) }
+    if caught.owner == rival { cells.add_all(caught.pool) }
   }
 
   cells
@@ -89,7 +89,7 @@ spec fn Sheet.is_rivals(self, index: Int) -> Bool {
 }
 
 spec fn is_held(pools: [Catch], index: Int, player: Player) -> Bool {
-  any caught in pools { caught.owner == player and caught.cells.has(index) }
+  any caught in pools { caught.owner == player and caught.pool.has(index) }
 }
 
 spec fn Sheet.spares_the_rival(self, painted: Stroke) -> Bool {

@@ -89,3 +89,9 @@ test "however the turtle leans, a pool is all off limits or not at all" {
 
   expect guarded > 0
 }
+
+test "a rival can't shut a cup's water in, with a lid or a ring" {
+  lid = lines([(-150, -715), (150, -715)])
+  ring = lines([(-140, -720), (140, -720), (140, -460), (-140, -460), (-140, -720)])
+  expect sheet_of(:duel, [cup(0, -500), keel(), pebble(300)]).after(each(lid, ring)) is none
+}

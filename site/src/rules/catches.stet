@@ -8,7 +8,13 @@ import ./vector { Vector }
 import ./world { Player, World }
 
 // `cells` is the part of `pool` that's above the sea, and `middle` is its place in the view.
-pub data Catch { pool: List<Int>, cells: List<Int>, middle: Vector, owner: Player?, is_sealed: Bool }
+pub data Catch {
+  pool: List<Int>,
+  cells: List<Int>,
+  middle: Vector,
+  owner: Player?,
+  is_sealed: Bool,
+}
 
 pub fn find_all(picture: Picture) -> List<Catch> {
   tilt = Tilt(radians(picture.angle))

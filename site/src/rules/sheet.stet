@@ -4,6 +4,7 @@ import json { Json }
 import ./catches { Catch, drops_held }
 import ./cell_set { CellSet }
 import ./grid { cell_count }
+import ./loops { is_outdoors, walls_of }
 import ./roll { Picture, Roll, loops_keep_their_water }
 import ./stroke { Stroke, cells_under, is_painted }
 import ./world { Player }
@@ -55,8 +56,7 @@ pub fn Sheet.max_dabs(self) -> Int {
 
 pub fn Sheet.drops_caught(self) -> Int { @catches.sum(caught => caught.cells.size) }
 
-// The rival's land and water, which the next stroke mustn't touch. Water has to be tipped out, and
-// can't just be painted over or shut in with a lid.
+// The rival's land and water, which the next stroke mustn't touch.
 pub fn Sheet.off_limits(self) -> CellSet {
   claim every index in 0..cell_count { result.has(index) == @is_rivals(index) }
 
@@ -86,6 +86,10 @@ pub fn Sheet.off_limits(self) -> CellSet {
 spec fn Sheet.is_rivals(self, index: Int) -> Bool {
   rival = @next_player().rival()
   @mode == :duel and (@picture.world.at(index) == :land(rival) or is_held(@catches, index, rival))
+}
+
+spec fn Sheet.is_rivals_water(self, index: Int) -> Bool {
+  @mode == :duel and is_held(@catches, index, @next_player().rival())
 }
 
 spec fn is_held(pools: [Catch], index: Int, player: Player) -> Bool {
@@ -143,6 +147,13 @@ pub fn Sheet.after(self, painted: Stroke) -> Sheet? uses nothing {
         or (@strokes.size < 2 * strokes_each
           and painted.dabs.size <= dabs_per_turn
           and @spares_the_rival(painted))))
+
+  // Water has to be tipped out, and can't just be shut in with a lid.
+  claim if result is some(next) {
+    every index in 0..cell_count {
+      if @is_rivals_water(index) { is_outdoors(walls_of(next.picture.world), index) }
+    }
+  }
 
   claim if result is some(next) { is_scored(self, next) }
 

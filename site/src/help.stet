@@ -23,7 +23,7 @@ pub view HelpDialog(on.close) {
       <li>
         "A pool is yours if you painted more of its shore. Water that’s sealed in scores nothing."
       </li>
-      <li>"You can’t paint on your rival’s land or water, so tip it out instead."</li>
+      <li>"You can’t paint on your rival’s land or water, or seal their water in. Tip it out!"</li>
     </ul>
     <h2>"Keys"</h2>
     <shortcuts.Sheet commands={commands.keys}/>

@@ -47,8 +47,11 @@ fn match_tip(sheet: Sheet) -> Str {
 // Why the brush isn't following the pointer, if it isn't.
 pub fn brush_trouble(brush: Brush, sheet: Sheet) -> Text? {
   if brush.stroke.dabs.size == sheet.max_dabs() { return "That’s all your ink. Lift the brush." }
-  if not brush.is_blocked { return none }
-  "You can’t paint on {name_of(sheet.next_player().rival())}’s land or water."
+  rival = name_of(sheet.next_player().rival())
+  match try brush.foul {
+    :covering => "You can’t paint on {rival}’s land or water."
+    :sealing => "You can’t seal {rival}’s water in. Tip it out!"
+  }
 }
 
 // One sentence on how things stand.

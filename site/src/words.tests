@@ -1,4 +1,5 @@
 import ./rules/shapes { box, cup, lines, sheet_of }
+import ./rules/vector { Vector }
 
 test "a pool is labeled with its owner, and the outcome counts only open water" {
   keel = lines([(0, 500), (0, 900)], width: :huge)
@@ -9,4 +10,12 @@ test "a pool is labeled with its owner, and the outcome counts only open water" 
   closed = sheet_of(:duel, [box(0, -600), keel])
   expect label_of(closed.catches[0]) == "sealed"
   expect outcome(closed) == "It’s a tie, at 0 each."
+}
+
+test "a brush that stops short of a lid says why" {
+  keel = lines([(0, 500), (0, 900)], width: :huge)
+  raised = sheet_of(:duel, [cup(0, -500), keel, lines([(0, 300)])])
+  var brush = Brush(raised, :fine)
+  for x in [-150.0, 150.0] { brush.drag_to(Vector { x, y: -715.0 }) }
+  expect brush_trouble(brush, raised) == "You can’t seal Solid’s water in. Tip it out!"
 }

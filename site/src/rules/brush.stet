@@ -10,14 +10,18 @@ import ./vector { Vector }
 // Close enough that the finest line is watertight.
 const dab_spacing = 12.0
 
+// What the next dab would have done to the rival, if the brush hadn't stopped.
+pub type Foul = covering | sealing
+
 pub type Brush {
   pub readonly stroke: Stroke,
-  pub readonly is_blocked: Bool = false,
+  pub readonly foul: Foul? = none,
   // What `weight_of` would give if the brush were lifted now.
   pub readonly weight: Point,
   unpainted: CellSet,
   tilt: Tilt,
   off_limits: CellSet,
+  rivals_water: List<Int>,
   max_dabs: Int,
 }
 
@@ -28,6 +32,7 @@ pub fn Brush.new(sheet: Sheet, width: Width) -> Brush {
     unpainted: CellSet.free_in(sheet.picture.world),
     tilt: Tilt(radians(sheet.picture.angle)),
     off_limits: sheet.off_limits(),
+    rivals_water: sheet.rivals_water(),
     max_dabs: sheet.max_dabs(),
   }
 }
@@ -39,11 +44,19 @@ pub fn Brush.drag_to(edit self, pointer: Vector) {
   target = @tilt.to_grid(pointer).limited_to(F64(reach - radius))
   while @stroke.dabs.size < @max_dabs and @next_dab(target) is some(dab) {
     covered = cells_under(dab, radius)
-    @is_blocked = @off_limits.has_any(covered)
-    if @is_blocked { return }
+    @foul = @foul_of(covered)
+    if @foul is not none { return }
     @stroke.dabs.push(dab)
     for index in covered { @weigh(index) }
   }
+}
+
+fn Brush.foul_of(self, covered: [Int]) -> Foul? {
+  if @off_limits.has_any(covered) { return :covering }
+  if @rivals_water.is_empty() { return none }
+  var free = copy @unpainted
+  for index in covered { free.remove(index) }
+  if free.joined_to_the_edge().has_all(@rivals_water) { none } else { :sealing }
 }
 
 fn Brush.weigh(edit self, index: Int) {

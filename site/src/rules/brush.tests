@@ -1,4 +1,5 @@
 import ./shapes { lines, sheet_of }
+import ./world { World }
 
 fn dragged(pointers: [(F64, F64)], sheet: Sheet) -> List<(Int, Int)> {
   var brush = Brush(sheet, :fine)
@@ -38,4 +39,33 @@ test "the brush foresees the weight of a stroke that crosses the shell, old land
   }
 
   expect brush.weight == weight_of(keel.roll_for(brush.stroke).world.cells)
+}
+
+fn is_cup_sealed(world: World) -> Bool {
+  shapes.closed_loops(world).any(inside => inside.has(shapes.index_of(0, -545)))
+}
+
+test "the brush stops just before it seals the rival's water in, so its stroke isn't refused" {
+  keel = lines([(0, 500), (0, 900)], width: :huge)
+  raised = sheet_of(:duel, [shapes.cup(0, -500), keel, lines([(0, 300)])])
+  var brush = Brush(raised, each(Width.fine, Width.bold))
+  (right, top, bottom) = (each(165.0, 170.0), each(-735.0, -743.0), -440.0)
+  for (x, y) in [
+    (0.0, top),
+    (right, top),
+    (right, bottom),
+    (-right, bottom),
+    (-right, top),
+    (0.0, top),
+  ] {
+    brush.drag_to(Vector { x, y })
+  }
+
+  expect brush.foul == Foul.sealing
+  next = raised.after(brush.stroke) else panic("the brush's stroke was refused")
+  expect not is_cup_sealed(next.picture.world)
+
+  one_more = brush.next_dab(Vector { y: top }) else panic("the brush stopped short")
+  closed = Stroke { ..brush.stroke, dabs: brush.stroke.dabs + [one_more] }
+  expect is_cup_sealed(raised.roll_for(closed).world)
 }

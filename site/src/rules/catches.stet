@@ -1,6 +1,5 @@
 // The water that has been carried up out of the sea, and whose it is in a match.
 import ./angle { Tilt, radians }
-import ./cell_set { CellSet }
 import ./grid
 import ./pools
 import ./roll { Picture }
@@ -18,7 +17,7 @@ pub data Catch {
 
 pub fn find_all(picture: Picture) -> List<Catch> {
   tilt = Tilt(radians(picture.angle))
-  outdoors = CellSet.free_in(picture.world).joined_to_the_edge()
+  outdoors = roll.outdoor_cells(picture.world)
   var found = List<Catch>()
   for pool in pools.find_all(picture.world) {
     cells = pool.filter(index => tilt.view_of_cell(index).y < 0.0)

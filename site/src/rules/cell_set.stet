@@ -25,6 +25,7 @@ pub fn CellSet.free_in(world: World) -> CellSet {
 pub fn CellSet.has(self, index: Int) -> Bool { 0 <= index < cell_count and @marks[index] == 1 }
 
 pub fn CellSet.has_any(self, indexes: [Int]) -> Bool { indexes.any(index => @has(index)) }
+pub fn CellSet.has_all(self, indexes: [Int]) -> Bool { indexes.all(index => @has(index)) }
 
 pub fn CellSet.add(edit self, index: Int) { @marks[index] = 1 }
 pub fn CellSet.remove(edit self, index: Int) { @marks[index] = 0 }

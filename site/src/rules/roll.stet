@@ -207,7 +207,7 @@ fn dry_off(edit world: World) {
   }
 }
 
-fn outdoor_cells(world: World) -> CellSet {
+pub fn outdoor_cells(world: World) -> CellSet {
   claim are_outdoors(result, walls_of(world))
 
   free = CellSet.free_in(world)

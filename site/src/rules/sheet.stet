@@ -110,6 +110,20 @@ fn Sheet.is_fair(self, painted: Stroke) -> Bool {
     and not painted.dabs.any(dab => off_limits.has_any(cells_under(dab, painted.width.radius)))
 }
 
+// The cells of the rival's pools, which the next stroke mustn't shut in.
+pub fn Sheet.rivals_water(self) -> List<Int> {
+  claim every index: Int { result.has(index) == @is_rivals_water(index) }
+
+  if @mode == :solo { return [] }
+  rival = @next_player().rival()
+  @catches.filter(caught => caught.owner == rival).flat_map(caught => caught.pool)
+}
+
+fn Sheet.seals_the_rival_in(self, painted: Stroke) -> Bool {
+  water = @rivals_water()
+  not water.is_empty() and not roll.outdoor_cells(@roll_for(painted).world).has_all(water)
+}
+
 // Both players score for what they hold in the new picture.
 spec fn is_scored(before: Sheet, next: Sheet) -> Bool {
   identical(next.catches, catches.find_all(next.picture)) and every player: Player {
@@ -146,7 +160,8 @@ pub fn Sheet.after(self, painted: Stroke) -> Sheet? uses nothing {
       and (@mode == :solo
         or (@strokes.size < 2 * strokes_each
           and painted.dabs.size <= dabs_per_turn
-          and @spares_the_rival(painted))))
+          and @spares_the_rival(painted)
+          and not @seals_the_rival_in(painted))))
 
   // Water has to be tipped out, and can't just be shut in with a lid.
   claim if result is some(next) {
@@ -163,7 +178,10 @@ pub fn Sheet.after(self, painted: Stroke) -> Sheet? uses nothing {
   }
 
   if @is_finished() or painted.dabs.size > @max_dabs() or not @is_fair(painted) { return none }
-  @with_stroke(painted)
+  if @seals_the_rival_in(painted) { return none }
+  next = @with_stroke(painted)
+  proof loops.same_land_has_same_walls(next.picture.world, @roll_for(painted).world)
+  next
 }
 
 // A saved stroke was fair when it was made, so it isn't judged again by today's water and rules.

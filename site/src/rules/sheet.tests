@@ -95,3 +95,9 @@ test "a rival can't shut a cup's water in, with a lid or a ring" {
   ring = lines([(-140, -720), (140, -720), (140, -460), (-140, -460), (-140, -720)])
   expect sheet_of(:duel, [cup(0, -500), keel(), pebble(300)]).after(each(lid, ring)) is none
 }
+
+test "a lid is fair if it leaves a gap, or if it's the owner's" {
+  owners_turn = sheet_of(:duel, [cup(0, -500), keel()])
+  expect owners_turn.after(lines([(-150, -715), (150, -715)])) is not none
+  expect owners_turn.after(pebble(300))?.after(lines([(-150, -715), (60, -715)])) is not none
+}

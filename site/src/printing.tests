@@ -1,4 +1,4 @@
-import test_tabs { becomes_true, css }
+import test_tabs { BrowserTab, becomes_true, css, wait }
 import ./helpers { catch_a_square, open_page }
 
 with test_tabs
@@ -28,4 +28,20 @@ test "a print shows the picture, and is kept as a PNG" {
   outer = tab.color_at(css("#print"), 101.0 * scale, 400.0 * scale)
   inner = tab.color_at(css("#print"), 109.0 * scale, 400.0 * scale)
   expect outer.r > outer.g + 50 and inner.g > inner.r + 30
+}
+
+// This looks at (0, 770), where the first stroke of Show me comes to rest.
+fn expect_heading_to_match_print(tab: BrowserTab) {
+  scale = tab.bounding_box(css("#print")).width / 1600.0
+  is_bare = helpers.color_of_pixel(tab, css("#print"), 800.0 * scale, 1296.0 * scale) == :blue
+  expect tab.has_text(css("dialog h2"), if is_bare { "in 0 strokes." } else { "in 1 stroke." })
+}
+
+test "a print that's made during Show me is the one that its heading describes" {
+  set_time_limit(3m)
+  tab = open_page()
+  tab.click("Show me")
+  tab.click("Print")
+  wait(3s)
+  expect_heading_to_match_print(tab)
 }

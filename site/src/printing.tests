@@ -45,3 +45,17 @@ test "a print that's made during Show me is the one that its heading describes" 
   wait(3s)
   expect_heading_to_match_print(tab)
 }
+
+test "neither a repaint nor another tab changes the picture behind a print" {
+  set_time_limit(3m)
+  dot = `{"mode":"solo","strokes":[{"width":"bold","dabs":[{"x":0,"y":770}]}]}`
+  tab = open_page()
+  is_repainted_first = each(true, false)
+  if is_repainted_first { tab.store(:local, "picture", dot) }
+  expect becomes_true(2s, () => tab.is_enabled("Print"))
+  tab.click("Print")
+  tab.store(:local, "picture", dot)
+  wait(1s)
+  expect_heading_to_match_print(tab)
+  expect tab.has_text(css("dialog h2"), "in 1 stroke.") == is_repainted_first
+}

@@ -5,17 +5,19 @@ import ./easel { Easel }
 import ./help { HelpDialog }
 import ./panel { Panel }
 import ./printing { PrintDialog }
+import ./rules/sheet { Sheet }
 import ./session
 import ./stage
 import ./toolbar { Actions, Widths }
 
-var is_printing = false
+// A print has its own copy of the sheet, since the picture can change behind its dialog.
+var printed: Sheet? = none
 
 task print_finished_match {
   run while stage.sheet.is_finished()
 
   await sleep(1200ms)
-  @is_printing = true
+  if @printed is none { @printed = stage.sheet }
 }
 
 view Page() {
@@ -30,11 +32,9 @@ view Page() {
     <Panel/>
     <Easel/>
     <Widths/>
-    <Actions on.print={@is_printing = true} on.help={@is_helping = true}/>
+    <Actions on.print={@printed = session.game.sheet} on.help={@is_helping = true}/>
     if @is_helping { <HelpDialog on.close={@is_helping = false}/> }
-    if @is_printing {
-      <PrintDialog sheet={session.game.sheet} on.close={@is_printing = false}/>
-    }
+    if @printed is some(printed) { <PrintDialog sheet={printed} on.close={@printed = none}/> }
   </main>
 }
 

@@ -24,7 +24,9 @@ pub view Actions(on.print, on.help) {
     <button disabled={not session.game.can_redo()} on.click={commands.run(:redo)}>
       <Icon name={icons.redo_2}/>"Redo"
     </button>
-    <button on.click={on.print()}><Icon name={icons.stamp}/>"Print"</button>
+    <button disabled={session.is_repainting} on.click={on.print()}>
+      <Icon name={icons.stamp}/>"Print"
+    </button>
     <button aria-pressed={not noises.is_on} on.click={noises.toggle()}>
       <Icon name={icons.volume_x}/>"Mute"
     </button>

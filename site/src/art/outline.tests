@@ -1,4 +1,4 @@
-import ../rules/shapes { index_of }
+import ../rules/shapes { index_of, lines, sheet_of }
 
 // It's positive for a curve that goes clockwise.
 fn area_in_cells(curve: [Vector]) -> F64 {
@@ -24,4 +24,22 @@ test "a square pool with an island has two outlines, whose corners each lose fou
   expect area_in_cells(island).is_near(16.0 - 100.0, 1.0)
   across = outer.map(place => place.rounded().x)
   expect (across.min(), across.max()) == (400, 700)
+}
+
+// No piece of an outline is longer than the side of a cell.
+fn expect_no_streak(world: World) {
+  for curve in pool_outlines(world) {
+    for at, place in curve {
+      expect (curve[(at + 1) % curve.size] - place).length() < 10.01
+    }
+  }
+}
+
+test "water that's scooped up by the ring draws no streak across the picture" {
+  leaning = sheet_of(:solo, [lines([(937, -293), (-220, -669)])])
+  var roll = leaning.roll_for(lines([(318, 928), (-290, -152)], width: :huge))
+  while not roll.is_over {
+    roll.advance()
+    expect_no_streak(roll.world)
+  }
 }

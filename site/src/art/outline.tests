@@ -43,3 +43,16 @@ test "water that's scooped up by the ring draws no streak across the picture" {
     expect_no_streak(roll.world)
   }
 }
+
+// The first and last rows or columns, and one in the middle.
+const lines_tried = [0, 1, 100, side - 2, side - 1]
+
+test "wherever the drops are, their outlines stay close to them" (drops: List<(u8, u8)>) {
+  cells = drops.map(((row, column)) => lines_tried[row % 5] * side + lines_tried[column % 5])
+  var world = World()
+  for index in cells { world.fill(index, :pool) }
+  expect_no_streak(world)
+  places = pool_outlines(world).flat_map(curve => curve.map(place => place.rounded()))
+  expect places.all(place => cells.any(index => place.is_within(15, grid.middle_of(index))))
+  expect cells.all(index => places.any(place => place.is_within(15, grid.middle_of(index))))
+}

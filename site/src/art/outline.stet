@@ -1,11 +1,14 @@
 // Turns the square cells of the pools into smooth closed curves.
 import ../rules/cell_set { CellSet }
-import ../rules/grid { cell_size, side }
+import ../rules/grid { Point, cell_size, side }
 import ../rules/vector { Vector }
 import ../rules/world { World }
 
 // Each corner is averaged with this many on either side of it.
 const smoothing = 3
+
+// Corners are numbered row by row, as cells are, but a row has one more of them.
+const corners_across = side + 1
 
 // A curve goes clockwise round water, and the other way round an island.
 pub fn pool_outlines(world: World) -> List<List<Vector>> {
@@ -37,15 +40,16 @@ fn inked_cells(world: World) -> CellSet {
   inked
 }
 
-// For each corner, the corners that the shore leads to. A corner has the index of the cell whose
-// top left it is.
+// For each corner, the corners that the shore leads to.
 fn shore_edges(inked: CellSet) -> Map<Int, List<Int>> {
   var edges = Map<Int, List<Int>>()
   for index in 0..grid.cell_count {
     if not inked.has(index) { continue }
-    corners = [index, index + 1, index + 1 + side, index + side]
-    for at, step in [-side, 1, side, -1] {
-      if not inked.has(index + step) {
+    (row, column) = (index / side, index % side)
+    (above, below) = (row * corners_across + column, (row + 1) * corners_across + column)
+    corners = [above, above + 1, below + 1, below]
+    for at, (across, down) in [(0, -1), (1, 0), (0, 1), (-1, 0)] {
+      if not (0 <= column + across < side and inked.has(index + down * side + across)) {
         edges.get_or_insert(corners[at], []).push(corners[(at + 1) % 4])
       }
     }
@@ -55,7 +59,9 @@ fn shore_edges(inked: CellSet) -> Map<Int, List<Int>> {
 }
 
 fn place_of_corner(corner: Int) -> Vector {
-  Vector.to(grid.middle_of(corner)) - Vector { x: 0.5, y: 0.5 } * F64(cell_size)
+  (row, column) = (corner / corners_across, corner % corners_across)
+  middle = Point { x: grid.line_middle(column), y: grid.line_middle(row) }
+  Vector.to(middle) - Vector { x: 0.5, y: 0.5 } * F64(cell_size)
 }
 
 fn smoothed(corners: [Vector]) -> List<Vector> {

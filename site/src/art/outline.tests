@@ -44,8 +44,8 @@ test "water that's scooped up by the ring draws no streak across the picture" {
   }
 }
 
-// The first and last rows or columns, and one in the middle.
-const lines_tried = [0, 1, 100, side - 2, side - 1]
+// The first and last rows or columns, and one between that misses the shell.
+const lines_tried = [0, 1, 50, side - 2, side - 1]
 
 test "wherever the drops are, their outlines stay close to them" (drops: List<(u8, u8)>) {
   cells = drops.map(((row, column)) => lines_tried[row % 5] * side + lines_tried[column % 5])

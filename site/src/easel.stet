@@ -12,8 +12,14 @@ import ./stage
 // How far out of register the screen is, in the view's units.
 const slip = 4.0
 
+var last_pressed: Int? = none
+
 // Only the pointer that began a stroke can continue it, so a second finger or a palm does nothing.
-var painting_pointer: Int? = none
+live painting_pointer = if session.brush is none or demo.caption is not none {
+  none
+} else {
+  @last_pressed
+}
 
 // Where a mouse or a pen is hovering, in the view.
 var cursor: Vector? = none
@@ -26,8 +32,8 @@ pub view Easel() {
     on.mount={await animate(element)}
     on.pointerdown={press_pointer(event)}
     on.pointermove={move_pointer(event)}
-    on.pointerup={if event.id == @painting_pointer { finish_stroke() }}
-    on.pointercancel={if event.id == @painting_pointer { cancel_stroke() }}
+    on.pointerup={if event.id == @painting_pointer { session.lift_brush() }}
+    on.pointercancel={if event.id == @painting_pointer { session.drop_stroke() }}
     on.pointerleave={@cursor = none}
   ></canvas>
 }
@@ -36,30 +42,20 @@ pub view Easel() {
 task drop_stroke_on_blur {
   loop {
     await Window.wait_for(["blur"])
-    if @painting_pointer is not none { cancel_stroke() }
+    if @painting_pointer is not none { session.drop_stroke() }
   }
 }
 
 fn press_pointer(event: PointerEvent) {
   if event.button != 0 or (@painting_pointer else event.id) != event.id { return }
   demo.stop()
-  @painting_pointer = event.id
+  @last_pressed = event.id
   session.lower_brush(place_of(event), session.width)
 }
 
 fn move_pointer(event: PointerEvent) {
   @cursor = if event.touch { none } else { place_of(event) }
   if event.id == @painting_pointer { session.move_brush(place_of(event)) }
-}
-
-fn finish_stroke() {
-  @painting_pointer = none
-  session.lift_brush()
-}
-
-fn cancel_stroke() {
-  @painting_pointer = none
-  session.drop_stroke()
 }
 
 fn place_of(event: PointerEvent) -> Vector {

@@ -37,3 +37,30 @@ test "a finger with no stroke of its own has no say in the next one" {
   wait(7s)
   expect color_at(tab, 0, 770) == :purple
 }
+
+fn press_times(tab: BrowserTab, key: Str, times: Int) {
+  for _ in 0..times { tab.press(key) }
+}
+
+// The canvas comes after the three buttons that start a picture. The brush is then at (0, -480).
+fn tab_to_easel() -> BrowserTab {
+  tab = open_page(browser: "keyboard")
+  press_times(tab, "tab", 4)
+  expect tab.is_focused(css("#easel"))
+  tab
+}
+
+test "the keyboard alone can paint, and take a stroke back" {
+  set_time_limit(3m)
+  tab = tab_to_easel()
+  for key in ["space", "up", "escape"] { tab.press(key) }
+  expect tab.is_disabled("Undo")
+
+  tab.key_down("space")
+  tab.key_repeat("space")
+  tab.key_up("space")
+  press_times(tab, "up", 6)
+  tab.press("enter")
+  wait(6s)
+  expect [440, 520, 730, 820].map(y => color_at(tab, 0, y)) == [:blue, :purple, :purple, :blue]
+}

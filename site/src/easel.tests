@@ -1,5 +1,10 @@
+import json
+import random
 import test_tabs { BrowserTab, css, wait }
 import ./helpers { color_at, open_page, pixel_of }
+import ./rules/brush { Brush }
+import ./rules/recipe { Recipe }
+import ./rules/sheet { Sheet }
 
 with test_tabs
 
@@ -63,4 +68,27 @@ test "the keyboard alone can paint, and take a stroke back" {
   tab.press("enter")
   wait(6s)
   expect [440, 520, 730, 820].map(y => color_at(tab, 0, y)) == [:blue, :purple, :purple, :blue]
+}
+
+test "the keys make the same stroke as a drag along the same path" {
+  set_time_limit(3m)
+  var rng = random.new(u64(each(0..3))), x = 0, y = -480
+  var path: List<(Int, Int)> = [(x, y)]
+  typist = tab_to_easel()
+  typist.press("space")
+  for _ in 0..12 {
+    (key, across, down) =
+      [("left", -1, 0), ("right", 1, 0), ("up", 0, -1), ("down", 0, 1)][rng.below(4)]
+    (prefix, stride) = [("", 36), ("shift+", 12)][rng.below(2)]
+    typist.press("{prefix}{key}")
+    helpers.point_at(typist, 500, y)  // A nudge of the mouse doesn't move the keyboard's brush.
+    x += across * stride
+    y += down * stride
+    path.push((x, y))
+  }
+
+  typist.press("space")
+  var brush = Brush(Sheet(:solo), :bold)
+  for (left, top) in path { brush.drag_to(Vector { x: F64(left), y: F64(top) }) }
+  expect typist.stored(:local, "picture") == json.encode(Recipe { strokes: [brush.stroke] })
 }

@@ -44,6 +44,7 @@ dialog::backdrop { background: rgb(40 24 110 / 0.6); }
 dialog footer { display: flex; justify-content: end; gap: 0.6rem; }
 dialog.help { width: 40rem; }
 .help ul { margin: 0.4rem 0 1rem; padding-left: 1.2rem; line-height: 1.35; }
+.help p { margin: 0.4rem 0; line-height: 1.35; }
 .help li::marker { color: var(--pink); }
 dialog.print { width: fit-content; background: white; }
 
@@ -78,6 +79,8 @@ main {
   touch-action: none;
   user-select: none;
 }
+
+#easel:focus-visible { outline: 3px solid var(--purple); outline-offset: -3px; }
 
 main > header { grid-area: header; display: grid; gap: 0.6rem; padding: 0.75rem 0.75rem 0; }
 main > header p { display: none; margin: 0; font-style: italic; line-height: 1.3; }

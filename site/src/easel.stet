@@ -5,6 +5,7 @@ import ./art/layout { Layout }
 import ./art/press { Ink, Pen, Press }
 import ./art/scene { Scene }
 import ./demo
+import ./rules/grid { reach }
 import ./rules/vector { Vector }
 import ./session
 import ./stage
@@ -12,29 +13,35 @@ import ./stage
 // How far out of register the screen is, in the view's units.
 const slip = 4.0
 
-var last_pressed: Int? = none
+// An arrow key moves the brush by three dabs, or by one with Shift.
+const long_stride = 36.0
+const short_stride = 12.0
+const above_the_shell = Vector { y: -480.0 }
 
-// Only the pointer that began a stroke can continue it, so a second finger or a palm does nothing.
-live painting_pointer = if session.brush is none or demo.caption is not none {
-  none
-} else {
-  @last_pressed
-}
+type Hand = pointer(id: Int) | keyboard
 
-// Where a mouse or a pen is hovering, in the view.
+var last_pressed: Hand? = none
+
+// Only the hand that began a stroke can continue it, so a second finger or a palm does nothing.
+live holder = if session.brush is none or demo.caption is not none { none } else { @last_pressed }
+
+// Where a mouse or a pen is hovering, or the arrow keys have got to, in the view.
 var cursor: Vector? = none
 
 pub view Easel() {
   <canvas
     id="easel"
-    role="img"
-    aria-label="The sleeping world turtle"
+    role="application"
+    aria-label="The sleeping world turtle. The arrow keys move the brush, and Space lowers and lifts it."
+    tabindex="0"
     on.mount={await animate(element)}
     on.pointerdown={press_pointer(event)}
     on.pointermove={move_pointer(event)}
-    on.pointerup={if event.id == @painting_pointer { session.lift_brush() }}
-    on.pointercancel={if event.id == @painting_pointer { session.drop_stroke() }}
-    on.pointerleave={@cursor = none}
+    on.pointerup={if is_painting(event) { session.lift_brush() }}
+    on.pointercancel={if is_painting(event) { session.drop_stroke() }}
+    on.pointerleave={if @holder != Hand.keyboard { @cursor = none }}
+    on.keydown={press_key(event)}
+    on.keyup={if event.key == "Tab" { @cursor = @cursor else above_the_shell }}
   ></canvas>
 }
 
@@ -42,20 +49,60 @@ pub view Easel() {
 task drop_stroke_on_blur {
   loop {
     await Window.wait_for(["blur"])
-    if @painting_pointer is not none { session.drop_stroke() }
+    if @holder is some(:pointer(_)) { session.drop_stroke() }
   }
 }
 
-fn press_pointer(event: PointerEvent) {
-  if event.button != 0 or (@painting_pointer else event.id) != event.id { return }
+fn is_painting(event: PointerEvent) -> Bool { @holder == Hand.pointer(event.id) }
+
+fn lower_brush(hand: Hand, place: Vector) {
   demo.stop()
-  @last_pressed = event.id
-  session.lower_brush(place_of(event), session.width)
+  @last_pressed = hand
+  session.lower_brush(place, session.width)
+}
+
+// A press ends the keyboard's stroke, so that a stray Space can't lock the mouse out.
+fn press_pointer(event: PointerEvent) {
+  if event.button != 0 { return }
+  if @holder == Hand.keyboard {
+    session.lift_brush()
+  } else if @holder is none or is_painting(event) {
+    lower_brush(:pointer(event.id), place_of(event))
+  }
 }
 
 fn move_pointer(event: PointerEvent) {
+  if @holder == Hand.keyboard { return }
   @cursor = if event.touch { none } else { place_of(event) }
-  if event.id == @painting_pointer { session.move_brush(place_of(event)) }
+  if is_painting(event) { session.move_brush(place_of(event)) }
+}
+
+fn press_key(event: KeyEvent) {
+  if event.ctrl or event.alt or event.meta or @holder is some(:pointer(_)) { return }
+  stride = if event.shift { short_stride } else { long_stride }
+  match event.key {
+    "ArrowLeft" => step_cursor(Vector { x: -stride })
+    "ArrowRight" => step_cursor(Vector { x: stride })
+    "ArrowUp" => step_cursor(Vector { y: -stride })
+    "ArrowDown" => step_cursor(Vector { y: stride })
+    " " | "Enter" => if not event.repeat { lower_or_lift() }
+    "Escape" if @holder == Hand.keyboard => session.drop_stroke()
+    else => return
+  }
+
+  event.prevent_default()
+}
+
+fn step_cursor(step: Vector) {
+  place = ((@cursor else above_the_shell) + step).limited_to(F64(reach))
+  @cursor = place
+  if @holder == Hand.keyboard { session.move_brush(place) }
+}
+
+fn lower_or_lift() {
+  place = @cursor else above_the_shell
+  @cursor = place
+  if @holder == Hand.keyboard { session.lift_brush() } else { lower_brush(:keyboard, place) }
 }
 
 fn place_of(event: PointerEvent) -> Vector {

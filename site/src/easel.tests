@@ -92,3 +92,10 @@ test "the keys make the same stroke as a drag along the same path" {
   for (left, top) in path { brush.drag_to(Vector { x: F64(left), y: F64(top) }) }
   expect typist.stored(:local, "picture") == json.encode(Recipe { strokes: [brush.stroke] })
 }
+
+test "a click ends the keyboard's stroke, and keeps it" {
+  tab = tab_to_easel()
+  tab.press("space")
+  tab.click(css("#easel"))
+  expect tab.is_enabled("Undo")
+}

@@ -26,6 +26,10 @@ pub view HelpDialog(on.close) {
       <li>"You can’t paint on your rival’s land or water, or seal their water in. Tip it out!"</li>
     </ul>
     <h2>"Keys"</h2>
+    <p>
+      "Tab to the picture, and move the brush with the arrow keys. Hold Shift for small steps. "
+      "Space lowers and lifts the brush, and Escape takes the stroke back."
+    </p>
     <shortcuts.Sheet commands={commands.keys}/>
     <footer><button on.click={on.close()}>"Close"</button></footer>
   </dialog.Dialog>

@@ -135,3 +135,25 @@ test "neither a half-made stroke nor the demonstration lands on another tab's pi
   expect watcher.stored(:local, "picture") == saved_dot
   expect color_at(painter, 0, 600) == :purple and color_at(watcher, 0, 600) == :purple
 }
+
+test "a stroke that there was no room to save outlasts a look at another tab" {
+  set_time_limit(3m)
+  tab = open_page()
+  for y in [400, 600] {
+    drag(tab, [(0, y)])
+    tab.pointer_up()
+    tab.set_storage_full(true)
+  }
+
+  tab.hide()
+  tab.show()
+  wait(2s)
+  expect (color_at(tab, 0, 400), color_at(tab, 0, 600)) == (:purple, :purple)
+}
+
+test "a match that has no strokes yet is still a match after a reload" {
+  tab = open_page()
+  tab.click("Two-player match")
+  tab.reload()
+  expect tab.has_text(css(".advice"), "Solid, stroke 1 of 4.")
+}

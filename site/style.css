@@ -44,7 +44,7 @@ dialog::backdrop { background: rgb(40 24 110 / 0.6); }
 dialog footer { display: flex; justify-content: end; gap: 0.6rem; }
 dialog.help { width: 40rem; }
 .help ul { margin: 0.4rem 0 1rem; padding-left: 1.2rem; line-height: 1.35; }
-.help p { margin: 0.4rem 0; line-height: 1.35; }
+.help p { margin: 0.4rem 0; color: inherit; line-height: 1.35; }
 .help li::marker { color: var(--pink); }
 dialog.print { width: fit-content; background: white; }
 

@@ -180,6 +180,8 @@ pub fn Sheet.after(self, painted: Stroke) -> Sheet? uses nothing {
   if @is_finished() or painted.dabs.size > @max_dabs() or not @is_fair(painted) { return none }
   if @seals_the_rival_in(painted) { return none }
   next = @with_stroke(painted)
+
+  // Rolling moves no wall, so what the stroke left open stays open.
   proof loops.same_land_has_same_walls(next.picture.world, @roll_for(painted).world)
   next
 }

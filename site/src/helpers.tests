@@ -1,6 +1,6 @@
 // Steps and questions that the page tests share. Places are in the view's units, from the middle of
 // the turtle.
-import test_tabs { BrowserTab, css, open_blank_tab, wait }
+import test_tabs { BrowserTab, becomes_true, css, open_blank_tab, wait }
 
 pub type Color = paper | pink | blue | purple
 
@@ -56,6 +56,12 @@ pub fn paint(tab: BrowserTab, corners: [(Int, Int)]) {
   drag(tab, corners)
   tab.pointer_up()
   wait(6s)
+}
+
+// Waits for any roll or repaint to end, and for the next frame.
+pub fn settle(tab: BrowserTab) {
+  expect becomes_true(10s, () => not tab.has_text(css(".advice"), "…"))
+  wait(250ms)
 }
 
 // Each side is 25 dabs long. The pointer goes a hair further, so that rounding can't lose the last.

@@ -1,7 +1,7 @@
 // Compares the page's history with a plain list, whatever comes between the strokes.
 import random
-import test_tabs { BrowserTab, becomes_true, css, wait }
-import ./helpers { color_at, drag, open_page }
+import test_tabs { BrowserTab }
+import ./helpers { color_at, drag, open_page, settle }
 
 with test_tabs
 
@@ -37,10 +37,8 @@ fn Model.reopen(edit self) {
   @versions.dedup()
 }
 
-// Waits for any roll or repaint to end.
 fn dots_on(tab: BrowserTab) -> Dots {
-  expect becomes_true(10s, () => not tab.has_text(css(".advice"), "…"))
-  wait(250ms)
+  settle(tab)
   List
     .filled_by(most_dots, dot => dot)
     .filter(dot => color_at(tab, 0, depth_of(dot)) is :pink | :purple)

@@ -32,7 +32,7 @@ view Page() {
     <Panel/>
     <Easel/>
     <Widths/>
-    <Actions on.print={@printed = session.game.sheet} on.help={@is_helping = true}/>
+    <Actions on.print={@printed = session.game.sheet()} on.help={@is_helping = true}/>
     if @is_helping { <HelpDialog on.close={@is_helping = false}/> }
     if @printed is some(printed) {
       <PrintDialog sheet={printed} on.close={@printed = none}/>

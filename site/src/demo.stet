@@ -76,7 +76,7 @@ pub fn stop() {
 }
 
 fn paint(lesson: Lesson) {
-  tilt = Tilt(radians(session.game.sheet.picture.angle))
+  tilt = Tilt(radians(session.game.sheet().picture.angle))
   var path = lesson.corners.map(((x, y)) => tilt.to_view(Vector.to(Point { x, y })))
   for _ in 0..3 { path = rounded_off(path) }
 

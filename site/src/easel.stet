@@ -138,8 +138,8 @@ fn draw_plate(pen: Pen, ink: Ink, layout: Layout, seconds: F64) {
 
   scene.draw(pen, ink, layout.far_corner())
   if session.brush is some(brush) {
-    guides.draw_wet_stroke(pen, ink, brush.stroke, session.game.sheet)
-    guides.draw_plumb(pen, brush.weight, session.game.sheet)
+    guides.draw_wet_stroke(pen, ink, brush.stroke, session.game.sheet())
+    guides.draw_plumb(pen, brush.weight, session.game.sheet())
   }
 
   if ink == :pink and session.is_first_stroke { guides.draw_suggestion(pen) }

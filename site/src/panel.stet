@@ -24,7 +24,7 @@ fn advice() -> Text {
   if demo.caption is some(caption) { return caption }
   if session.is_repainting { return "Repainting your last picture…" }
   if session.brush is some(brush)
-      and words.brush_trouble(brush, session.game.sheet) is some(trouble) {
+      and words.brush_trouble(brush, session.game.sheet()) is some(trouble) {
     return trouble
   }
 
@@ -44,7 +44,7 @@ view Water() {
 
 view Score(player: Player) {
   live has_turn =
-    not session.game.sheet.is_finished() and session.game.sheet.next_player() == player
+    not session.game.sheet().is_finished() and session.game.sheet().next_player() == player
   live held = drops_held(stage.sheet.catches, player)
   live ink_left = dabs_per_turn - (session.brush?.stroke.dabs.size else 0)
 

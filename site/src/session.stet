@@ -5,16 +5,18 @@ import ./noises
 import ./rules/brush { Brush }
 import ./rules/game { Game }
 import ./rules/grid { reach }
-import ./rules/recipe { Recipe }
+import ./rules/recipe { Bookmark, Recipe }
 import ./rules/sheet { Mode, Sheet }
 import ./rules/stroke { Stroke, Width }
 import ./rules/vector { Vector }
 import ./stage
 
-live saved = storage.slot("picture", Recipe {}, on.outside_change: reopen())
-live earlier = storage.slot("earlier", List<Recipe>(), on.outside_change: reopen())
+// The pictures that aren't on show have a slot of their own, so that a stroke needn't write them
+// all again. It has the later ones too, and its key is the one that older saves use.
+live bookmark = storage.slot("picture", Bookmark {}, on.outside_change: reopen())
+live others = storage.slot("earlier", List<Recipe>(), on.outside_change: reopen())
 
-pub var game = Game(@earlier.value, @saved.value)
+pub var game = Game(@others.value, @bookmark.value)
 pub var width = Width.bold
 
 // There's a brush from the press until the lift.
@@ -23,33 +25,33 @@ pub var brush: Brush? = none
 pub live can_undo = @game.can_undo() and not @is_repainting
 pub live is_first_stroke = not @game.can_undo() and not @game.can_redo()
 
-// Nothing can be painted or undone meanwhile, since that would save only part of the picture.
+// Nothing can be painted or undone meanwhile, since the sheet has only part of the picture.
 pub live is_repainting = @game.is_repainting()
 
 // However its acts are interrupted, the stage comes to rest on the sheet that's kept. This is
 // checked at every frame, so it doesn't compare the cells.
 tested claim if stage.moving_stroke is none {
-  stage.sheet.strokes.size == @game.sheet.strokes.size
-    and stage.shown.swing.to == @game.sheet.picture.angle
-    and stage.shown.world.sea == @game.sheet.picture.world.sea
+  stage.sheet.strokes.size == @game.sheet().strokes.size
+    and stage.shown.swing.to == @game.sheet().picture.angle
+    and stage.shown.world.sea == @game.sheet().picture.world.sea
 }
 
-task show_first_sheet { stage.rest(@game.sheet) }
+task show_first_sheet { stage.rest(@game.sheet()) }
 
 // Every tab takes up what another has saved, or its own next save would erase that.
 fn reopen() {
   demo.stop()
   drop_stroke()
-  @game = Game(@earlier.value, @saved.value)
-  stage.rest(@game.sheet)
+  @game = Game(@others.value, @bookmark.value)
+  stage.rest(@game.sheet())
 }
 
 // A tab that the browser had frozen hasn't heard of those saves.
 task catch_up {
   loop {
     await Window.wait_for(["visibilitychange"])
-    @earlier.read_again()
-    @saved.read_again()
+    @others.read_again()
+    @bookmark.read_again()
   }
 }
 
@@ -61,23 +63,25 @@ task repaint {
     await sleep(40ms)
     _ = await Window.next_frame()
     @game.repaint_a_stroke()
-    stage.rest(@game.sheet)
+    stage.rest(@game.sheet())
   }
 }
 
 fn save() {
-  kept = recipe.worth_keeping(@game.earlier_pictures())
-  if kept != @earlier.value { @earlier.set(kept) }
-  @saved.set(@game.current_picture())
+  (kept, place) = @game.to_save()
+  if kept != @others.value or @others.has_failed { @others.set(kept) }
+
+  // Until that's saved, the old bookmark may have the only copy of a picture.
+  if not @others.has_failed { @bookmark.set(place) }
 }
 
 pub fn choose_width(chosen: Width) { @width = chosen }
 
 // A press well outside the ring is ignored.
 pub fn lower_brush(pointer: Vector, chosen: Width) {
-  if @is_repainting or @game.sheet.is_finished() { return }
+  if @is_repainting or @game.sheet().is_finished() { return }
   if pointer.length() > F64(reach + chosen.radius) { return }
-  @brush = Brush(@game.sheet, chosen)
+  @brush = Brush(@game.sheet(), chosen)
   move_brush(pointer)
   stage.hurry()
 }
@@ -95,9 +99,8 @@ pub fn drop_stroke() { @brush = none }
 // The sheet gets the roll's outcome at once, and the stage then acts it out. So nothing that
 // happens to the animation can change the picture.
 fn paint(painted: Stroke) {
-  before = copy @game.sheet
-  next = before.after(painted) else return
-  @game.go_on_to(next)
+  before = copy @game.sheet()
+  if not @game.paint(painted) { return }
   save()
   show_step_from(before)
 }
@@ -105,33 +108,37 @@ fn paint(painted: Stroke) {
 // A new sheet is a step like any other, so Undo brings the old picture back.
 pub fn start_over(mode: Mode) {
   drop_stroke()
-  @game.go_on_to(Sheet(mode))
+  @game.start_over(mode)
   save()
-  stage.rest(@game.sheet)
+  stage.rest(@game.sheet())
 }
 
 // In the middle of a stroke, this takes back just that stroke.
 pub fn undo() {
   if @brush.take() is not none or not @can_undo { return }
-  undone = @game.sheet.last_stroke()
+  undone = @game.sheet().last_stroke()
   @game.undo()
   save()
-  if undone is some(painted) { stage.rewind(@game.sheet, painted) } else { stage.rest(@game.sheet) }
+  if undone is some(painted) {
+    stage.rewind(@game.sheet(), painted)
+  } else {
+    stage.rest(@game.sheet())
+  }
 }
 
 pub fn redo() {
   if @brush is not none or not @game.can_redo() { return }
-  before = copy @game.sheet
+  before = copy @game.sheet()
   @game.redo()
   save()
   show_step_from(before)
 }
 
 fn show_step_from(before: Sheet) {
-  if @game.sheet.last_stroke() is some(painted) {
-    stage.play(before, painted, @game.sheet)
+  if @game.sheet().last_stroke() is some(painted) {
+    stage.play(before, painted, @game.sheet())
     noises.play(stage.shown.swing)
   } else {
-    stage.rest(@game.sheet)
+    stage.rest(@game.sheet())
   }
 }

@@ -1,6 +1,6 @@
 import json
 import test_tabs { css, wait }
-import ./helpers { catch_a_square, color_at, drag, open_page, water }
+import ./helpers { catch_a_square, color_at, drag, open_page, settle, water }
 import ./rules/shapes { lines }
 
 with test_tabs
@@ -32,10 +32,11 @@ test "a press while the picture is being repainted loses none of it" {
 test "a damaged save gives a bare turtle" {
   tab = open_page()
   far_out = `{"mode":"solo","strokes":[{"width":"fine","dabs":[{"x":9000000000000000000,"y":0}]}]}`
-  tab.store(:local, "picture", each("nonsense", far_out))
+  far_out_undone = `{"redo":` + far_out + "}"
+  tab.store(:local, "picture", each("nonsense", far_out, far_out_undone))
   tab.reload()
   wait(500ms)
-  expect tab.has_text(css(".advice"), "Paint a cup")
+  expect tab.has_text(css(".advice"), "Paint a cup") and tab.is_disabled("Redo")
 }
 
 test "an open cup catches the same water, whether or not the painter waits for the roll" {
@@ -156,4 +157,65 @@ test "a match that has no strokes yet is still a match after a reload" {
   tab.click("Two-player match")
   tab.reload()
   expect tab.has_text(css(".advice"), "Solid, stroke 1 of 4.")
+}
+
+test "a picture that was left while the store was full is saved once there's room" {
+  set_time_limit(3m)
+  tab = open_page()
+  tab.store(:local, "picture", saved_dot)
+  tab.set_storage_full(true)
+  tab.click("New picture")
+  tab.set_storage_full(false)
+  tab.click("Two-player match")
+  tab.reload()
+  tab.click("Undo")
+  settle(tab)
+  expect color_at(tab, 0, 600) == :purple
+}
+
+// Chromium gives a site this many characters, counting the keys.
+const store_size = 5 * 1024 * 1024
+
+test "going back erases no picture when there's no room to move it" {
+  set_time_limit(3m)
+  tab = open_page()
+  long_line = json.encode(Recipe { strokes: [lines([(0, 700), (0, 950)])] })
+  tab.store(:local, "earlier", "[{saved_dot}]")
+  tab.store(:local, "picture", long_line)
+  settle(tab)
+  tab.click("Undo")
+  tab.store(:local, "ballast", "x".repeat(store_size - long_line.size - saved_dot.size - 250))
+  tab.click("Undo")
+  expect tab.has_text(css("body"), "couldn't be saved")
+
+  tab.reload()
+  tab.click("Redo")
+  settle(tab)
+  expect color_at(tab, 0, 900) == :purple
+}
+
+test "what the page saved before it kept Redo still opens, with the same water" {
+  set_time_limit(3m)
+  tab = open_page()
+  square = [shapes.box(0, -600), lines([(0, 500), (0, 900)], width: :huge)]
+  tab.store(:local, "earlier", `[{"mode":"solo","strokes":` + json.encode(square) + "}]")
+  tab.store(:local, "picture", saved_dot)
+  tab.reload()
+  settle(tab)
+  expect color_at(tab, 0, 600) == :purple and tab.is_disabled("Redo")
+  for _ in 0..2 { tab.click("Undo") }
+  settle(tab)
+  expect water(tab) == ["256", "99,744"]
+}
+
+test "Redo during a repaint adds the undone stroke to the end of the picture" {
+  set_time_limit(3m)
+  tab = open_page()
+  catch_a_square(tab)
+  tab.click("Undo")
+  tab.reload()
+  expect tab.has_text(css(".advice"), "Repainting")
+  tab.click("Redo")
+  settle(tab)
+  expect water(tab) == ["676", "99,324"] and tab.is_disabled("Redo")
 }

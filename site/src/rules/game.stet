@@ -1,99 +1,184 @@
-// The sheet that's being painted, with its earlier and later versions. A sheet has the turtle's
-// angle, all the land and the place of every drop, so bringing one back restores them all.
-import ./recipe { Recipe }
-import ./sheet { Sheet }
+// The pictures, in the order that Redo goes through them, and the place among them that's on show.
+import ./draft { Draft, is_made_of, is_playable }
+import ./recipe { Bookmark, Recipe, Redo }
+import ./sheet { Mode, Sheet }
 import ./stroke { Stroke }
 
-// A saved picture begins as a bare sheet, with all its strokes still to be repainted.
-data Version { sheet: Sheet, unpainted: List<Stroke> = [] }
+// The first `made` strokes of `shown` are on the sheet, and the rest have been undone.
+pub type Game { earlier: List<Draft>, shown: Draft, made: Size, later: List<Draft> }
+  claim @made <= @shown.recipe.strokes.size
 
-fn Version.new(saved: Recipe) -> Version {
-  Version { sheet: Sheet(saved.mode), unpainted: saved.strokes }
+spec fn Game.drafts(self) -> [Draft] { @earlier + [@shown] + @later }
+spec fn Game.strokes_made(self) -> [Stroke] { @shown.recipe.strokes[..@made] }
+
+// `others` can be a save behind `bookmark`, while another tab is between writing the two.
+pub fn Game.new(others: [Recipe], bookmark: Bookmark) -> Game {
+  spec ahead = bookmark.redo else Redo {}
+  claim result.shown.recipe.mode == bookmark.mode
+  claim if is_playable(bookmark.mode, bookmark.strokes + ahead.strokes) {
+    identical(result.shown.recipe.strokes, bookmark.strokes + ahead.strokes)
+      and result.made == bookmark.strokes.size
+  }
+
+  claim result.later.size == min(ahead.later_pictures, others.size)
+  claim result.earlier.size + result.later.size == others.size
+  claim every at, opened in result.earlier + result.later {
+    if is_playable(others[at].mode, others[at].strokes) { identical(opened.recipe, others[at]) }
+  }
+
+  redo = bookmark.redo else Redo {}
+  shown = Draft(Recipe { mode: bookmark.mode, strokes: bookmark.strokes + redo.strokes })
+  first_later = max(others.size - redo.later_pictures, 0)
+  Game {
+    earlier: others[..first_later].map(saved => Draft(saved)),
+    made: min(bookmark.strokes.size, shown.recipe.strokes.size),
+    shown,
+    later: others[first_later..].map(saved => Draft(saved)),
+  }
 }
 
-// The last item of `past` and of `future` is the nearest to the present.
-pub type Game {
-  pub readonly sheet: Sheet,
-  unpainted: List<Stroke>,
-  past: List<Version>,
-  future: List<Version> = [],
+// What `Game.new` needs to come back to this place.
+pub fn Game.to_save(self) -> (List<Recipe>, Bookmark) {
+  spec earlier = keepable(recipes(@earlier))
+  spec later = keepable(recipes(@later))
+  spec ahead = result.1.redo else Redo {}
+  claim result.1.mode == @shown.recipe.mode and identical(result.1.strokes[..], @strokes_made())
+  claim identical(result.1.strokes + ahead.strokes, @shown.recipe.strokes)
+  claim recipe.is_all_that_fits(result.0, earlier + later)
+  claim ahead.later_pictures == min(later.size, result.0.size)
+
+  // Within the limit, every picture is saved, on its own side of the one on show.
+  claim if recipe.is_room_for(earlier + later) {
+    identical(result.0[..], earlier + later) and ahead.later_pictures == later.size
+  }
+
+  others = recipe.worth_keeping(recipes(@earlier) + recipes(@later))
+  prove identical(keepable(recipes(@earlier) + recipes(@later)), earlier + later)
+  prove @later.count(draft => draft.recipe.can_be_kept()) == later.size
+  prove if recipe.is_room_for(earlier + later) { identical(others[..], (earlier + later)[0..]) }
+  Recipe { mode, strokes } = @shown.recipe
+  later_pictures = min(@later.count(draft => draft.recipe.can_be_kept()), others.size)
+  redo = if @made < strokes.size or later_pictures > 0 {
+    Redo { strokes: strokes[@made..], later_pictures }
+  } else {
+    none
+  }
+
+  (others, Bookmark { mode, strokes: strokes[..@made], redo })
 }
 
-// An earlier picture isn't repainted until Undo gets to it.
-pub fn Game.new(earlier: [Recipe], current: Recipe) -> Game {
-  past = earlier.map(saved => Version(saved))
-  Game { sheet: Sheet(current.mode), unpainted: current.strokes, past }
+fn recipes(drafts: [Draft]) -> List<Recipe> { drafts.map(draft => draft.recipe) }
+
+spec fn keepable(pictures: [Recipe]) -> [Recipe] {
+  pictures.filter(picture => picture.can_be_kept())
 }
 
-pub fn Game.can_undo(self) -> Bool { not @past.is_empty() }
-pub fn Game.can_redo(self) -> Bool { not @future.is_empty() }
-pub fn Game.is_repainting(self) -> Bool { not @unpainted.is_empty() }
+// During a repaint, this is as far as it has got.
+pub fn Game.sheet(self) -> read Sheet {
+  claim @is_repainting() or is_made_of(result, @shown.recipe, @made)
 
-spec fn Game.present(self) -> Version { Version { sheet: @sheet, unpainted: @unpainted } }
-
-// Returns the version that was the present.
-fn Game.swap_in(edit self, take next: Version) -> Version {
-  Version { sheet, unpainted } = take next
-  Version { sheet: replace(edit @sheet, sheet), unpainted: replace(edit @unpainted, unpainted) }
+  @shown.sheets[min(@made, @shown.sheets.size - 1)]
 }
 
-pub fn Game.go_on_to(edit self, take next: Sheet) {
-  claim identical(@sheet, next) and @unpainted.is_empty()
-  claim identical(@past, old @past + [old @present()])
-  claim @future.is_empty()
+pub fn Game.can_undo(self) -> Bool { @made > 0 or not @earlier.is_empty() }
+pub fn Game.can_redo(self) -> Bool { @made < @shown.recipe.strokes.size or not @later.is_empty() }
+pub fn Game.is_repainting(self) -> Bool { @shown.sheets.size <= @made }
 
-  @past.push(@swap_in(Version { sheet: next }))
-  @future.clear()
+// Returns false if the stroke is refused.
+pub fn Game.paint(edit self, painted: Stroke) -> Bool {
+  require not @is_repainting()
+  claim if (old @shown.sheets[@made]).after(painted) returns next {
+    identical(next, if result { some(@shown.sheets[@made]) } else { none })
+  }
+
+  claim if result {
+    identical(@strokes_made(), old @strokes_made() + [painted])
+      and identical(@shown.sheets[..@made], old @shown.sheets[..@made + 1])
+      and identical(@earlier[..], old @other_pictures())
+      and not @can_redo()
+  } else {
+    identical(self, old self)
+  }
+
+  if not @shown.paint_after(@made, painted) { return false }
+  @made += 1
+  @put_later_pictures_behind()
+  true
+}
+
+pub fn Game.start_over(edit self, mode: Mode) {
+  claim identical(@earlier[..@earlier.size - 1], old @other_pictures())
+  claim @earlier.last() is some(left)
+    and left.recipe.mode == old @shown.recipe.mode
+    and identical(left.recipe.strokes[..], old @strokes_made())
+    and every count, sheet in left.sheets { identical(sheet, (old @shown.sheets)[count]) }
+
+  claim @shown.recipe.mode == mode and @made == 0 and not @can_redo()
+
+  @shown.cut_to(@made)
+  @put_later_pictures_behind()
+  @earlier.push(replace(edit @shown, Draft(Recipe { mode })))
+  @made = 0
+}
+
+// All that aren't on show, in their order, but for any later one that has no strokes.
+spec fn Game.other_pictures(self) -> [Draft] {
+  @earlier + @later.filter(draft => not draft.recipe.strokes.is_empty())
+}
+
+fn Game.put_later_pictures_behind(edit self) {
+  @later.retain(draft => not draft.recipe.strokes.is_empty())
+  @earlier.append(replace(edit @later, []))
+}
+
+// A step is one stroke, or else goes from a picture's last stroke to the next one's bare sheet.
+spec fn is_a_step_on(from: Game, to: Game) -> Bool {
+  if from.made < from.shown.recipe.strokes.size {
+    to.earlier.size == from.earlier.size and to.made == from.made + 1
+  } else {
+    to.earlier.size == from.earlier.size + 1 and to.made == 0
+  }
+}
+
+// No picture has changed, though the one on show may have had more of its sheets worked out.
+spec fn keeps_every_picture(before: Game, after: Game) -> Bool {
+  identical(after.drafts(), before.drafts())
+    or (identical(after.earlier, before.earlier)
+      and identical(after.later, before.later)
+      and identical(after.shown.recipe, before.shown.recipe)
+      and identical(after.shown.sheets[..after.shown.sheets.size - 1], before.shown.sheets[..]))
 }
 
 pub fn Game.undo(edit self) {
-  claim if old @can_undo() {
-    identical(@past + [@present()], old @past)
-      and identical(@future, old @future + [old @present()])
-  } else {
-    identical(self, old self)
-  }
+  claim identical(@drafts(), old @drafts())
+  claim if old @can_undo() { is_a_step_on(self, old self) } else { identical(self, old self) }
 
-  if @past.pop() is some(earlier) { @future.push(@swap_in(earlier)) }
+  if @made > 0 {
+    @made -= 1
+  } else if @earlier.pop() is some(previous) {
+    @later.insert(0, replace(edit @shown, previous))
+    @made = @shown.recipe.strokes.size
+  }
 }
 
 pub fn Game.redo(edit self) {
-  claim if old @can_redo() {
-    identical(@future + [@present()], old @future)
-      and identical(@past, old @past + [old @present()])
-  } else {
-    identical(self, old self)
-  }
+  claim keeps_every_picture(old self, self)
+  claim if old @can_redo() { is_a_step_on(old self, self) } else { identical(self, old self) }
+  claim old @is_repainting() or not @is_repainting()
 
-  if @future.pop() is some(later) { @past.push(@swap_in(later)) }
+  if @made < @shown.recipe.strokes.size {
+    @made += 1
+    if @is_repainting() { @shown.repaint_a_stroke() }
+  } else if not @later.is_empty() {
+    @earlier.push(replace(edit @shown, @later.remove(0)))
+    @made = 0
+  }
 }
 
-// Makes the next saved stroke again, which also gives Undo that step back. Only a damaged save has
-// strokes after the end of a match, and those are dropped.
 pub fn Game.repaint_a_stroke(edit self) {
   require @is_repainting()
-  claim identical(@unpainted[..], (old @unpainted)[1..]) and identical(@future, old @future)
-  claim if not (old @sheet).is_finished() {
-    @sheet.strokes == (old @sheet).strokes + [Frozen.of((old @unpainted)[0])]
-      and identical(@past, old @past + [Version { sheet: old @sheet }])
-  }
+  claim keeps_every_picture(old self, self) and @made == old @made
+  claim @shown.sheets.size == old @shown.sheets.size + 1
 
-  saved = @unpainted.remove(0)
-  next = @sheet.repainted_with(saved) else return
-  @past.push(Version { sheet: replace(edit @sheet, next) })
-}
-
-pub fn Game.current_picture(self) -> Recipe { Recipe.for_sheet(@sheet, @unpainted) }
-
-// Each picture as it was when the next was started, oldest first.
-pub fn Game.earlier_pictures(self) -> List<Recipe> {
-  var pictures = List<Recipe>()
-  for at, version in @past {
-    next = if at + 1 < @past.size { @past[at + 1].sheet } else { @sheet }
-    if next.strokes.is_empty() {
-      pictures.push(Recipe.for_sheet(version.sheet, version.unpainted))
-    }
-  }
-
-  pictures
+  @shown.repaint_a_stroke()
 }

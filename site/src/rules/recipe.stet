@@ -1,32 +1,59 @@
 // What's saved of a picture. The same strokes always give the same rolls, so they're all it takes.
 import json { Json }
 import ./grid { reach }
-import ./sheet { Mode, Sheet }
+import ./sheet { Mode }
 import ./stroke { Stroke }
 
-// A browser gives a page about 5 MB, and these leave over half of it for the current picture.
-const max_earlier_pictures = 10
-const max_earlier_dabs = 100_000
+// A browser gives a page about 5 MB, and these leave over half of it for the picture on show.
+const max_pictures = 10
+const max_dabs = 100_000
 
 pub data Recipe { mode: Mode = :solo, strokes: List<Stroke> = [] }
   where strokes.all(painted => is_in_reach(painted))
 
 pub Recipe is Json
 
-pub fn Recipe.for_sheet(sheet: Sheet, unpainted: [Stroke]) -> Recipe {
-  made = sheet.strokes.map(painted => Stroke { width: painted.width, dabs: painted.dabs })
-  Recipe { mode: sheet.mode, strokes: made + unpainted }
+// What's saved of the picture on show. `strokes` are those that haven't been undone.
+pub data Bookmark { mode: Mode = :solo, strokes: List<Stroke> = [], redo: Redo? = none }
+  where strokes.all(painted => is_in_reach(painted))
+
+pub Bookmark is Json
+
+// The other pictures are saved in one list, whose last `later_pictures` are ahead of the one on
+// show. So a bookmark that's saved with no Redo makes them all earlier ones, and loses none.
+pub data Redo { strokes: List<Stroke> = [], later_pictures: Size = 0 }
+  where strokes.all(painted => is_in_reach(painted))
+
+pub Redo is Json
+
+fn Recipe.dab_count(self) -> Int { @strokes.sum(painted => painted.dabs.size) }
+
+// One that's over the limit by itself would push out all the others, and still not fit.
+pub fn Recipe.can_be_kept(self) -> Bool { 0 < @dab_count() <= max_dabs }
+
+pub spec fn is_room_for(pictures: [Recipe]) -> Bool {
+  pictures.size <= max_pictures and pictures.sum(picture => picture.dab_count()) <= max_dabs
 }
 
-// The latest of these that there's room to save, leaving out any that are bare.
+// `kept` is the end of `all`, and there's no room for any more of it.
+pub spec fn is_all_that_fits(kept: [Recipe], all: [Recipe]) -> Bool {
+  kept.size <= all.size
+    and identical(kept, all[all.size - kept.size..])
+    and is_room_for(kept)
+    and every first in 0..all.size - kept.size { not is_room_for(all[first..]) }
+}
+
+// The last of these, as many as there's room to save.
 pub fn worth_keeping(pictures: [Recipe]) -> List<Recipe> {
-  var kept = List<Recipe>(), room = max_earlier_dabs
-  for picture in reverse pictures {
-    dabs = picture.strokes.sum(painted => painted.dabs.size)
-    if 0 < dabs <= room and kept.size < max_earlier_pictures {
-      kept.insert(0, picture)
-      room -= dabs
-    }
+  spec all = pictures.filter(picture => picture.can_be_kept())
+  claim is_all_that_fits(result, all)
+
+  var kept = pictures.filter(picture => picture.can_be_kept())
+  while kept.size > max_pictures or kept.sum(picture => picture.dab_count()) > max_dabs {
+    invariant kept.size <= all.size and identical(kept[..], all[all.size - kept.size..])
+    invariant every first in 0..all.size - kept.size { not is_room_for(all[first..]) }
+
+    kept.remove(0)
   }
 
   kept

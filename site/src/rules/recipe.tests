@@ -1,4 +1,5 @@
 import ./shapes { box, cup, lines }
+import ./sheet { Sheet }
 
 // These figures were recorded, not worked out. A save is only its strokes, so a change that moves
 // them also changes the pictures and the scores that people have saved.
@@ -29,3 +30,4 @@ fn sizes_kept(sizes: [Int]) -> List<Int> {
 
 expect sizes_kept([1, 2, 3, 4, 5, 0, 6, 7, 8, 9, 10, 11]) == [2, 3, 4, 5, 6, 7, 8, 9, 10, 11]
 expect sizes_kept([1, 40_000, 100_001, 60_000]) == [40_000, 60_000]
+expect sizes_kept([1, 40_001, 60_000]) == [60_000]

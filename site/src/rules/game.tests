@@ -1,0 +1,75 @@
+import json
+import ./grid { Point }
+import ./shapes { cup, lines }
+
+fn reloaded(game: Game) -> Game {
+  (others, bookmark) = game.to_save()
+  Game(json.decode<List<Recipe>>(json.encode(others)), json.decode<Bookmark>(json.encode(bookmark)))
+}
+
+// A picture of one stroke, which is known by its number of dabs.
+fn picture_of(dabs: Int) -> Recipe {
+  Recipe { strokes: [Stroke { width: :fine, dabs: List.filled(dabs, Point { x: 0, y: 500 }) }] }
+}
+
+// The sizes of the earlier and the later pictures after a reload. The one on show is as large as
+// the limit, and has been undone.
+fn sizes_kept(earlier: [Int], later: [Int]) -> (List<Int>, List<Int>) {
+  redo = Redo { strokes: picture_of(100_000).strokes, later_pictures: later.size }
+  game = reloaded(Game((earlier + later).map(picture_of), Bookmark { redo }))
+  expect game.made == 0 and game.shown.recipe == picture_of(100_000)
+  (sizes_of(game.earlier), sizes_of(game.later))
+}
+
+fn sizes_of(drafts: [Draft]) -> List<Int> { drafts.map(draft => draft.recipe.strokes[0].dabs.size) }
+
+test sizes_kept {
+  [1, 2, 3, 4, 5], [6, 7, 8, 9, 10]         => ([1, 2, 3, 4, 5], [6, 7, 8, 9, 10])
+  [1, 2, 3, 4, 5], [6, 7, 8, 9, 10, 11, 12] => ([3, 4, 5], [6, 7, 8, 9, 10, 11, 12])
+  [1], [2, 3, 4, 5, 6, 7, 8, 9, 10, 11, 12] => ([], [3, 4, 5, 6, 7, 8, 9, 10, 11, 12])
+  [1, 40_000], [60_000]                     => ([40_000], [60_000])
+  [1, 2], [0, 3, 100_001]                   => ([1, 2], [3])
+}
+
+test "after a reload, Redo and Undo give the very sheets that were painted" {
+  set_time_limit(3m)
+  var game = Game([], Bookmark {})
+  var seen: List<Sheet> = [game.sheet()]
+  for mode in [Mode.duel, :solo] {
+    game.start_over(mode)
+    seen.push(game.sheet())
+    for painted in [cup(0, -500), lines([(0, 500), (60, 900)], width: :huge)] {
+      expect game.paint(painted)
+      seen.push(game.sheet())
+    }
+  }
+
+  expect seen[3].scores.solid > 0
+  for _ in 0..5 { game.undo() }
+  for sheet in seen[2..] {
+    game = reloaded(game)
+    game.redo()
+    while game.is_repainting() { game.repaint_a_stroke() }
+    expect game.sheet() == sheet
+  }
+
+  for sheet in reverse seen[1..6] {
+    game.undo()
+    while game.is_repainting() { game.repaint_a_stroke() }
+    expect game.sheet() == sheet
+  }
+
+  expect not game.can_undo()
+}
+
+test "a stroke that's refused leaves Redo on" {
+  var game = Game([picture_of(1)], Bookmark { redo: Redo { later_pictures: 1 } })
+  expect not game.paint(lines([(0, 0)])) and game.can_redo()
+}
+
+test "a bookmark that counts too many later pictures, or too many turns, still opens" {
+  strokes = List.filled(9, lines([(0, 500)]))
+  bookmark = Bookmark { mode: :duel, strokes, redo: Redo { strokes, later_pictures: 5 } }
+  game = Game([picture_of(1)], bookmark)
+  expect game.made == 8 and game.shown.recipe.strokes.size == 8 and sizes_of(game.later) == [1]
+}

@@ -36,6 +36,7 @@ test "the help opens and closes" {
   tab = open_page()
   tab.click("Help")
   expect tab.is_visible("Catching blue")
+  expect tab.has_text(css(".help"), "Only land and the shell hold water.")
   tab.press("escape")
   expect not tab.is_visible("Catching blue")
 }

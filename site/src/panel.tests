@@ -75,3 +75,22 @@ test "the second player's land is striped, and Undo gives a turn back" {
   wait(1s)
   expect says(tab).starts_with("Stripy, stroke 1 of 4.")
 }
+
+const leak_warning = "Its head, flippers and tail leak. Close your loop on the shell."
+
+test "an arch that ends on the head is warned of, and still catches nothing" {
+  set_time_limit(3m)
+  tab = open_page()
+  tab.click("Fine")
+  drag(tab, [(100, -200), (100, -500), (380, -500)])
+  expect says(tab) == "Paint a cup on the turtle’s back, then lift the brush."
+  helpers.point_at(tab, 380, -80)
+  expect says(tab) == leak_warning
+
+  tab.pointer_up()
+  expect says(tab) == "The turtle is rolling…"
+  wait(6s)
+  tab.click("Huge")
+  paint(tab, helpers.tower)
+  expect helpers.water(tab) == ["0", "100,000"]
+}

@@ -1,5 +1,10 @@
+import json
+import math
+import random
 import test_tabs { BrowserTab, css, wait }
 import ./helpers { color_at, cup, drag, open_page, paint }
+import ./rules/recipe { Recipe }
+import ./rules/shapes
 
 with test_tabs
 
@@ -93,4 +98,64 @@ test "an arch that ends on the head is warned of, and still catches nothing" {
   tab.click("Huge")
   paint(tab, helpers.tower)
   expect helpers.water(tab) == ["0", "100,000"]
+}
+
+// Places on the upright turtle, read off its drawing: the head, each flipper, and the tail.
+const on_limbs: List<(Int, Int)> = [
+  (366, -100), (440, -50), (290, 10), (140, 170), (60, 255), (-212, 128), (-280, 175), (-305, 3),
+]
+
+// The first four are where the shell covers a limb, and the rest are just beside one.
+const off_limbs: List<(Int, Int)> = [
+  (230, 20), (150, 70), (-165, 70), (-255, 8), (366, -120), (345, 35), (470, -50), (0, 170),
+  (160, 250), (-280, 100), (-305, -30), (-305, 35),
+]
+
+test "however the turtle lies, the warning shows over each bare limb, and nowhere else" {
+  set_time_limit(3m)
+  var rng = random.new(u64(each(0..4)))
+  turn = rng.float() * math.tau
+  (sine, cosine) = (turn.sin(), turn.cos())
+  tab = open_page()
+  tab.click("Huge")
+  paint(tab, [whole(800.0 * sine, 800.0 * cosine)])
+
+  drag(tab, [(0, 0)])
+  for (x, y) in on_limbs + off_limbs {
+    (across, down) = whole(F64(x) * cosine - F64(y) * sine, F64(x) * sine + F64(y) * cosine)
+    helpers.point_at(tab, across, down)
+    expect (x, y, says(tab) == leak_warning) == (x, y, on_limbs.has((x, y)))
+  }
+}
+
+fn whole(x: F64, y: F64) -> (Int, Int) { (x.round().to_int_clamped(), y.round().to_int_clamped()) }
+
+test "a brush that only hovers over the head isn't warned, and one that's pressed there is" {
+  tab = open_page()
+  helpers.point_at(tab, 380, -80)
+  expect says(tab) != leak_warning
+  tab.pointer_down()
+  expect says(tab) == leak_warning
+}
+
+test "the warnings about ink and fouls come before the one about leaks" {
+  set_time_limit(3m)
+  tab = start_match()
+  drag(tab, [(380, -700), (380, -80)])
+  expect says(tab) == leak_warning
+  helpers.point_at(tab, 380, -380)
+  helpers.point_at(tab, 380, -20)
+  helpers.point_at(tab, 380, -80)
+  expect says(tab) == "That’s all your ink. Lift the brush."
+  tab.press("ctrl+z")
+  tab.pointer_up()
+
+  // Solid has a dot on the head, and the other two keep the turtle upright.
+  strokes = [shapes.lines([(380, -80)]), shapes.lines([(-380, 900)]), shapes.lines([(0, 700)])]
+  tab.store(:local, "picture", json.encode(Recipe { mode: :duel, strokes }))
+  helpers.settle(tab)
+  drag(tab, [(440, -50)])
+  expect says(tab) == leak_warning
+  helpers.point_at(tab, 380, -80)
+  expect says(tab) == "You can’t paint on Solid’s land or water."
 }

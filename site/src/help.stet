@@ -14,6 +14,7 @@ pub view HelpDialog(on.close) {
       <li>
         "Whatever goes under gets wet. Cups and hooks scoop water as they rise, " "and a closed loop comes up full."
       </li>
+      <li>"Only land and the shell hold water. The turtle’s head, flippers and tail leak."</li>
       <li>"To raise something, paint more land opposite it. Land pulls harder further out."</li>
     </ul>
     <h2>"A match"</h2>

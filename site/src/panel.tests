@@ -143,7 +143,7 @@ test "the warnings about ink and fouls come before the one about leaks" {
   tab = start_match()
   drag(tab, [(380, -700), (380, -80)])
   expect says(tab) == leak_warning
-  helpers.point_at(tab, 380, -380)
+  helpers.point_at(tab, 380, -410)
   helpers.point_at(tab, 380, -20)
   helpers.point_at(tab, 380, -80)
   expect says(tab) == "That’s all your ink. Lift the brush."

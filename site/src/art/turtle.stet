@@ -2,6 +2,7 @@
 import browser
 import math { pi }
 import ../rules/grid { back_height, belly_depth, shell_half_width }
+import ../rules/limbs { Limb }
 import ../rules/vector { Vector }
 import ./press { Ink, Pen, knock_out, set_type, tint, trace_circle }
 
@@ -13,17 +14,6 @@ const back =
 
 const belly =
   "M {-shell_half_width} 0 A {shell_half_width} {belly_depth} 0 0 0 {shell_half_width} 0 Z"
-
-const head = "M -30 -18 C 20 -25 30 -60 55 -95 C 85 -135 165 -130 200 -85 C 225 -55 215 -12 165 -2"
-  + " C 120 6 85 10 60 35 C 35 58 0 62 -40 55 Z"
-
-const front_flipper =
-  "M 35 -25 C 70 50 20 160 -125 205 C -140 208 -142 198 -132 188 C -70 125 -50 60 -45 -25 Z"
-
-const back_flipper =
-  "M 35 -15 C 25 55 -40 115 -135 118 C -148 116 -146 104 -136 96 C -85 60 -60 25 -45 -30 Z"
-
-const tail = "M 15 -18 C -25 -12 -55 -22 -82 -42 C -72 2 -35 30 15 28 Z"
 
 const scutes = "M -48 -178 H 48 L 82 -112 L 48 -46 M -48 -178 L -82 -112 L -48 -46"
   + " M -48 -178 L -70 -222 M 48 -178 L 70 -222 M 82 -112 H 168 L 200 -154 M 168 -112 L 196 -46"
@@ -43,25 +33,13 @@ const grunting_face = "M 104 -88 L 156 -78 M 110 -86 Q 124 -52 152 -78 M 134 -76
 // The head, flippers and tail hold no water, and land is painted over them.
 pub fn draw_limbs(pen: Pen, ink: Ink, seconds: F64, is_grunting: Bool) {
   breath = (seconds * 1.3).sin()
-  draw_limb(pen, ink, tail, Vector { x: -262.0, y: 8.0 }, 0.35 * twitch(seconds, 5.3))
-  draw_limb(
-    pen,
-    ink,
-    back_flipper,
-    Vector { x: -165.0, y: 70.0 },
-    0.05 * breath + 0.22 * twitch(seconds, 7.1),
-  )
-  draw_limb(
-    pen,
-    ink,
-    front_flipper,
-    Vector { x: 160.0, y: 75.0 },
-    -0.06 * breath + 0.18 * twitch(seconds, 9.7),
-  )
+  draw_limb(pen, ink, limbs.tail, 0.35 * twitch(seconds, 5.3))
+  draw_limb(pen, ink, limbs.back_flipper, 0.05 * breath + 0.22 * twitch(seconds, 7.1))
+  draw_limb(pen, ink, limbs.front_flipper, -0.06 * breath + 0.18 * twitch(seconds, 9.7))
 
   nod = if is_grunting { -0.1 } else { 0.025 * breath }
   face = if is_grunting { grunting_face } else { sleeping_face }
-  draw_limb(pen, ink, head, Vector { x: 240.0, y: 12.0 }, nod, markings: face)
+  draw_limb(pen, ink, limbs.head, nod, markings: face)
 }
 
 // A short shiver, once in each `period` of seconds.
@@ -70,9 +48,16 @@ fn twitch(seconds: F64, period: F64) -> F64 {
   (progress * pi).sin() * (progress * 6.0 * pi).sin()
 }
 
-fn draw_limb(pen: Pen, ink: Ink, shape: Str, joint: Vector, bend: F64, markings: Str = "") {
+fn draw_limb(pen: Pen, ink: Ink, limb: Limb, bend: F64, markings: Str = "") {
+  shape = Path2D()
+  shape.move_to(limb.start.x, limb.start.y)
+  for curve in limb.curves {
+    shape.bezier_curve_to(curve[0], curve[1], curve[2], curve[3], curve[4], curve[5])
+  }
+
+  shape.close_path()
   pen.save()
-  pen.translate(joint.x, joint.y)
+  pen.translate(limb.joint.x, limb.joint.y)
   pen.rotate(bend)
   draw_part(pen, shape, if ink == :pink { 0.16 } else { 0.12 })
   pen.stroke(Path2D(markings))
@@ -80,9 +65,9 @@ fn draw_limb(pen: Pen, ink: Ink, shape: Str, joint: Vector, bend: F64, markings:
 }
 
 pub fn draw_shell(pen: Pen, ink: Ink) {
-  draw_part(pen, belly, 0.1)
-  draw_part(pen, back, if ink == :pink { 0.55 } else { 0.42 })
-  draw_part(pen, rim, if ink == :pink { 0.3 } else { 0.1 })
+  draw_part(pen, Path2D(belly), 0.1)
+  draw_part(pen, Path2D(back), if ink == :pink { 0.55 } else { 0.42 })
+  draw_part(pen, Path2D(rim), if ink == :pink { 0.3 } else { 0.1 })
   pen.stroke(Path2D(scutes))
   pen.stroke(Path2D(seams))
 }
@@ -92,8 +77,7 @@ pub fn all_but_shell() -> Path2D {
   Path2D("M -2000 -2000 H 2000 V 2000 H -2000 Z {back} {belly}")
 }
 
-fn draw_part(pen: Pen, shape: Str, share: F64) {
-  path = Path2D(shape)
+fn draw_part(pen: Pen, path: Path2D, share: F64) {
   knock_out(pen, () => pen.fill(path))
   tint(pen, share, () => pen.fill(path))
   pen.line_width = 10

@@ -16,6 +16,8 @@ pub type Foul = covering | sealing
 pub type Brush {
   pub readonly stroke: Stroke,
   pub readonly foul: Foul? = none,
+  // Where it's being held, on the grid. The last dab can be a little behind.
+  pub readonly middle: Vector = Vector {},
   // What `weight_of` would give if the brush were lifted now.
   pub readonly weight: Point,
   unpainted: CellSet,
@@ -41,8 +43,8 @@ pub fn Brush.new(sheet: Sheet, width: Width) -> Brush {
 // is in the way. Beyond the reach, the brush slides along the ring.
 pub fn Brush.drag_to(edit self, pointer: Vector) {
   radius = @stroke.width.radius
-  target = @tilt.to_grid(pointer).limited_to(F64(reach - radius))
-  while @stroke.dabs.size < @max_dabs and @next_dab(target) is some(dab) {
+  @middle = @tilt.to_grid(pointer).limited_to(F64(reach - radius))
+  while @stroke.dabs.size < @max_dabs and @next_dab(@middle) is some(dab) {
     covered = cells_under(dab, radius)
     @foul = @foul_of(covered)
     if @foul is not none { return }

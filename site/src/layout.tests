@@ -1,0 +1,41 @@
+// Where the buttons and figures are, on screens of many shapes.
+import test_tabs { BoundingBox, BrowserTab, css }
+import ./helpers { open_page }
+
+with test_tabs
+
+fn distance_to(box: BoundingBox, x: F64, y: F64) -> F64 {
+  (across, down) = (x.clamp(box.x, box.x + box.width) - x, y.clamp(box.y, box.y + box.height) - y)
+  (across * across + down * down).sqrt()
+}
+
+fn expect_buttons_to_fit(tab: BrowserTab, width: Int, height: Int) {
+  easel = tab.bounding_box(css("#easel"))
+  (x, y) = helpers.pixel_of(tab, 0, 0)
+
+  // The ring's dots reach 4 units past it.
+  radius = helpers.pixel_of(tab, 1004, 0).0 - x
+  buttons = tab.bounding_boxes(css("button"))
+  for at, button in buttons {
+    expect distance_to(button, easel.x + x, easel.y + y) >= radius
+    expect button.x >= 0.0 and button.x + button.width <= F64(width)
+    expect button.y >= 0.0 and button.y + button.height <= F64(height)
+    for other in buttons[..at] + tab.bounding_boxes(css(".advice, .figures")) {
+      expect not button.overlaps(other)
+    }
+  }
+}
+
+fn expect_everything_to_fit(tab: BrowserTab, width: Int, height: Int) {
+  tab.resize(width, height)
+  for start in ["Two-player match", "New picture"] {
+    tab.click(start)
+    expect_buttons_to_fit(tab, width, height)
+    figures = tab.bounding_boxes(css(".figure"))
+    expect figures[0].y == figures[1].y
+  }
+}
+
+test "on a phone that's held sideways, the ring is clear and the figures are level" {
+  expect_everything_to_fit(open_page(), 667, 375)
+}

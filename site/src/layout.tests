@@ -1,4 +1,5 @@
 // Where the buttons and figures are, on screens of many shapes.
+import random
 import test_tabs { BoundingBox, BrowserTab, css }
 import ./helpers { open_page }
 
@@ -38,4 +39,25 @@ fn expect_everything_to_fit(tab: BrowserTab, width: Int, height: Int) {
 
 test "on a phone that's held sideways, the ring is clear and the figures are level" {
   expect_everything_to_fit(open_page(), 667, 375)
+}
+
+test "the same goes for other common screens" {
+  set_time_limit(3m)
+  tab = open_page()
+  for (width, height) in [
+    (568, 320), (640, 360), (667, 331), (736, 414), (740, 360), (844, 390), (360, 640), (768, 1024),
+    (1024, 768), (1280, 720),
+  ] {
+    expect_everything_to_fit(tab, width, height)
+  }
+}
+
+test "the same goes for wide windows of any shape" {
+  set_time_limit(3m)
+  tab = open_page()
+  var rng = random.new(u64(each(0..3)))
+  for _ in 0..10 {
+    height = 320 + rng.below(300)
+    expect_everything_to_fit(tab, max(568, (height * 3).ceil_div(2)) + rng.below(200), height)
+  }
 }

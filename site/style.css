@@ -75,6 +75,7 @@ main {
   width: 100%;
   height: 100%;
   contain: size;
+  aspect-ratio: auto; /* Or it would keep its old shape when the screen is turned. */
   cursor: crosshair;
   touch-action: none;
   user-select: none;
@@ -103,9 +104,13 @@ h1 { margin: 0; font-size: 1.6rem; line-height: 1; }
 /* It keeps its height as its words change, so that the picture doesn't move under the brush. */
 .advice { height: 2lh; margin: 0; font-size: 0.95rem; font-style: italic; line-height: 1.25; }
 
-.figures { display: grid; grid-template: 4.75rem / 1fr 1fr; gap: 0.5rem; max-width: 24rem; margin: 0; }
+.figures { display: grid; grid-template-columns: 1fr 1fr; gap: 0 0.5rem; max-width: 24rem; height: 4.75rem; margin: 0; }
 .figures :is(dt, dd) { margin: 0; color: inherit; font-size: 0.85rem; line-height: 1.15; }
 .figures dd.figure { color: #1769c2; font: 800 1.4rem/1.1 "Helvetica Neue", Arial, sans-serif; }
+
+/* The labels share a row, so the figures stay level when only one label wraps. */
+.water { grid-template-rows: auto 1fr; }
+.water > div { display: grid; grid-row: span 2; grid-template-rows: subgrid; }
 
 .scores > div { position: relative; padding: 0.2rem 0.5rem; border: 2px solid transparent; border-radius: 0.6rem; }
 .scores > .has-turn { border-color: var(--purple); background: var(--paper); }
@@ -159,13 +164,24 @@ h1 { margin: 0; font-size: 1.6rem; line-height: 1; }
   .advice { height: auto; min-height: 3lh; }
 }
 
+/* Here a long row of buttons would reach the ring, so Undo and Redo go above the others. */
+
+@media (min-aspect-ratio: 3 / 2) and (max-width: 52rem) {
+  .actions { display: grid; grid-template-columns: repeat(3, auto); grid-row: 1 / -1; align-content: end; }
+  .actions button { grid-template-rows: 1.5rem auto; }
+  .actions button:first-child { grid-column: 2; }
+  .starts button { max-width: 100%; white-space: normal; }
+  main > header { grid-template-columns: minmax(0, 1fr); }
+  .panel { min-width: min-content; }
+}
+
 @media (min-aspect-ratio: 3 / 2) and (min-width: 70rem) and (min-height: 36rem) {
   h1 { font-size: 3.1rem; }
   .sleeping { display: block; margin-top: 0.2em; font-size: 0.62em; }
   main > header p { display: block; }
   .starts button { padding-inline: 0.7rem; font-size: 0.95rem; }
   .advice { font-size: 1.25rem; }
-  .figures { grid-template-rows: 5.4rem; }
+  .figures { height: 5.4rem; }
   .figures dd.figure { font-size: 1.8rem; }
   .widths, .actions, .starts { gap: 0.55rem; }
 }

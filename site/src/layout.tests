@@ -1,6 +1,6 @@
 // Where the buttons and figures are, on screens of many shapes.
 import random
-import test_tabs { BoundingBox, BrowserTab, css }
+import test_tabs { BoundingBox, BrowserTab, css, wait }
 import ./helpers { open_page }
 
 with test_tabs
@@ -33,12 +33,15 @@ fn expect_everything_to_fit(tab: BrowserTab, width: Int, height: Int) {
     tab.click(start)
     expect_buttons_to_fit(tab, width, height)
     figures = tab.bounding_boxes(css(".figure"))
-    expect figures[0].y == figures[1].y
+    expect figures[0].y == figures[1].y and figures[1].x + figures[1].width <= F64(width)
   }
 }
 
 test "on a phone that's held sideways, the ring is clear and the figures are level" {
-  expect_everything_to_fit(open_page(), 667, 375)
+  tab = open_page()
+  tab.resize(375, 667)
+  wait(250ms)
+  expect_everything_to_fit(tab, 667, 375)
 }
 
 test "the same goes for other common screens" {

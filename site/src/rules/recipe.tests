@@ -1,8 +1,8 @@
 import ./shapes { box, cup, lines }
 import ./sheet { Sheet }
 
-// These figures were recorded, not worked out. A save is only its strokes, so a change that moves
-// them also changes the pictures and the scores that people have saved.
+// These figures were recorded, not worked out. A save is only its strokes, so they must never
+// move, or the pictures and the scores that people have saved would change too.
 test "saved strokes catch the water that they always have" {
   var sheet = Sheet(:solo), rests = List<(Int, Int)>()
   for saved in [

@@ -4,7 +4,7 @@ import ./world { World }
 fn angle_after(dots: [(Int, Int, Width)], current: Angle = 0) -> Angle {
   var world = World()
   for (x, y, width) in dots {
-    stroke.paint(edit world, Stroke { width, dabs: [Point { x, y }] }, :solid)
+    stroke.paint(edit world, [Stroke { width, dabs: [Point { x, y }] }], :solid)
   }
 
   resting_angle(weight_of(world.cells), current)

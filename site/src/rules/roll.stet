@@ -71,7 +71,7 @@ spec fn loops_keep_their_drops(before: World, swing: Swing, after: World) -> Boo
   }
 }
 
-pub fn Picture.after(self, painted: Stroke, player: Player) -> Picture {
+pub fn Picture.after(self, painted: [Stroke], player: Player) -> Picture {
   claim is_painted(@world, painted, player, result.world)
   claim loops_keep_their_water(self, result)
   claim identical(result, Roll(self, painted, player).outcome())
@@ -98,7 +98,8 @@ pub type Roll {
   claim if @is_over { @world.spray.is_empty() }
   claim is_sea_outdoors(@world)
 
-pub fn Roll.new(before: Picture, painted: Stroke, player: Player) -> Roll {
+// The strokes all become land at once.
+pub fn Roll.new(before: Picture, painted: [Stroke], player: Player) -> Roll {
   claim is_painted(before.world, painted, player, result.world)
   claim result.swing.from == before.angle
   claim starts_with_its_water(before.world, result.swing, result.world)

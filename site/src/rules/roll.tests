@@ -2,7 +2,7 @@ import ./shapes { box, cup, lines, pooled }
 
 fn picture_of(strokes: [Stroke]) -> Picture {
   var picture = Picture()
-  for painted in strokes { picture = picture.after(painted, :solid) }
+  for painted in strokes { picture = picture.after([painted], :solid) }
   picture
 }
 
@@ -11,7 +11,7 @@ fn counterweight(x: Int) -> Stroke { lines([(x, 500), (x, 900)], width: :huge) }
 test "a loop is dunked by its own weight, and a counterweight brings it up full" {
   dunked = picture_of([box(0, -600)])
   expect dunked.angle == 1800
-  raised = dunked.after(counterweight(0), :solid)
+  raised = dunked.after([counterweight(0)], :solid)
   expect (raised.angle, pooled(raised.world), raised.world.sea) == (0, 256, 100_000 - 256)
 }
 
@@ -39,7 +39,7 @@ test "hollows that are rocked about, but never go under, stay dry" {
 
 test "an open cup that's rocked gently keeps every drop" {
   raised = picture_of([cup(0, -500), counterweight(0)])
-  rocked = raised.after(lines([(900, 100)], width: :bold), :solid)
+  rocked = raised.after([lines([(900, 100)], width: :bold)], :solid)
   expect rocked.angle > 20 and pooled(raised.world) > 0
   expect (pooled(rocked.world), rocked.world.sea) == (pooled(raised.world), raised.world.sea)
 }
@@ -56,7 +56,7 @@ test "a loop whose ends touch only at a corner keeps its water" {
   var picture = picture_of([shapes.pinched_loop(), lines([(0, 300), (0, 920)], width: :huge)])
   expect pooled(picture.world) == 1248
   for x in [-110, 110] {
-    picture = picture.after(lines([(x, 600)]), :solid)
+    picture = picture.after([lines([(x, 600)])], :solid)
     expect pooled(picture.world) == 1248
   }
 }
@@ -65,7 +65,7 @@ test "a cup that's swung up out of the sea keeps some water, until it's tipped o
   raised = picture_of([cup(0, -500), counterweight(0)])
   expect 288 / 4 < pooled(raised.world) <= 288 + 2
 
-  tipped = raised.after(lines([(-350, -850), (350, -850)], width: :huge), :solid)
+  tipped = raised.after([lines([(-350, -850), (350, -850)], width: :huge)], :solid)
   expect (tipped.angle, pooled(tipped.world), tipped.world.sea) == (1800, 0, 100_000)
 }
 
@@ -114,7 +114,7 @@ test "a closed loop keeps even a bead, and a drop that's in the air when the rol
 }
 
 test "a loop that's drawn across the surface shuts in its part of the sea at once" {
-  world = Roll(Picture(), box(600, 0), :solid).world
+  world = Roll(Picture(), [box(600, 0)], :solid).world
   expect pooled(world) == 16 * 8
 }
 
@@ -149,7 +149,7 @@ test "after any strokes, the water lies still, and no pool has a way down" (scri
 fn expect_loops_to_keep_their_water(strokes: [Stroke]) {
   var picture = Picture()
   for painted in strokes {
-    var roll = Roll(picture, painted, :solid)
+    var roll = Roll(picture, [painted], :solid)
     loops = shapes.closed_loops(roll.world)
     var held = loops.map(inside => shapes.pooled_in(picture.world, inside))
     while not roll.is_over {
@@ -182,4 +182,13 @@ test "a scribbled loop that's partly full doesn't lose the beads on its walls" {
     lines([(44, 210), (-272, 301), (182, 446), (-199, 91)]),
     lines([(757, 235), (135, 303), (531, 529), (638, 702)], width: :bold),
   ])
+}
+
+// A roll depends on nothing but how it starts.
+test "strokes that land together roll as one, in any order" (scribbles: Scribbles, cut: u8) {
+  set_time_limit(5m)
+  dabs = strokes_of(scribbles).flat_map(painted => painted.dabs)
+  pieces = dabs.chunks(Int(cut) + 1).map(piece => Stroke { width: :bold, dabs: piece })
+  expect Roll(Picture(), pieces.reversed(), :solid)
+    == Roll(Picture(), [Stroke { width: :bold, dabs }], :solid)
 }

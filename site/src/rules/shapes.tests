@@ -42,7 +42,7 @@ pub fn pinched_loop() -> Stroke {
 // The turtle hasn't rolled, and there's no water on the grid.
 pub fn dry_world(strokes: [Stroke]) -> World {
   var world = World()
-  for drawn in strokes { stroke.paint(edit world, drawn, :solid) }
+  stroke.paint(edit world, strokes, :solid)
   world
 }
 

@@ -145,7 +145,7 @@ pub fn Sheet.after(self, painted: Stroke) -> Sheet? uses nothing {
 
   // The stroke's land is added, and no other. The canvas draws the land from the list of strokes.
   claim if result is some(next) {
-    is_painted(@picture.world, painted, @next_player(), next.picture.world)
+    is_painted(@picture.world, [painted], @next_player(), next.picture.world)
       and next.strokes == @strokes + [Frozen.of(painted)]
   }
 
@@ -202,7 +202,7 @@ pub fn Sheet.repainted_with(self, saved: Stroke) -> Sheet? uses nothing {
 fn Sheet.with_stroke(self, painted: Stroke) -> Sheet {
   proved require not @is_finished()
 
-  picture = @picture.after(painted, @next_player())
+  picture = @picture.after([painted], @next_player())
   caught = catches.find_all(picture)
   scores = Scores {
     solid: @scores.solid + drops_held(caught, :solid),
@@ -213,4 +213,4 @@ fn Sheet.with_stroke(self, painted: Stroke) -> Sheet {
 }
 
 // The roll that `after` works out, to be watched a tick at a time.
-pub fn Sheet.roll_for(self, painted: Stroke) -> Roll { Roll(@picture, painted, @next_player()) }
+pub fn Sheet.roll_for(self, painted: Stroke) -> Roll { Roll(@picture, [painted], @next_player()) }

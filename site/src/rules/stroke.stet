@@ -33,13 +33,17 @@ pub spec fn Stroke.covers_a_free_cell(self, world: World) -> Bool {
   any index in 0..cell_count { @covers(index) and not world.cells[index].is_solid() }
 }
 
-// All the old land is as it was, each free cell that the stroke covers is now the painter's, and
+pub spec fn any_covers(strokes: [Stroke], index: Int) -> Bool {
+  any stroke in strokes { stroke.covers(index) }
+}
+
+// All the old land is as it was, each free cell that the strokes cover is now the painter's, and
 // nothing else is solid.
-pub spec fn is_painted(before: World, stroke: Stroke, player: Player, after: World) -> Bool {
+pub spec fn is_painted(before: World, strokes: [Stroke], player: Player, after: World) -> Bool {
   every index in 0..cell_count {
     if before.cells[index].is_solid() {
       after.cells[index] == before.cells[index]
-    } else if stroke.covers(index) {
+    } else if any_covers(strokes, index) {
       after.cells[index] == :land(player)
     } else {
       not after.cells[index].is_solid()
@@ -47,14 +51,22 @@ pub spec fn is_painted(before: World, stroke: Stroke, player: Player, after: Wor
   }
 }
 
-pub fn paint(edit world: World, stroke: Stroke, player: Player) {
-  claim is_painted(old world, stroke, player, world)
+pub fn paint(edit world: World, strokes: [Stroke], player: Player) {
+  claim is_painted(old world, strokes, player, world)
   claim identical(world.spray, (old world).spray)
 
   // The brush paints nothing but land, and never takes over land that's already there.
   claim every index in 0..grid.cell_count {
     world.cells[index] == (old world).cells[index]
       or (world.cells[index] == :land(player) and not (old world).cells[index].is_solid())
+  }
+
+  for stroke in strokes { paint_dabs(edit world, stroke, player) }
+}
+
+fn paint_dabs(edit world: World, stroke: Stroke, player: Player) {
+  claim every index in 0..cell_count {
+    world.cells[index] == inked((old world).cells[index], player, stroke.covers(index))
   }
 
   for at, dab in stroke.dabs {

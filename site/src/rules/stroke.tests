@@ -2,7 +2,7 @@ fn dot(x: Int, y: Int, width: Width) -> Stroke { Stroke { width, dabs: [Point { 
 
 fn land_from(stroke: Stroke) -> Int {
   var world = World()
-  paint(edit world, stroke, :solid)
+  paint(edit world, [stroke], :solid)
   world.cells.count(cell => cell is :land(_))
 }
 

@@ -28,7 +28,7 @@ pub fn rest(take settled: Sheet) {
 }
 
 pub fn play(take before: Sheet, painted: Stroke, outcome: Sheet) {
-  @shown = before.roll_for(painted)
+  @shown = before.roll_for([painted])
   begin(:rolling(outcome), before, painted)
 }
 
@@ -36,7 +36,7 @@ pub fn play(take before: Sheet, painted: Stroke, outcome: Sheet) {
 // hasn't finished turns back from where it is.
 pub fn rewind(take before: Sheet, undone: Stroke) {
   last_tick = if @act is :rolling(_) { @shown.tick } else { Int.max_value() }
-  var roll = before.roll_for(undone), film = List<Roll>()
+  var roll = before.roll_for([undone]), film = List<Roll>()
   while not roll.is_over and roll.tick <= last_tick {
     if roll.tick % rewind_stride == 0 { film.push(copy roll) }
     roll.advance()
@@ -95,5 +95,5 @@ fn leads_to(last_frame: Roll, moving: Stroke?, settled: Sheet) -> Bool {
       and last_frame.swing.to == settled.picture.angle
   }
 
-  moving is some(undone) and last_frame == settled.roll_for(undone)
+  moving is some(undone) and last_frame == settled.roll_for([undone])
 }

@@ -37,7 +37,7 @@ fn expect_no_streak(world: World) {
 
 test "water that's scooped up by the ring draws no streak across the picture" {
   leaning = sheet_of(:solo, [lines([(937, -293), (-220, -669)])])
-  var roll = leaning.roll_for(lines([(318, 928), (-290, -152)], width: :huge))
+  var roll = leaning.roll_for([lines([(318, 928), (-290, -152)], width: :huge)])
   while not roll.is_over {
     roll.advance()
     expect_no_streak(roll.world)

@@ -18,7 +18,7 @@ pub type Brush {
   pub readonly foul: Foul? = none,
   // Where it's being held, on the grid. The last dab can be a little behind.
   pub readonly middle: Vector = Vector {},
-  // What `weight_of` would give if the brush were lifted now.
+  // What `weight_of` would give if this stroke and any wet ink were land.
   pub readonly weight: Point,
   unpainted: CellSet,
   tilt: Tilt,
@@ -28,10 +28,11 @@ pub type Brush {
 }
 
 pub fn Brush.new(sheet: Sheet, width: Width) -> Brush {
+  world = sheet.inked_world()
   Brush {
     stroke: Stroke { width, dabs: [] },
-    weight: weight_of(sheet.picture.world.cells),
-    unpainted: CellSet.free_in(sheet.picture.world),
+    weight: weight_of(world.cells),
+    unpainted: CellSet.free_in(world),
     tilt: Tilt(radians(sheet.picture.angle)),
     off_limits: sheet.off_limits(),
     rivals_water: sheet.rivals_water(),

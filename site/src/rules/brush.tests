@@ -38,7 +38,15 @@ test "the brush foresees the weight of a stroke that crosses the shell, old land
     brush.drag_to(Vector { x, y })
   }
 
-  expect brush.weight == weight_of(keel.roll_for(brush.stroke).world.cells)
+  expect brush.weight == weight_of(keel.roll_for([brush.stroke]).world.cells)
+}
+
+test "the brush counts wet ink in the weight, and only once where it goes over it" {
+  wet = lines([(300, -300), (300, -700)])
+  held = Sheet(:solo).after_wet_stroke(wet) else panic("the stroke is new")
+  var brush = Brush(held, :bold)
+  for x in [400.0, -200.0] { brush.drag_to(Vector { x, y: -500.0 }) }
+  expect brush.weight == weight_of(shapes.dry_world([wet, brush.stroke]).cells)
 }
 
 fn is_cup_sealed(world: World) -> Bool {
@@ -67,5 +75,5 @@ test "the brush stops just before it seals the rival's water in, so its stroke i
 
   one_more = brush.next_dab(Vector { y: top }) else panic("the brush stopped short")
   closed = Stroke { ..brush.stroke, dabs: brush.stroke.dabs + [one_more] }
-  expect is_cup_sealed(raised.roll_for(closed).world)
+  expect is_cup_sealed(raised.roll_for([closed]).world)
 }

@@ -32,7 +32,7 @@ pub fn Draft.repaint_a_stroke(edit self) {
   claim identical(@recipe, old @recipe) and identical(@sheets[..@sheets.size - 1], old @sheets[..])
 
   last = @sheets.size - 1
-  next = @sheets[last].repainted_with(@recipe.strokes[last]) else panic("the match is over")
+  next = @sheets[last].repainted_with(:stroke(@recipe.strokes[last])) else panic("the match is over")
   @sheets.push(next)
 }
 

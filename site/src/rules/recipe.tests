@@ -12,7 +12,7 @@ test "saved strokes catch the water that they always have" {
     lines([(0, 300), (-100, 900), (-500, 600)], width: :huge),
     lines([(800, 100), (850, -100)], width: :huge),
   ] {
-    sheet = sheet.repainted_with(saved) else panic("only a match ends")
+    sheet = sheet.repainted_with(:stroke(saved)) else panic("only a match ends")
     rests.push((sheet.picture.angle, sheet.drops_caught()))
   }
 

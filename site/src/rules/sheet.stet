@@ -1,4 +1,4 @@
-// A sheet of paper: the strokes that have been made on it, and the picture that they came to. The
+// A sheet of paper: the steps that have been made on it, and the picture that they came to. The
 // rules of a match are here too.
 import json { Json }
 import ./catches { Catch, drops_held }
@@ -6,8 +6,9 @@ import ./cell_set { CellSet }
 import ./grid { cell_count }
 import ./loops { is_outdoors, walls_of }
 import ./roll { Picture, Roll, loops_keep_their_water }
-import ./stroke { Stroke, cells_under, is_painted }
-import ./world { Player }
+import ./step { Step }
+import ./stroke { Stroke, any_covers, cells_under, is_painted }
+import ./world { Player, World }
 
 pub const strokes_each = 4
 pub const dabs_per_turn = 110
@@ -29,18 +30,30 @@ pub fn Scores.leader(self) -> Player? {
   if @solid > @striped { :solid } else if @striped > @solid { :striped } else { none }
 }
 
+// `strokes` are those that are land. The `wet` ones are no part of the picture yet.
 pub type Sheet {
   pub readonly mode: Mode,
   pub readonly picture: Picture,
+  pub readonly steps: List<Frozen<Step>> = [],
   pub readonly strokes: List<Frozen<Stroke>> = [],
+  pub readonly wet: List<Frozen<Stroke>> = [],
   pub readonly catches: List<Catch> = [],
   pub readonly scores: Scores = Scores {},
 }
-  claim @mode == :solo or @strokes.size <= 2 * strokes_each
+  claim @mode == :solo or (@steps.size == @strokes.size <= 2 * strokes_each and @wet.is_empty())
 
 pub fn Sheet.new(mode: Mode) -> Sheet { Sheet { mode, picture: Picture() } }
 
 pub fn Sheet.last_stroke(self) -> Stroke? { try @strokes.last() }
+
+fn Sheet.wet_ink(self) -> List<Stroke> { @wet.map(painted => painted.value) }
+
+// The world as it would be with the wet ink as land, before anything has moved.
+pub fn Sheet.inked_world(self) -> World {
+  var world = copy @picture.world
+  stroke.paint(edit world, @wet_ink(), :solid)
+  world
+}
 
 pub fn Sheet.painter_of(self, stroke_number: Int) -> Player {
   if @mode == :duel and stroke_number % 2 == 1 { :striped } else { :solid }
@@ -121,7 +134,7 @@ pub fn Sheet.rivals_water(self) -> List<Int> {
 
 fn Sheet.seals_the_rival_in(self, painted: Stroke) -> Bool {
   water = @rivals_water()
-  not water.is_empty() and not roll.outdoor_cells(@roll_for(painted).world).has_all(water)
+  not water.is_empty() and not roll.outdoor_cells(@roll_for([painted]).world).has_all(water)
 }
 
 // Both players score for what they hold in the new picture.
@@ -133,8 +146,8 @@ spec fn is_scored(before: Sheet, next: Sheet) -> Bool {
   }
 }
 
-// This is none if the stroke adds no land, or breaks a rule of the match. With no clock, chance or
-// device to ask, the same stroke always causes the same roll.
+// This is none if the stroke adds no land, breaks a rule of the match, or would roll wet ink. With
+// no clock, chance or device to ask, the same stroke always causes the same roll.
 pub fn Sheet.after(self, painted: Stroke) -> Sheet? uses nothing {
   claim if result is some(next) {
     next.mode == @mode
@@ -152,11 +165,12 @@ pub fn Sheet.after(self, painted: Stroke) -> Sheet? uses nothing {
   claim if result is some(next) { loops_keep_their_water(@picture, next.picture) }
 
   // The picture that's kept is the one that the stage's roll comes to.
-  claim if result is some(next) { identical(next.picture, @roll_for(painted).outcome()) }
+  claim if result is some(next) { identical(next.picture, @roll_for([painted]).outcome()) }
 
   // A stroke is refused for these reasons, and for no other.
   claim (result is not none)
     == (painted.covers_a_free_cell(@picture.world)
+      and @wet.is_empty()
       and (@mode == :solo
         or (@strokes.size < 2 * strokes_each
           and painted.dabs.size <= dabs_per_turn
@@ -178,39 +192,112 @@ pub fn Sheet.after(self, painted: Stroke) -> Sheet? uses nothing {
   }
 
   if @is_finished() or painted.dabs.size > @max_dabs() or not @is_fair(painted) { return none }
-  if @seals_the_rival_in(painted) { return none }
-  next = @with_stroke(painted)
+  if not @wet.is_empty() or @seals_the_rival_in(painted) { return none }
+  next = @with_step(:stroke(painted))
 
   // Rolling moves no wall, so what the stroke left open stays open.
-  proof loops.same_land_has_same_walls(next.picture.world, @roll_for(painted).world)
+  proof loops.same_land_has_same_walls(next.picture.world, @roll_for([painted]).world)
   next
 }
 
-// A saved stroke was fair when it was made, so it isn't judged again by today's water and rules.
-pub fn Sheet.repainted_with(self, saved: Stroke) -> Sheet? uses nothing {
-  claim (result is none) == @is_finished()
+// This is none in a match, or if the stroke covers nothing new.
+pub fn Sheet.after_wet_stroke(self, painted: Stroke) -> Sheet? uses nothing {
+  claim (result is not none)
+    == (@mode == :solo and any index in 0..cell_count {
+      painted.covers(index)
+        and not @picture.world.cells[index].is_solid()
+        and not any_covers(@wet_ink(), index)
+    })
+
+  // Nothing rolls, and no drop moves.
   claim if result is some(next) {
-    next.mode == @mode
-      and next.strokes == @strokes + [Frozen.of(saved)]
-      and identical(next.picture, @roll_for(saved).outcome())
+    identical(next, Sheet { ..self, steps: next.steps, wet: next.wet })
+      and next.wet == @wet + [Frozen.of(painted)]
+  }
+
+  if @mode == :duel or not painted.adds_land_to(@inked_world()) { return none }
+  @with_step(:wet(painted))
+}
+
+// All the wet ink becomes land, with one roll. This is none if there isn't any.
+pub fn Sheet.after_letting_go(self) -> Sheet? uses nothing {
+  claim (result is none) == @wet.is_empty()
+  claim if result is some(next) {
+    is_painted(@picture.world, @wet_ink(), :solid, next.picture.world)
+      and next.strokes == @strokes + @wet
+      and next.wet.is_empty()
+  }
+
+  claim if result is some(next) { loops_keep_their_water(@picture, next.picture) }
+  claim if result is some(next) { identical(next.picture, @roll_for(@wet_ink()).outcome()) }
+
+  if @wet.is_empty() { none } else { @with_step(:let_go) }
+}
+
+// This is none if the step is refused.
+pub fn Sheet.after_step(self, step: Step) -> Sheet? uses nothing {
+  claim if result is some(next) {
+    next.mode == @mode and next.steps == @steps + [Frozen.of(step)]
+  }
+
+  // A repaint gives the very sheet that was painted.
+  claim result is none or identical(result, @repainted_with(step))
+
+  match step {
+    :stroke(painted) => @after(painted)
+    :wet(painted) => @after_wet_stroke(painted)
+    :let_go => @after_letting_go()
+  }
+}
+
+// A saved step was fair when it was made, so it isn't judged again by today's water and rules.
+pub fn Sheet.repainted_with(self, saved: Step) -> Sheet? uses nothing {
+  claim (result is none) == (@is_finished() or (@mode == :duel and saved is not :stroke(_)))
+  claim if result is some(next) {
+    next.mode == @mode and next.steps == @steps + [Frozen.of(saved)]
+  }
+
+  claim if result is some(next) and saved is :stroke(painted) {
+    next.strokes == @strokes + [Frozen.of(painted)]
+      and identical(next.picture, @roll_for([painted]).outcome())
       and is_scored(self, next)
   }
 
-  if @is_finished() { none } else { @with_stroke(saved) }
+  if @has_room_for(saved) { @with_step(saved) } else { none }
 }
 
-fn Sheet.with_stroke(self, painted: Stroke) -> Sheet {
-  proved require not @is_finished()
+fn Sheet.has_room_for(self, step: Step) -> Bool {
+  @mode == :solo or (step is :stroke(_) and not @is_finished())
+}
 
-  picture = @picture.after([painted], @next_player())
+fn Sheet.with_step(self, step: Step) -> Sheet {
+  proved require @has_room_for(step)
+
+  steps = @steps + [Frozen.of(step)]
+  if step is :wet(painted) {
+    return Sheet { ..self, steps, wet: @wet + [Frozen.of(painted)] }
+  }
+
+  landed = @landed_by(step)
+  picture = @picture.after(landed, @next_player())
   caught = catches.find_all(picture)
   scores = Scores {
     solid: @scores.solid + drops_held(caught, :solid),
     striped: @scores.striped + drops_held(caught, :striped),
   }
 
-  Sheet { mode: @mode, picture, strokes: @strokes + [Frozen.of(painted)], catches: caught, scores }
+  strokes = @strokes + landed.map(painted => Frozen.of(painted))
+  Sheet { mode: @mode, picture, steps, strokes, catches: caught, scores }
 }
 
-// The roll that `after` works out, to be watched a tick at a time.
-pub fn Sheet.roll_for(self, painted: Stroke) -> Roll { Roll(@picture, [painted], @next_player()) }
+// The strokes that this step would turn into land.
+pub fn Sheet.landed_by(self, step: Step) -> List<Stroke> {
+  match step {
+    :stroke(painted) => [painted]
+    :let_go => @wet_ink()
+    :wet(_) => []
+  }
+}
+
+// The roll that a step works out, to be watched a tick at a time.
+pub fn Sheet.roll_for(self, landed: [Stroke]) -> Roll { Roll(@picture, landed, @next_player()) }

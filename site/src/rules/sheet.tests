@@ -101,3 +101,33 @@ test "a lid is fair if it leaves a gap, or if it's the owner's" {
   expect owners_turn.after(lines([(-150, -715), (150, -715)])) is not none
   expect owners_turn.after(pebble(300))?.after(lines([(-150, -715), (60, -715)])) is not none
 }
+
+fn with_wet_ink(take sheet: Sheet, strokes: [Stroke]) -> Sheet {
+  for painted in strokes {
+    sheet = sheet.after_wet_stroke(painted) else panic("the stroke was refused")
+  }
+
+  sheet
+}
+
+test "wet ink moves nothing, and then rolls as a single stroke over its cells would" {
+  raised = sheet_of(:solo, [cup(0, -500), keel()])
+  (splash, weight) = (lines([(0, -545)]), box(600, -300))
+  held = with_wet_ink(raised, if each(true, false) { [splash, weight] } else { [weight, splash] })
+  expect held.picture == raised.picture and held.catches == raised.catches
+
+  landed = held.after_letting_go() else panic("there's wet ink")
+  expect landed.picture
+    == raised.after(Stroke { ..weight, dabs: weight.dabs + splash.dabs })?.picture
+  expect landed.picture.angle != 0 and landed.strokes.size == 4 and landed.wet.is_empty()
+}
+
+test "a wet stroke is ignored if it's all on the shell, land or wet ink" {
+  held = with_wet_ink(sheet_of(:solo, [keel()]), [roof()])
+  expect held.after_wet_stroke(pebble(each(0, 600, -850))) is none
+  expect held.after_wet_stroke(pebble(-780)) is not none
+}
+
+expect Sheet(:duel).after_wet_stroke(keel()) is none
+expect Sheet(:solo).after_letting_go() is none
+expect with_wet_ink(Sheet(:solo), [roof()]).after(keel()) is none

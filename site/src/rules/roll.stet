@@ -88,6 +88,24 @@ pub fn Picture.after(self, painted: [Stroke], player: Player) -> Picture {
   outcome
 }
 
+// These cells are now bare, and all else is as it was.
+pub spec fn is_blotted(before: Picture, cells: [Int], after: Picture) -> Bool {
+  after.angle == before.angle and every index in 0..cell_count {
+    after.world.cells[index] == if cells.has(index) { :air } else { before.world.cells[index] }
+  }
+}
+
+// Sends these cells' drops back to the sea. Nothing flows into the gap until the next roll.
+pub fn Picture.blotted(self, cells: [Int]) -> Picture {
+  proved require every index in cells { @world.at(index) is :pool }
+  claim is_blotted(self, cells, result)
+
+  var world = copy @world
+  for index in cells { world.fill(index, :air) }
+  proof water_weighs_nothing(world, @world)
+  Picture { world, angle: @angle }
+}
+
 pub type Roll {
   pub readonly world: World,
   pub readonly swing: Swing,

@@ -5,7 +5,7 @@ import ./catches { Catch, drops_held }
 import ./cell_set { CellSet }
 import ./grid { cell_count }
 import ./loops { is_outdoors, walls_of }
-import ./roll { Picture, Roll, loops_keep_their_water }
+import ./roll { Picture, Roll, is_blotted, loops_keep_their_water }
 import ./step { Step }
 import ./stroke { Stroke, any_covers, cells_under, is_painted }
 import ./world { Player, World }
@@ -68,6 +68,11 @@ pub fn Sheet.max_dabs(self) -> Int {
 }
 
 pub fn Sheet.drops_caught(self) -> Int { @catches.sum(caught => caught.cells.size) }
+
+// The pool that has a drop above the sea in this cell.
+pub fn Sheet.catch_at(self, cell: Int) -> read Catch? {
+  @catches.first_where(caught => caught.cells.has(cell))
+}
 
 // The rival's land and water, which the next stroke mustn't touch.
 pub fn Sheet.off_limits(self) -> CellSet {
@@ -234,6 +239,22 @@ pub fn Sheet.after_letting_go(self) -> Sheet? uses nothing {
   if @wet.is_empty() { none } else { @with_step(:let_go) }
 }
 
+pub fn Sheet.can_be_blotted(self) -> Bool { @mode == :solo and @wet.is_empty() }
+
+// One pool's caught drops go back to the sea. This is none if the cell isn't one of them.
+pub fn Sheet.after_blot(self, cell: Int) -> Sheet? uses nothing {
+  claim (result is not none)
+    == (@mode == :solo and @wet.is_empty() and any caught in @catches { caught.cells.has(cell) })
+
+  claim if result is some(next) {
+    next.strokes == @strokes and next.wet.is_empty() and any caught in @catches {
+      caught.cells.has(cell) and is_blotted(@picture, caught.cells, next.picture)
+    }
+  }
+
+  if @can_be_blotted() and @catch_at(cell) is not none { @with_step(:blot(cell)) } else { none }
+}
+
 // This is none if the step is refused.
 pub fn Sheet.after_step(self, step: Step) -> Sheet? uses nothing {
   claim if result is some(next) {
@@ -247,6 +268,7 @@ pub fn Sheet.after_step(self, step: Step) -> Sheet? uses nothing {
     :stroke(painted) => @after(painted)
     :wet(painted) => @after_wet_stroke(painted)
     :let_go => @after_letting_go()
+    :blot(cell) => @after_blot(cell)
   }
 }
 
@@ -274,11 +296,25 @@ fn Sheet.with_step(self, step: Step) -> Sheet {
   proved require @has_room_for(step)
 
   steps = @steps + [Frozen.of(step)]
-  if step is :wet(painted) {
-    return Sheet { ..self, steps, wet: @wet + [Frozen.of(painted)] }
-  }
+  match step {
+    :stroke(_) | :let_go => @with_land(@landed_by(step), steps)
+    :wet(painted) => Sheet { ..self, steps, wet: @wet + [Frozen.of(painted)] }
+    :blot(cell) => {
+      // Only a damaged save blots where there's no water.
+      picture = if @catch_at(cell) is some(caught) {
+        @picture.blotted(caught.cells)
+      } else {
+        @picture
+      }
 
-  landed = @landed_by(step)
+      Sheet { ..self, steps, wet: [], catches: catches.find_all(picture), picture }
+    }
+  }
+}
+
+fn Sheet.with_land(self, landed: [Stroke], take steps: List<Frozen<Step>>) -> Sheet {
+  proved require @mode == :solo or steps.size == @strokes.size + landed.size <= 2 * strokes_each
+
   picture = @picture.after(landed, @next_player())
   caught = catches.find_all(picture)
   scores = Scores {
@@ -295,7 +331,7 @@ pub fn Sheet.landed_by(self, step: Step) -> List<Stroke> {
   match step {
     :stroke(painted) => [painted]
     :let_go => @wet_ink()
-    :wet(_) => []
+    :wet(_) | :blot(_) => []
   }
 }
 

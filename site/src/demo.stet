@@ -63,7 +63,7 @@ pub action show() {
   for lesson in lessons {
     @caption = lesson.caption
     await paint(lesson)
-    await until stage.moving_stroke is none
+    await until not stage.is_moving
   }
 
   @caption = none

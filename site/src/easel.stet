@@ -132,7 +132,7 @@ fn draw_plate(pen: Pen, ink: Ink, layout: Layout, seconds: F64) {
   scene = Scene {
     roll: stage.shown,
     sheet: stage.sheet,
-    moving_stroke: stage.moving_stroke,
+    moving_strokes: stage.moving_strokes,
     seconds,
   }
 

@@ -90,7 +90,7 @@ test "the keys make the same stroke as a drag along the same path" {
   typist.press("space")
   var brush = Brush(Sheet(:solo), :bold)
   for (left, top) in path { brush.drag_to(Vector { x: F64(left), y: F64(top) }) }
-  expect typist.stored(:local, "picture") == json.encode(Recipe { strokes: [brush.stroke] })
+  expect typist.stored(:local, "picture") == json.encode(Recipe { steps: [:stroke(brush.stroke)] })
 }
 
 test "a click ends the keyboard's stroke, and keeps it" {

@@ -28,7 +28,7 @@ fn advice() -> Text {
     return trouble
   }
 
-  if stage.moving_stroke is none { words.advice(stage.sheet) } else { "The turtle is rolling…" }
+  if stage.is_moving { "The turtle is rolling…" } else { words.advice(stage.sheet) }
 }
 
 view Water() {

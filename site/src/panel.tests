@@ -3,7 +3,6 @@ import math
 import random
 import test_tabs { BrowserTab, css, wait }
 import ./helpers { color_at, cup, drag, open_page, paint }
-import ./rules/recipe { Recipe }
 import ./rules/shapes
 
 with test_tabs
@@ -152,7 +151,7 @@ test "the warnings about ink and fouls come before the one about leaks" {
 
   // Solid has a dot on the head, and the other two keep the turtle upright.
   strokes = [shapes.lines([(380, -80)]), shapes.lines([(-380, 900)]), shapes.lines([(0, 700)])]
-  tab.store(:local, "picture", json.encode(Recipe { mode: :duel, strokes }))
+  tab.store(:local, "picture", json.encode(shapes.recipe_of(:duel, strokes)))
   helpers.settle(tab)
   drag(tab, [(440, -50)])
   expect says(tab) == leak_warning

@@ -7,7 +7,8 @@ import ./rules/game { Game }
 import ./rules/grid { reach }
 import ./rules/recipe { Bookmark, Recipe }
 import ./rules/sheet { Mode, Sheet }
-import ./rules/stroke { Stroke, Width }
+import ./rules/step { Step }
+import ./rules/stroke { Width }
 import ./rules/vector { Vector }
 import ./stage
 
@@ -30,8 +31,8 @@ pub live is_repainting = @game.is_repainting()
 
 // However its acts are interrupted, the stage comes to rest on the sheet that's kept. This is
 // checked at every frame, so it doesn't compare the cells.
-tested claim if stage.moving_stroke is none {
-  stage.sheet.strokes.size == @game.sheet().strokes.size
+tested claim if not stage.is_moving {
+  stage.sheet.steps.size == @game.sheet().steps.size
     and stage.shown.swing.to == @game.sheet().picture.angle
     and stage.shown.world.sea == @game.sheet().picture.world.sea
 }
@@ -62,7 +63,7 @@ task repaint {
   loop {
     await sleep(40ms)
     _ = await Window.next_frame()
-    @game.repaint_a_stroke()
+    @game.repaint_a_step()
     stage.rest(@game.sheet())
   }
 }
@@ -91,16 +92,16 @@ pub fn move_brush(pointer: Vector) {
 }
 
 pub fn lift_brush() {
-  if @brush.take() is some(lifted) { paint(lifted.stroke) }
+  if @brush.take() is some(lifted) { make(:stroke(lifted.stroke)) }
 }
 
 pub fn drop_stroke() { @brush = none }
 
 // The sheet gets the roll's outcome at once, and the stage then acts it out. So nothing that
 // happens to the animation can change the picture.
-fn paint(painted: Stroke) {
+fn make(step: Step) {
   before = copy @game.sheet()
-  if not @game.paint(painted) { return }
+  if not @game.make(step) { return }
   save()
   show_step_from(before)
 }
@@ -116,14 +117,10 @@ pub fn start_over(mode: Mode) {
 // In the middle of a stroke, this takes back just that stroke.
 pub fn undo() {
   if @brush.take() is not none or not @can_undo { return }
-  undone = @game.sheet().last_stroke()
+  undone = @game.sheet().last_step()
   @game.undo()
   save()
-  if undone is some(painted) {
-    stage.rewind(@game.sheet(), painted)
-  } else {
-    stage.rest(@game.sheet())
-  }
+  if undone is some(step) { stage.rewind(@game.sheet(), step) } else { stage.rest(@game.sheet()) }
 }
 
 pub fn redo() {
@@ -135,9 +132,9 @@ pub fn redo() {
 }
 
 fn show_step_from(before: Sheet) {
-  if @game.sheet().last_stroke() is some(painted) {
-    stage.play(before, painted, @game.sheet())
-    noises.play(stage.shown.swing)
+  if @game.sheet().last_step() is some(step) {
+    stage.play(before, step, @game.sheet())
+    if stage.is_moving { noises.play(stage.shown.swing) }
   } else {
     stage.rest(@game.sheet())
   }

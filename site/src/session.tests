@@ -33,7 +33,8 @@ test "a damaged save gives a bare turtle" {
   tab = open_page()
   far_out = `{"mode":"solo","strokes":[{"width":"fine","dabs":[{"x":9000000000000000000,"y":0}]}]}`
   far_out_undone = `{"redo":` + far_out + "}"
-  tab.store(:local, "picture", each("nonsense", far_out, far_out_undone))
+  far_out_wet = `{"strokes":[{"wet":{"width":"fine","dabs":[{"x":9000000000000000000,"y":0}]}}]}`
+  tab.store(:local, "picture", each("nonsense", far_out, far_out_undone, far_out_wet))
   tab.reload()
   wait(500ms)
   expect tab.has_text(css(".advice"), "Paint a cup") and tab.is_disabled("Redo")
@@ -59,9 +60,9 @@ test "an open cup catches the same water, whether or not the painter waits for t
 // The last stroke is in Solid's cup, which an older version of the page may have left dry there.
 test "a saved match comes back whole, even if one of its strokes would be refused today" {
   keel = lines([(0, 500), (0, 900)], width: :huge)
-  strokes: List<Stroke> = [shapes.cup(0, -500), keel, lines([(0, 300)]), lines([(0, -545)])]
+  strokes: List<stroke.Stroke> = [shapes.cup(0, -500), keel, lines([(0, 300)]), lines([(0, -545)])]
   tab = open_page()
-  tab.store(:local, "picture", json.encode(Recipe { mode: :duel, strokes }))
+  tab.store(:local, "picture", json.encode(shapes.recipe_of(:duel, strokes)))
   tab.reload()
   wait(2s)
   expect tab.has_text(css(".advice"), "Solid, stroke 3 of 4.")
@@ -179,7 +180,7 @@ const store_size = 5 * 1024 * 1024
 test "going back erases no picture when there's no room to move it" {
   set_time_limit(3m)
   tab = open_page()
-  long_line = json.encode(Recipe { strokes: [lines([(0, 700), (0, 950)])] })
+  long_line = json.encode(Recipe { steps: [:stroke(lines([(0, 700), (0, 950)]))] })
   tab.store(:local, "earlier", "[{saved_dot}]")
   tab.store(:local, "picture", long_line)
   settle(tab)

@@ -12,7 +12,7 @@ import ./turtle
 import ./water
 
 // `seconds` only moves the decorations.
-pub data Scene { roll: read Roll, sheet: read Sheet, moving_stroke: Stroke? = none, seconds: F64 }
+pub data Scene { roll: read Roll, sheet: read Sheet, moving_strokes: [Stroke] = [], seconds: F64 }
 
 pub fn Scene.turned(self) -> F64 { @roll.swing.turned_at(F64(@roll.tick)) }
 
@@ -39,7 +39,7 @@ fn Scene.draw_pink(self, pen: Pen) {
     backdrop.draw_ring(pen)
     turtle.draw_limbs(pen, :pink, @seconds, @is_grunting())
     for number, painted in @sheet.strokes { land.draw(pen, painted, @sheet.painter_of(number)) }
-    if @moving_stroke is some(painted) { land.draw(pen, painted, @sheet.next_player()) }
+    for painted in @moving_strokes { land.draw(pen, painted, @sheet.next_player()) }
     turtle.draw_shell(pen, :pink)
   })
 }
@@ -57,7 +57,7 @@ fn Scene.draw_blue(self, pen: Pen, corner: Vector) {
 
   // The turtle has knocked the sea out, so its sunken half gets a thin coat back.
   tint(pen, 0.4, () => pen.fill(sea))
-  if @sheet.mode == :duel and @moving_stroke is none { water.draw_labels(pen, @sheet.catches) }
+  if @sheet.mode == :duel and @moving_strokes.is_empty() { water.draw_labels(pen, @sheet.catches) }
 }
 
 fn Scene.on_grid(self, pen: Pen, draw: fn()) {

@@ -2,36 +2,36 @@
 import ./draft { Draft, is_made_of, is_playable }
 import ./recipe { Bookmark, Recipe, Redo }
 import ./sheet { Mode, Sheet }
-import ./stroke { Stroke }
+import ./step { Step }
 
-// The first `made` strokes of `shown` are on the sheet, and the rest have been undone.
+// The first `made` steps of `shown` are on the sheet, and the rest have been undone.
 pub type Game { earlier: List<Draft>, shown: Draft, made: Size, later: List<Draft> }
-  claim @made <= @shown.recipe.strokes.size
+  claim @made <= @shown.recipe.steps.size
 
 spec fn Game.drafts(self) -> [Draft] { @earlier + [@shown] + @later }
-spec fn Game.strokes_made(self) -> [Stroke] { @shown.recipe.strokes[..@made] }
+spec fn Game.steps_made(self) -> [Step] { @shown.recipe.steps[..@made] }
 
 // `others` can be a save behind `bookmark`, while another tab is between writing the two.
 pub fn Game.new(others: [Recipe], bookmark: Bookmark) -> Game {
   spec ahead = bookmark.redo else Redo {}
   claim result.shown.recipe.mode == bookmark.mode
-  claim if is_playable(bookmark.mode, bookmark.strokes + ahead.strokes) {
-    identical(result.shown.recipe.strokes, bookmark.strokes + ahead.strokes)
-      and result.made == bookmark.strokes.size
+  claim if is_playable(bookmark.mode, bookmark.steps + ahead.steps) {
+    identical(result.shown.recipe.steps, bookmark.steps + ahead.steps)
+      and result.made == bookmark.steps.size
   }
 
   claim result.later.size == min(ahead.later_pictures, others.size)
   claim result.earlier.size + result.later.size == others.size
   claim every at, opened in result.earlier + result.later {
-    if is_playable(others[at].mode, others[at].strokes) { identical(opened.recipe, others[at]) }
+    if is_playable(others[at].mode, others[at].steps) { identical(opened.recipe, others[at]) }
   }
 
   redo = bookmark.redo else Redo {}
-  shown = Draft(Recipe { mode: bookmark.mode, strokes: bookmark.strokes + redo.strokes })
+  shown = Draft(Recipe { mode: bookmark.mode, steps: bookmark.steps + redo.steps })
   first_later = max(others.size - redo.later_pictures, 0)
   Game {
     earlier: others[..first_later].map(saved => Draft(saved)),
-    made: min(bookmark.strokes.size, shown.recipe.strokes.size),
+    made: min(bookmark.steps.size, shown.recipe.steps.size),
     shown,
     later: others[first_later..].map(saved => Draft(saved)),
   }
@@ -42,8 +42,8 @@ pub fn Game.to_save(self) -> (List<Recipe>, Bookmark) {
   spec earlier = keepable(recipes(@earlier))
   spec later = keepable(recipes(@later))
   spec ahead = result.1.redo else Redo {}
-  claim result.1.mode == @shown.recipe.mode and identical(result.1.strokes[..], @strokes_made())
-  claim identical(result.1.strokes + ahead.strokes, @shown.recipe.strokes)
+  claim result.1.mode == @shown.recipe.mode and identical(result.1.steps[..], @steps_made())
+  claim identical(result.1.steps + ahead.steps, @shown.recipe.steps)
   claim recipe.is_all_that_fits(result.0, earlier + later)
   claim ahead.later_pictures == min(later.size, result.0.size)
 
@@ -56,15 +56,15 @@ pub fn Game.to_save(self) -> (List<Recipe>, Bookmark) {
   prove identical(keepable(recipes(@earlier) + recipes(@later)), earlier + later)
   prove @later.count(draft => draft.recipe.can_be_kept()) == later.size
   prove if recipe.is_room_for(earlier + later) { identical(others[..], (earlier + later)[0..]) }
-  Recipe { mode, strokes } = @shown.recipe
+  Recipe { mode, steps } = @shown.recipe
   later_pictures = min(@later.count(draft => draft.recipe.can_be_kept()), others.size)
-  redo = if @made < strokes.size or later_pictures > 0 {
-    Redo { strokes: strokes[@made..], later_pictures }
+  redo = if @made < steps.size or later_pictures > 0 {
+    Redo { steps: steps[@made..], later_pictures }
   } else {
     none
   }
 
-  (others, Bookmark { mode, strokes: strokes[..@made], redo })
+  (others, Bookmark { mode, steps: steps[..@made], redo })
 }
 
 fn recipes(drafts: [Draft]) -> List<Recipe> { drafts.map(draft => draft.recipe) }
@@ -81,18 +81,18 @@ pub fn Game.sheet(self) -> read Sheet {
 }
 
 pub fn Game.can_undo(self) -> Bool { @made > 0 or not @earlier.is_empty() }
-pub fn Game.can_redo(self) -> Bool { @made < @shown.recipe.strokes.size or not @later.is_empty() }
+pub fn Game.can_redo(self) -> Bool { @made < @shown.recipe.steps.size or not @later.is_empty() }
 pub fn Game.is_repainting(self) -> Bool { @shown.sheets.size <= @made }
 
-// Returns false if the stroke is refused.
-pub fn Game.paint(edit self, painted: Stroke) -> Bool {
+// Returns false if the step is refused.
+pub fn Game.make(edit self, step: Step) -> Bool {
   require not @is_repainting()
-  claim if (old @shown.sheets[@made]).after(painted) returns next {
+  claim if (old @shown.sheets[@made]).after_step(step) returns next {
     identical(next, if result { some(@shown.sheets[@made]) } else { none })
   }
 
   claim if result {
-    identical(@strokes_made(), old @strokes_made() + [painted])
+    identical(@steps_made(), old @steps_made() + [step])
       and identical(@shown.sheets[..@made], old @shown.sheets[..@made + 1])
       and identical(@earlier[..], old @other_pictures())
       and not @can_redo()
@@ -100,7 +100,7 @@ pub fn Game.paint(edit self, painted: Stroke) -> Bool {
     identical(self, old self)
   }
 
-  if not @shown.paint_after(@made, painted) { return false }
+  if not @shown.make_after(@made, step) { return false }
   @made += 1
   @put_later_pictures_behind()
   true
@@ -110,7 +110,7 @@ pub fn Game.start_over(edit self, mode: Mode) {
   claim identical(@earlier[..@earlier.size - 1], old @other_pictures())
   claim @earlier.last() is some(left)
     and left.recipe.mode == old @shown.recipe.mode
-    and identical(left.recipe.strokes[..], old @strokes_made())
+    and identical(left.recipe.steps[..], old @steps_made())
     and every count, sheet in left.sheets { identical(sheet, (old @shown.sheets)[count]) }
 
   claim @shown.recipe.mode == mode and @made == 0 and not @can_redo()
@@ -121,19 +121,19 @@ pub fn Game.start_over(edit self, mode: Mode) {
   @made = 0
 }
 
-// All that aren't on show, in their order, but for any later one that has no strokes.
+// All that aren't on show, in their order, but for any later one that has no steps.
 spec fn Game.other_pictures(self) -> [Draft] {
-  @earlier + @later.filter(draft => not draft.recipe.strokes.is_empty())
+  @earlier + @later.filter(draft => not draft.recipe.steps.is_empty())
 }
 
 fn Game.put_later_pictures_behind(edit self) {
-  @later.retain(draft => not draft.recipe.strokes.is_empty())
+  @later.retain(draft => not draft.recipe.steps.is_empty())
   @earlier.append(replace(edit @later, []))
 }
 
-// A step is one stroke, or else goes from a picture's last stroke to the next one's bare sheet.
+// Redo makes one step, or else goes from a picture's last step to the next one's bare sheet.
 spec fn is_a_step_on(from: Game, to: Game) -> Bool {
-  if from.made < from.shown.recipe.strokes.size {
+  if from.made < from.shown.recipe.steps.size {
     to.earlier.size == from.earlier.size and to.made == from.made + 1
   } else {
     to.earlier.size == from.earlier.size + 1 and to.made == 0
@@ -157,7 +157,7 @@ pub fn Game.undo(edit self) {
     @made -= 1
   } else if @earlier.pop() is some(previous) {
     @later.insert(0, replace(edit @shown, previous))
-    @made = @shown.recipe.strokes.size
+    @made = @shown.recipe.steps.size
   }
 }
 
@@ -166,19 +166,19 @@ pub fn Game.redo(edit self) {
   claim if old @can_redo() { is_a_step_on(old self, self) } else { identical(self, old self) }
   claim old @is_repainting() or not @is_repainting()
 
-  if @made < @shown.recipe.strokes.size {
+  if @made < @shown.recipe.steps.size {
     @made += 1
-    if @is_repainting() { @shown.repaint_a_stroke() }
+    if @is_repainting() { @shown.repaint_a_step() }
   } else if not @later.is_empty() {
     @earlier.push(replace(edit @shown, @later.remove(0)))
     @made = 0
   }
 }
 
-pub fn Game.repaint_a_stroke(edit self) {
+pub fn Game.repaint_a_step(edit self) {
   require @is_repainting()
   claim keeps_every_picture(old self, self) and @made == old @made
   claim @shown.sheets.size == old @shown.sheets.size + 1
 
-  @shown.repaint_a_stroke()
+  @shown.repaint_a_step()
 }

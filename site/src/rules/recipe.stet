@@ -1,32 +1,32 @@
-// What's saved of a picture. The same strokes always give the same rolls, so they're all it takes.
+// What's saved of a picture. The same steps always give the same rolls, so they're all it takes.
 import json { Json }
 import ./grid { reach }
 import ./sheet { Mode }
-import ./stroke { Stroke }
+import ./step { Step }
 
 // A browser gives a page about 5 MB, and these leave over half of it for the picture on show.
 const max_pictures = 10
 const max_dabs = 100_000
 
-pub data Recipe { mode: Mode = :solo, strokes: List<Stroke> = [] }
-  where strokes.all(painted => is_in_reach(painted))
+pub data Recipe { mode: Mode = :solo, steps: List<Step> = [] }
+  where steps.all(step => is_in_reach(step))
 
-pub Recipe is Json
+pub Recipe is Json { steps as "strokes" }
 
-// What's saved of the picture on show. `strokes` are those that haven't been undone.
-pub data Bookmark { mode: Mode = :solo, strokes: List<Stroke> = [], redo: Redo? = none }
-  where strokes.all(painted => is_in_reach(painted))
+// What's saved of the picture on show. `steps` are those that haven't been undone.
+pub data Bookmark { mode: Mode = :solo, steps: List<Step> = [], redo: Redo? = none }
+  where steps.all(step => is_in_reach(step))
 
-pub Bookmark is Json
+pub Bookmark is Json { steps as "strokes" }
 
 // The other pictures are saved in one list, whose last `later_pictures` are ahead of the one on
 // show. So a bookmark that's saved with no Redo makes them all earlier ones, and loses none.
-pub data Redo { strokes: List<Stroke> = [], later_pictures: Size = 0 }
-  where strokes.all(painted => is_in_reach(painted))
+pub data Redo { steps: List<Step> = [], later_pictures: Size = 0 }
+  where steps.all(step => is_in_reach(step))
 
-pub Redo is Json
+pub Redo is Json { steps as "strokes" }
 
-fn Recipe.dab_count(self) -> Int { @strokes.sum(painted => painted.dabs.size) }
+fn Recipe.dab_count(self) -> Int { @steps.sum(step => step.dab_count()) }
 
 // One that's over the limit by itself would push out all the others, and still not fit.
 pub fn Recipe.can_be_kept(self) -> Bool { 0 < @dab_count() <= max_dabs }
@@ -59,6 +59,10 @@ pub fn worth_keeping(pictures: [Recipe]) -> List<Recipe> {
   kept
 }
 
-fn is_in_reach(painted: Stroke) -> Bool {
-  painted.dabs.all(dab => -reach <= dab.x <= reach and -reach <= dab.y <= reach)
+fn is_in_reach(step: Step) -> Bool {
+  match step {
+    :stroke(painted) | :wet(painted) =>
+      painted.dabs.all(dab => -reach <= dab.x <= reach and -reach <= dab.y <= reach)
+    :let_go | :blot(_) => true
+  }
 }

@@ -1,5 +1,6 @@
 import ./shapes { box, cup, lines }
 import ./sheet { Sheet }
+import ./stroke { Stroke }
 
 // These figures were recorded, not worked out. A save is only its strokes, so they must never
 // move, or the pictures and the scores that people have saved would change too.
@@ -22,12 +23,18 @@ test "saved strokes catch the water that they always have" {
 fn sizes_kept(sizes: [Int]) -> List<Int> {
   pictures = sizes.map(size => {
     dabs = List.filled(size, grid.Point { x: 0, y: 500 })
-    Recipe { strokes: [Stroke { width: :fine, dabs }] }
+    Recipe { steps: [:stroke(Stroke { width: :fine, dabs })] }
   })
 
-  worth_keeping(pictures).map(picture => picture.strokes[0].dabs.size)
+  worth_keeping(pictures).map(picture => picture.steps[0].dab_count())
 }
 
 expect sizes_kept([1, 2, 3, 4, 5, 0, 6, 7, 8, 9, 10, 11]) == [2, 3, 4, 5, 6, 7, 8, 9, 10, 11]
 expect sizes_kept([1, 40_000, 100_001, 60_000]) == [40_000, 60_000]
 expect sizes_kept([1, 40_001, 60_000]) == [60_000]
+
+test "toward the limit, wet dabs count, a blot is one, and a Let go is none" {
+  wet = Stroke { width: :fine, dabs: List.filled(99_999, grid.Point { x: 0, y: 500 }) }
+  full = Recipe { steps: [:wet(wet), :let_go, :blot(0)] }
+  expect full.can_be_kept() and not Recipe { steps: full.steps + [Step.blot(0)] }.can_be_kept()
+}

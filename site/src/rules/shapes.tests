@@ -1,5 +1,6 @@
 // Strokes and measures that several files' tests share.
 import ./grid { Point }
+import ./recipe { Recipe }
 import ./sheet { Mode, Sheet }
 import ./stroke { Stroke, Width }
 import ./vector { Vector }
@@ -93,6 +94,10 @@ pub fn drip(edit world: World, x: Int, y: Int) {
 
 pub fn index_of(x: Int, y: Int) -> Int {
   grid.index_at(Point { x, y }) else panic("the point is off the grid")
+}
+
+pub fn recipe_of(mode: Mode, strokes: [Stroke]) -> Recipe {
+  Recipe { mode, steps: strokes.map(painted => :stroke(painted)) }
 }
 
 pub fn sheet_of(mode: Mode, strokes: [Stroke]) -> Sheet {

@@ -44,7 +44,7 @@ pub type Sheet {
 
 pub fn Sheet.new(mode: Mode) -> Sheet { Sheet { mode, picture: Picture() } }
 
-pub fn Sheet.last_stroke(self) -> Stroke? { try @strokes.last() }
+pub fn Sheet.last_step(self) -> Step? { try @steps.last() }
 
 fn Sheet.wet_ink(self) -> List<Stroke> { @wet.map(painted => painted.value) }
 

@@ -65,8 +65,9 @@ main {
   grid-template:
     "header header" auto
     "panel panel" auto
-    "easel easel" minmax(20rem, 1fr)
-    "widths actions" auto / 3fr 5fr;
+    "easel easel" minmax(12rem, 1fr)
+    "widths widths" auto
+    "actions actions" auto / 1fr 1fr;
   min-height: 100dvh;
 }
 
@@ -121,27 +122,32 @@ h1 { margin: 0; font-size: 1.6rem; line-height: 1; }
 .ink progress { position: absolute; inset: auto 0.5rem 0.25rem; width: calc(100% - 1rem); height: 0.35rem; }
 
 .widths { grid-area: widths; }
-.actions { grid-area: actions; justify-content: end; }
-.widths, .actions { display: flex; gap: 0.35rem; padding: 0.5rem 0.5rem 0.75rem; background: #4b96d9; }
+.actions { grid-area: actions; }
+.widths, .actions { --mark: 1.25rem; display: flex; gap: 0.35rem; padding: 0 0.5rem 0.45rem; background: #4b96d9; }
 
 :is(.widths, .actions) button {
   display: grid;
   flex: 1;
-  grid-template-rows: 2rem auto;
+  grid-template-rows: var(--mark) auto;
   place-items: center;
   gap: 0;
   min-width: 0;
-  max-width: 3.75rem;
-  padding: 0.25rem 0;
+  padding: 0.2rem 0;
   font-size: 0.8rem;
+  line-height: 1.1;
 }
 
-.actions svg { width: 1.35rem; height: 1.35rem; }
-.dab { aspect-ratio: 1; border-radius: 50%; background: var(--pink); }
+:is(.widths, .actions) svg { width: min(var(--mark), 1.35rem); height: min(var(--mark), 1.35rem); }
+.dab { aspect-ratio: 1; border-radius: 50%; background: var(--pink); font-size: var(--mark); }
+.widths .hold { min-width: 4.25rem; }
+.widths .holding:enabled { background: #ffb3d9; }
 
 @media (min-width: 46rem) {
   main { grid-template: "header panel" auto "easel easel" minmax(20rem, 1fr) "widths actions" auto / 1fr 1fr; }
   main > header { align-content: start; }
+  .widths, .actions { --mark: 2rem; padding-block: 0.5rem 0.75rem; }
+  .actions { justify-content: end; }
+  :is(.widths, .actions) button { max-width: 3.75rem; }
 }
 
 /* On a wide screen, the picture fills the window, and the rest sits in its four corners. */
@@ -159,6 +165,10 @@ h1 { margin: 0; font-size: 1.6rem; line-height: 1; }
 
   button { pointer-events: auto; }
   :is(.widths, .actions) button { flex: none; width: clamp(2.6rem, 4.6vw, 3.75rem); }
+
+  /* The tools that would reach the ring go above the three widths. */
+  .widths { flex-wrap: wrap-reverse; min-width: calc(3 * 2.6rem + 0.75rem + 6dvh); }
+  .actions { align-items: end; justify-content: end; }
   main > header, .panel { align-self: start; max-width: 22rem; gap: 2dvh; }
   .panel { justify-self: end; width: 100%; }
   .advice { height: auto; min-height: 3lh; }
@@ -168,11 +178,18 @@ h1 { margin: 0; font-size: 1.6rem; line-height: 1; }
 
 @media (min-aspect-ratio: 3 / 2) and (max-width: 52rem) {
   .actions { display: grid; grid-template-columns: repeat(3, auto); grid-row: 1 / -1; align-content: end; }
-  .actions button { grid-template-rows: 1.5rem auto; }
   .actions button:first-child { grid-column: 2; }
   .starts button { max-width: 100%; white-space: normal; }
   main > header { grid-template-columns: minmax(0, 1fr); }
   .panel { min-width: min-content; }
+}
+
+/* The title and its buttons share the left side with two rows of tools. */
+
+@media (min-aspect-ratio: 3 / 2) and (max-height: 27rem) {
+  h1 { font-size: 1.2rem; }
+  .starts button { padding: 0.25rem 0.35rem; font-size: 0.8rem; }
+  .widths, .actions { --mark: 1.25rem; }
 }
 
 @media (min-aspect-ratio: 3 / 2) and (min-width: 70rem) and (min-height: 36rem) {

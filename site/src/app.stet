@@ -8,7 +8,7 @@ import ./printing { PrintDialog }
 import ./rules/sheet { Sheet }
 import ./session
 import ./stage
-import ./toolbar { Actions, Widths }
+import ./toolbar { Actions, Tools }
 
 // A print has its own copy of the sheet, since the picture can change behind its dialog.
 var printed: Sheet? = none
@@ -24,14 +24,17 @@ view Page() {
   var listener = shortcuts.Listener()
   var is_helping = false
 
-  <main
-    class="light"
-    on.keydown={if @listener.press(event, commands.keys) is some(command) { commands.run(command) }}
-  >
+  // An H that's kept down would hold and let go, over and over.
+  fn press_key(event: KeyEvent) {
+    command = @listener.press(event, commands.keys) else return
+    if not (event.repeat and command is :hold) { commands.run(command) }
+  }
+
+  <main class="light" on.keydown={press_key(event)}>
     <Masthead/>
     <Panel/>
     <Easel/>
-    <Widths/>
+    <Tools/>
     <Actions on.print={@printed = session.game.sheet()} on.help={@is_helping = true}/>
     if @is_helping { <HelpDialog on.close={@is_helping = false}/> }
     if @printed is some(printed) {

@@ -5,6 +5,7 @@ import ./art/layout { Layout }
 import ./art/press { Ink, Pen, Press }
 import ./art/scene { Scene }
 import ./demo
+import ./rules/balance { weight_of }
 import ./rules/grid { reach }
 import ./rules/vector { Vector }
 import ./session
@@ -27,6 +28,13 @@ live holder = if session.brush is none or demo.caption is not none { none } else
 
 // Where a mouse or a pen is hovering, or the arrow keys have got to, in the view.
 var cursor: Vector? = none
+
+// While Hold is on, the weight on the ring stays on show between strokes.
+live held_weight = if session.game.is_holding and not session.is_repainting {
+  weight_of(session.game.sheet().inked_world().cells)
+} else {
+  none
+}
 
 pub view Easel() {
   <canvas
@@ -138,8 +146,10 @@ fn draw_plate(pen: Pen, ink: Ink, layout: Layout, seconds: F64) {
 
   scene.draw(pen, ink, layout.far_corner())
   if session.brush is some(brush) {
-    guides.draw_wet_stroke(pen, ink, brush.stroke, session.game.sheet())
+    guides.draw_brush_stroke(pen, ink, brush.stroke, session.game.sheet())
     guides.draw_plumb(pen, brush.weight, session.game.sheet())
+  } else if @held_weight is some(weight) {
+    guides.draw_plumb(pen, weight, session.game.sheet())
   }
 
   if ink == :pink and session.is_first_stroke { guides.draw_suggestion(pen) }

@@ -17,6 +17,12 @@ pub view HelpDialog(on.close) {
       <li>"Only land and the shell hold water. The turtle’s head, flippers and tail leak."</li>
       <li>"To raise something, paint more land opposite it. Land pulls harder further out."</li>
     </ul>
+    <h2>"Choosing what’s blue"</h2>
+    <ul>
+      <li>
+        "Hold still lets you draw upright. Your strokes stay as pale wet ink, and nothing rolls. " "Let go turns them all into land, with one roll."
+      </li>
+    </ul>
     <h2>"A match"</h2>
     <ul>
       <li>"Solid and Stripy take turns, with {strokes_each} strokes each, of limited length."</li>

@@ -80,5 +80,36 @@ pub fn catch_a_square(tab: BrowserTab) {
   paint(tab, tower)
 }
 
+// Paints with this width, and waits for any roll.
+pub fn paint_with(tab: BrowserTab, width: Str, corners: [(Int, Int)]) {
+  tab.click(width)
+  drag(tab, corners)
+  tab.pointer_up()
+  settle(tab)
+}
+
+pub fn click_times(tab: BrowserTab, button: Str, times: Int) {
+  for _ in 0..times { tab.click(button) }
+  settle(tab)
+}
+
+pub fn reload(tab: BrowserTab) {
+  tab.reload()
+  settle(tab)
+}
+
+pub fn says(tab: BrowserTab) -> Text { tab.texts(css(".advice")).join("") }
+
+// The face is left as wet ink.
+pub fn hold_and_paint_a_face(tab: BrowserTab) {
+  tab.click("Hold still")
+  paint_with(tab, "Fine", [(-300, -900), (301, -900), (300, -299), (-301, -300), (-300, -901)])
+  paint_with(tab, "Fine", [(-204, -780), (-59, -780), (-60, -635), (-205, -636), (-204, -781)])
+  paint_with(tab, "Fine", [(60, -780), (205, -780), (204, -635), (59, -636), (60, -781)])
+  paint_with(tab, "Bold", [(-120, -450), (121, -450)])
+}
+
+pub const anchor: List<(Int, Int)> = [(0, -300), (0, -877), (-241, -876), (241, -876)]
+
 // The drops that are caught, and those in the sea.
 pub fn water(tab: BrowserTab) -> List<Text> { tab.texts(css(".water dd")) }

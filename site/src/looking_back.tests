@@ -1,32 +1,15 @@
 // Going back to an earlier picture, and what becomes of the later one.
 import test_tabs { BrowserTab, css, wait }
-import ./helpers { catch_a_square, color_at, drag, open_page, settle, water }
+import ./helpers { catch_a_square, click_times, color_at, open_page, paint_with, reload, settle, water }
 
 with test_tabs
 
 const square_water: List<Text> = ["676", "99,324"]
 const cup_water: List<Text> = ["443", "99,557"]
 
-fn paint(tab: BrowserTab, width: Str, corners: [(Int, Int)]) {
-  tab.click(width)
-  drag(tab, corners)
-  tab.pointer_up()
-  settle(tab)
-}
-
 fn catch_a_cupful(tab: BrowserTab) {
-  paint(tab, "Fine", helpers.cup)
-  paint(tab, "Huge", helpers.tower)
-}
-
-fn click_times(tab: BrowserTab, button: Str, times: Int) {
-  for _ in 0..times { tab.click(button) }
-  settle(tab)
-}
-
-fn reload(tab: BrowserTab) {
-  tab.reload()
-  settle(tab)
+  paint_with(tab, "Fine", helpers.cup)
+  paint_with(tab, "Huge", helpers.tower)
 }
 
 fn is_bare(tab: BrowserTab) -> Bool {
@@ -58,7 +41,7 @@ test "Redo reaches a later picture after a reload" {
 test "a stroke on an earlier picture puts the later one just before it" {
   set_time_limit(5m)
   tab = look_back()
-  paint(tab, "Bold", [(0, -300)])
+  paint_with(tab, "Bold", [(0, -300)])
   expect tab.is_disabled("Redo")
   if each(false, true) { reload(tab) }
   click_times(tab, "Undo", 3)
@@ -92,7 +75,7 @@ test "a stroke gives up the undone strokes of its own picture, and no copy is ke
   tab = open_page()
   catch_a_cupful(tab)
   click_times(tab, "Undo", 1)
-  paint(tab, "Bold", [(0, -300)])
+  paint_with(tab, "Bold", [(0, -300)])
   reload(tab)
   expect tab.is_disabled("Redo")
   click_times(tab, "Undo", 2)
@@ -105,7 +88,7 @@ test "after a reload, Redo brings a match back to the same scores and result" {
   tab.click("Two-player match")
   catch_a_cupful(tab)
   for y in [400, 550, 700] {
-    for x in [-200, 200] { paint(tab, "Fine", [(x, y)]) }
+    for x in [-200, 200] { paint_with(tab, "Fine", [(x, y)]) }
   }
 
   ending = tab.texts(css(".advice, .scores dd"))

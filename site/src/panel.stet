@@ -28,7 +28,8 @@ fn advice() -> Text {
     return trouble
   }
 
-  if stage.is_moving { "The turtle is rolling…" } else { words.advice(stage.sheet) }
+  if stage.is_moving { return "The turtle is rolling…" }
+  if session.game.is_holding { words.hold_advice(stage.sheet) } else { words.advice(stage.sheet) }
 }
 
 view Water() {

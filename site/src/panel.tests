@@ -2,12 +2,10 @@ import json
 import math
 import random
 import test_tabs { BrowserTab, css, wait }
-import ./helpers { color_at, cup, drag, open_page, paint }
+import ./helpers { color_at, cup, drag, open_page, paint, says }
 import ./rules/shapes
 
 with test_tabs
-
-fn says(tab: BrowserTab) -> Text { tab.texts(css(".advice")).join("") }
 
 fn start_match() -> BrowserTab {
   tab = open_page()

@@ -26,6 +26,9 @@ pub var brush: Brush? = none
 pub live can_undo = @game.can_undo() and not @is_repainting
 pub live is_first_stroke = not @game.can_undo() and not @game.can_redo()
 
+pub live can_hold = @game.sheet().mode == :solo and not @is_repainting
+pub live can_print = not @game.has_wet_ink() and not @is_repainting
+
 // Nothing can be painted or undone meanwhile, since the sheet has only part of the picture.
 pub live is_repainting = @game.is_repainting()
 
@@ -92,10 +95,16 @@ pub fn move_brush(pointer: Vector) {
 }
 
 pub fn lift_brush() {
-  if @brush.take() is some(lifted) { make(:stroke(lifted.stroke)) }
+  lifted = @brush.take() else return
+  make(if @game.is_holding { :wet(lifted.stroke) } else { :stroke(lifted.stroke) })
 }
 
 pub fn drop_stroke() { @brush = none }
+
+pub fn hold_or_let_go() {
+  if @brush is not none or not @can_hold { return }
+  if @game.has_wet_ink() { make(:let_go) } else { @game.set_hold(not @game.is_holding) }
+}
 
 // The sheet gets the roll's outcome at once, and the stage then acts it out. So nothing that
 // happens to the animation can change the picture.

@@ -5,14 +5,26 @@ import ./noises
 import ./rules/stroke { Width }
 import ./session
 
-pub view Widths() {
-  <div class="widths" role="group" aria-label="Brush width">
+pub view Tools() {
+  <div class="widths" role="group" aria-label="Tools">
     for width in Width.all {
       <button aria-pressed={session.width == width} on.click={commands.run(:choose(width))}>
-        <span class="dab" style.width="{width.radius * 4 / 9}px"></span>
+        <span class="dab" style.width="{F64(width.radius) / 72.0}em"></span>
         {width.label}
       </button>
     }
+    <button
+      class="hold"
+      class.holding={session.game.is_holding}
+      disabled={not session.can_hold}
+      on.click={commands.run(:hold)}
+    >
+      if session.game.is_holding {
+        <Icon name={icons.hand}/>"Let go"
+      } else {
+        <Icon name={icons.hand_grab}/>"Hold still"
+      }
+    </button>
   </div>
 }
 
@@ -24,7 +36,7 @@ pub view Actions(on.print, on.help) {
     <button disabled={not session.game.can_redo()} on.click={commands.run(:redo)}>
       <Icon name={icons.redo_2}/>"Redo"
     </button>
-    <button disabled={session.is_repainting} on.click={on.print()}>
+    <button disabled={not session.can_print} on.click={on.print()}>
       <Icon name={icons.stamp}/>"Print"
     </button>
     <button aria-pressed={not noises.is_on} on.click={noises.toggle()}>

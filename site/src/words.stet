@@ -34,6 +34,11 @@ pub fn advice(sheet: Sheet) -> Text {
   "You’ve caught some blue! A cup can spill, but a closed loop keeps its water."
 }
 
+pub fn hold_advice(sheet: Sheet) -> Text {
+  if sheet.wet.is_empty() { return "The turtle is holding still. Your ink stays wet until you let go." }
+  "Wet ink rolls nothing. Paint more, or let go to turn it all into land."
+}
+
 fn whose_turn(sheet: Sheet) -> Text {
   "{name_of(sheet.next_player())}, stroke {sheet.strokes.size / 2 + 1} of {strokes_each}."
 }

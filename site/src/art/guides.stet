@@ -12,11 +12,11 @@ import ./press { Ink, Pen, tint, trace_circle }
 import ./turtle
 
 // It's drawn where the turtle will come to rest, so it stays under the pointer during a roll.
-pub fn draw_wet_stroke(pen: Pen, ink: Ink, wet: Stroke, sheet: Sheet) {
+pub fn draw_brush_stroke(pen: Pen, ink: Ink, painted: Stroke, sheet: Sheet) {
   pen.save()
   pen.rotate(radians(sheet.picture.angle))
   pen.clip(turtle.all_but_shell(), :evenodd)
-  if ink == :pink { land.draw(pen, wet, sheet.next_player()) }
+  if ink == :pink { land.draw(pen, painted, sheet.next_player()) }
   pen.restore()
 }
 

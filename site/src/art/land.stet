@@ -3,16 +3,31 @@ import browser
 import ../rules/stroke { Stroke }
 import ../rules/vector { Vector }
 import ../rules/world { Player }
-import ./press { Pen, knock_out }
+import ./press { Pen, knock_out, tint }
+
+const wet_edge = 6
 
 pub fn draw(pen: Pen, painted: Stroke, player: Player) {
+  draw_line(pen, painted, painted.width.radius)
+  if player == :striped and not painted.dabs.is_empty() { cut_stripes(pen, painted) }
+}
+
+// Wet ink is pale, with one strong edge round all of it. This takes off any pink that's under it.
+pub fn draw_wet(pen: Pen, wet: [Frozen<Stroke>]) {
+  for painted in wet { draw_line(pen, painted, painted.width.radius) }
+  for painted in wet {
+    knock_out(pen, () => draw_line(pen, painted, painted.width.radius - wet_edge))
+    tint(pen, 0.4, () => draw_line(pen, painted, painted.width.radius - wet_edge))
+  }
+}
+
+fn draw_line(pen: Pen, painted: Stroke, radius: Int) {
   if painted.dabs.is_empty() { return }
 
   // A browser skips a line of no length, which would lose a single dab.
   trace_line(pen, painted, overshoot: 0.1)
-  pen.line_width = 2 * painted.width.radius
+  pen.line_width = 2 * radius
   pen.stroke()
-  if player == :striped { cut_stripes(pen, painted) }
 }
 
 // The stripes stop short of the edges, so that the land still looks watertight.

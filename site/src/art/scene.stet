@@ -38,6 +38,7 @@ fn Scene.draw_pink(self, pen: Pen) {
   @on_grid(pen, () => {
     backdrop.draw_ring(pen)
     turtle.draw_limbs(pen, :pink, @seconds, @is_grunting())
+    if @moving_strokes.is_empty() { land.draw_wet(pen, @sheet.wet) }
     for number, painted in @sheet.strokes { land.draw(pen, painted, @sheet.painter_of(number)) }
     for painted in @moving_strokes { land.draw(pen, painted, @sheet.next_player()) }
     turtle.draw_shell(pen, :pink)

@@ -5,8 +5,17 @@ import ./sheet { Mode, Sheet }
 import ./step { Step }
 
 // The first `made` steps of `shown` are on the sheet, and the rest have been undone.
-pub type Game { earlier: List<Draft>, shown: Draft, made: Size, later: List<Draft> }
+pub type Game {
+  earlier: List<Draft>,
+  shown: Draft,
+  made: Size,
+  later: List<Draft>,
+  pub readonly is_holding: Bool,
+}
   claim @made <= @shown.recipe.steps.size
+  // Hold is on whenever there's wet ink, and never in a match.
+  claim if @shown.recipe.is_wet_after(@made) { @is_holding }
+  claim if @is_holding { @shown.recipe.mode == :solo }
 
 spec fn Game.drafts(self) -> [Draft] { @earlier + [@shown] + @later }
 spec fn Game.steps_made(self) -> [Step] { @shown.recipe.steps[..@made] }
@@ -20,6 +29,7 @@ pub fn Game.new(others: [Recipe], bookmark: Bookmark) -> Game {
       and result.made == bookmark.steps.size
   }
 
+  claim result.is_holding == result.has_wet_ink()
   claim result.later.size == min(ahead.later_pictures, others.size)
   claim result.earlier.size + result.later.size == others.size
   claim every at, opened in result.earlier + result.later {
@@ -29,9 +39,11 @@ pub fn Game.new(others: [Recipe], bookmark: Bookmark) -> Game {
   redo = bookmark.redo else Redo {}
   shown = Draft(Recipe { mode: bookmark.mode, steps: bookmark.steps + redo.steps })
   first_later = max(others.size - redo.later_pictures, 0)
+  made = min(bookmark.steps.size, shown.recipe.steps.size)
   Game {
     earlier: others[..first_later].map(saved => Draft(saved)),
-    made: min(bookmark.steps.size, shown.recipe.steps.size),
+    is_holding: shown.recipe.is_wet_after(made),
+    made,
     shown,
     later: others[first_later..].map(saved => Draft(saved)),
   }
@@ -84,6 +96,24 @@ pub fn Game.can_undo(self) -> Bool { @made > 0 or not @earlier.is_empty() }
 pub fn Game.can_redo(self) -> Bool { @made < @shown.recipe.steps.size or not @later.is_empty() }
 pub fn Game.is_repainting(self) -> Bool { @shown.sheets.size <= @made }
 
+// This is about the whole picture, even in the middle of a repaint.
+pub fn Game.has_wet_ink(self) -> Bool { @shown.recipe.is_wet_after(@made) }
+
+// Only a Let go, which is a step, can turn Hold off while there's wet ink.
+pub fn Game.set_hold(edit self, is_on: Bool) {
+  claim @is_holding == (@shown.recipe.mode == :solo and (is_on or @has_wet_ink()))
+  claim identical(@drafts(), old @drafts()) and @earlier.size == old @earlier.size
+  claim @made == old @made
+
+  if @shown.recipe.mode == :solo and not @has_wet_ink() { @is_holding = is_on }
+}
+
+table holds_after(step: Step, was_holding: Bool) -> Bool {
+  :wet(_) | _ => true
+  :let_go | _ => false
+  _       | _ => was_holding
+}
+
 // Returns false if the step is refused.
 pub fn Game.make(edit self, step: Step) -> Bool {
   require not @is_repainting()
@@ -96,12 +126,14 @@ pub fn Game.make(edit self, step: Step) -> Bool {
       and identical(@shown.sheets[..@made], old @shown.sheets[..@made + 1])
       and identical(@earlier[..], old @other_pictures())
       and not @can_redo()
+      and @is_holding == (step is :wet(_) or (old @is_holding and step is not :let_go))
   } else {
     identical(self, old self)
   }
 
   if not @shown.make_after(@made, step) { return false }
   @made += 1
+  @is_holding = holds_after(step, @is_holding)
   @put_later_pictures_behind()
   true
 }
@@ -113,12 +145,13 @@ pub fn Game.start_over(edit self, mode: Mode) {
     and identical(left.recipe.steps[..], old @steps_made())
     and every count, sheet in left.sheets { identical(sheet, (old @shown.sheets)[count]) }
 
-  claim @shown.recipe.mode == mode and @made == 0 and not @can_redo()
+  claim @shown.recipe.mode == mode and @made == 0 and not @can_redo() and not @is_holding
 
   @shown.cut_to(@made)
   @put_later_pictures_behind()
   @earlier.push(replace(edit @shown, Draft(Recipe { mode })))
   @made = 0
+  @is_holding = false
 }
 
 // All that aren't on show, in their order, but for any later one that has no steps.
@@ -153,11 +186,16 @@ pub fn Game.undo(edit self) {
   claim identical(@drafts(), old @drafts())
   claim if old @can_undo() { is_a_step_on(self, old self) } else { identical(self, old self) }
 
+  // Hold stays on within a picture, even once the last of its wet ink has gone.
+  claim if old @can_undo() { @is_holding == (@has_wet_ink() or (old @is_holding and old @made > 0)) }
+
   if @made > 0 {
     @made -= 1
+    if @shown.recipe.is_wet_after(@made) { @is_holding = true }
   } else if @earlier.pop() is some(previous) {
     @later.insert(0, replace(edit @shown, previous))
     @made = @shown.recipe.steps.size
+    @is_holding = @shown.recipe.is_wet_after(@made)
   }
 }
 
@@ -166,18 +204,26 @@ pub fn Game.redo(edit self) {
   claim if old @can_redo() { is_a_step_on(old self, self) } else { identical(self, old self) }
   claim old @is_repainting() or not @is_repainting()
 
+  // Redoing a Let go turns Hold off, and so does going on to the next picture.
+  claim if old @can_redo() {
+    @is_holding == (@has_wet_ink() or (old @is_holding and @made > 0 and @shown.recipe.steps[@made - 1] is not :let_go))
+  }
+
   if @made < @shown.recipe.steps.size {
+    @is_holding = holds_after(@shown.recipe.steps[@made], @is_holding)
     @made += 1
     if @is_repainting() { @shown.repaint_a_step() }
   } else if not @later.is_empty() {
     @earlier.push(replace(edit @shown, @later.remove(0)))
     @made = 0
+    @is_holding = false
   }
 }
 
 pub fn Game.repaint_a_step(edit self) {
   require @is_repainting()
   claim keeps_every_picture(old self, self) and @made == old @made
+  claim @is_holding == old @is_holding
   claim @shown.sheets.size == old @shown.sheets.size + 1
 
   @shown.repaint_a_step()

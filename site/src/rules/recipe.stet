@@ -26,6 +26,9 @@ pub data Redo { steps: List<Step> = [], later_pictures: Size = 0 }
 
 pub Redo is Json { steps as "strokes" }
 
+// Whether the first `count` steps leave any ink wet.
+pub fn Recipe.is_wet_after(self, count: Size) -> Bool { count > 0 and @steps[count - 1] is :wet(_) }
+
 fn Recipe.dab_count(self) -> Int { @steps.sum(step => step.dab_count()) }
 
 // One that's over the limit by itself would push out all the others, and still not fit.

@@ -1,0 +1,169 @@
+// Hold still, wet ink and Let go.
+import test_tabs { BrowserTab, css, wait }
+import ./helpers {
+  anchor, click_times, color_at, drag, hold_and_paint_a_face, open_page, paint_with, reload, says,
+  settle, square, water,
+}
+
+with test_tabs
+
+type Look = bare | wet | land
+
+// For a place above the sea. Wet ink takes out some of the paper's green, and land nearly all.
+fn look_at(tab: BrowserTab, x: Int, y: Int) -> Look {
+  (left, top) = helpers.pixel_of(tab, x, y)
+  green = [-1.0, 0.0, 1.0].sum(step => Int(tab.color_at(css("#easel"), left + step, top).g)) / 3
+  if green > 215 { :bare } else if green > 140 { :wet } else { :land }
+}
+
+// The head, each eye and the mouth.
+fn face(tab: BrowserTab) -> List<Look> {
+  [(0, -900), (-130, -780), (130, -780), (0, -450)].map(((x, y)) => look_at(tab, x, y))
+}
+
+fn is_holding(tab: BrowserTab) -> Bool {
+  expect tab.is_visible("Let go") != tab.is_visible("Hold still")
+  tab.is_visible("Let go")
+}
+
+fn expect_face_to_hang_down(tab: BrowserTab) {
+  expect face(tab) == [:bare, :bare, :bare, :bare] and not is_holding(tab)
+  expect [(0, 900), (-300, 600), (300, 600), (0, 450)].all(
+    ((x, y)) => color_at(tab, x, y) == :purple
+  )
+}
+
+test "a face that's painted upright stays wet, rolls once, and comes up full" {
+  set_time_limit(5m)
+  tab = open_page()
+  hold_and_paint_a_face(tab)
+  expect face(tab) == [:wet, :wet, :wet, :wet] and water(tab) == ["0", "100,000"]
+  expect tab.is_disabled("Print") and says(tab).starts_with("Wet ink rolls nothing.")
+
+  click_times(tab, "Let go", 1)
+  expect_face_to_hang_down(tab)
+  paint_with(tab, "Huge", anchor)
+  expect face(tab) == [:land, :land, :land, :land] and water(tab) == ["2,560", "97,440"]
+}
+
+test "Undo leaves a Let go's strokes wet, and they outlast a reload" {
+  set_time_limit(5m)
+  tab = open_page()
+  hold_and_paint_a_face(tab)
+  click_times(tab, "Let go", 1)
+  tab.click("Undo")
+  expect says(tab) == "The turtle is rolling…"
+  settle(tab)
+  expect face(tab) == [:wet, :wet, :wet, :wet] and is_holding(tab)
+  click_times(tab, "Undo", 1)
+  expect face(tab) == [:wet, :wet, :wet, :bare]
+  reload(tab)
+  expect face(tab) == [:wet, :wet, :wet, :bare] and is_holding(tab)
+
+  click_times(tab, "Redo", 2)
+  expect_face_to_hang_down(tab)
+  paint_with(tab, "Huge", anchor)
+  expect water(tab)[0] == "2,560"
+}
+
+test "a square and its keel leave the turtle upright and dry, in either order" {
+  set_time_limit(3m)
+  tab = open_page()
+  tab.press("h")
+  is_square_first = each(true, false)
+  if is_square_first { paint_with(tab, "Fine", square) }
+  paint_with(tab, "Huge", [(0, 300), (0, 920)])
+  if not is_square_first { paint_with(tab, "Fine", square) }
+  tab.press("h")
+  settle(tab)
+  expect [-800, -650, -500, 900].map(y => color_at(tab, 0, y)) == [:pink, :paper, :pink, :purple]
+  expect water(tab) == ["0", "100,000"]
+}
+
+test "wet ink squeezes out no water until it's let go, even from an earlier picture" {
+  set_time_limit(5m)
+  tab = open_page()
+  helpers.catch_a_square(tab)
+  tab.click("Hold still")
+  paint_with(tab, "Bold", [(-60, -650), (61, -650)])
+  expect water(tab)[0] == "676"
+  tab.click("New picture")
+  expect not is_holding(tab)
+
+  reload(tab)
+  click_times(tab, "Undo", 1)
+  expect water(tab)[0] == "676" and is_holding(tab) and tab.is_disabled("Print")
+  click_times(tab, "Let go", 1)
+  expect water(tab)[0] == "572"
+}
+
+test "Hold stays on when Undo takes the last wet ink, and letting go of none is no step" {
+  set_time_limit(3m)
+  tab = open_page()
+  tab.click("Hold still")
+  paint_with(tab, "Fine", square)
+  click_times(tab, "Undo", 1)
+  expect is_holding(tab) and look_at(tab, 0, -800) == :bare
+
+  tab.click("Let go")
+  expect says(tab) != "The turtle is rolling…" and not is_holding(tab) and tab.is_disabled("Undo")
+  click_times(tab, "Redo", 1)
+  expect is_holding(tab) and look_at(tab, 0, -800) == :wet
+}
+
+test "the weight on the ring stays on show, and counts all the wet ink" {
+  set_time_limit(3m)
+  tab = open_page()
+  tab.click("Hold still")
+  paint_with(tab, "Bold", [(-600, 0)])
+  drag(tab, [(0, -800)])
+  wait(250ms)
+  expect color_at(tab, -595, -785) == :purple
+  tab.pointer_up()
+  wait(250ms)
+  expect color_at(tab, -595, -785) == :purple
+  click_times(tab, "Undo", 1)
+  expect color_at(tab, -595, -785) == :paper
+}
+
+test "Hold does nothing while the brush is down, and a key that's kept down presses it once" {
+  set_time_limit(3m)
+  tab = open_page()
+  drag(tab, [(0, 600)])
+  tab.press("h")
+  tab.pointer_up()
+  expect not is_holding(tab) and says(tab) == "The turtle is rolling…"
+
+  tab.key_down("h")
+  tab.key_repeat("h")
+  tab.key_up("h")
+  drag(tab, [(0, -600)])
+  tab.press("h")
+  tab.pointer_up()
+  settle(tab)
+  expect is_holding(tab) and look_at(tab, 0, -600) == :wet
+}
+
+test "two tabs add to the same wet ink, and either can let it go" {
+  set_time_limit(3m)
+  (first, second) = (open_page(), open_page())
+  first.click("Hold still")
+  paint_with(first, "Bold", [(-300, -600)])
+  settle(second)
+  paint_with(second, "Bold", [(300, -600)])
+  settle(first)
+  expect [-300, 300].map(x => look_at(first, x, -600)) == [:wet, :wet]
+  click_times(second, "Let go", 1)
+  settle(first)
+  expect color_at(first, 300, 600) == :purple and not is_holding(first)
+}
+
+test "Show me turns Hold off, and its first stroke rolls" {
+  set_time_limit(3m)
+  tab = open_page()
+  tab.click("Hold still")
+  paint_with(tab, "Bold", [(0, -600)])
+  tab.click("Show me")
+  wait(7s)
+  expect not is_holding(tab) and color_at(tab, 0, 770) == :purple
+}

@@ -5,7 +5,7 @@ import ./rules/sheet { Mode }
 import ./rules/stroke { Width }
 import ./session
 
-pub type Command = undo | redo | start(Mode) | choose(Width) | hold
+pub type Command = undo | redo | start(Mode) | choose(Width) | choose_blot | hold
 
 pub const keys: List<shortcuts.Command<Command>> = [
   shortcuts.Command { id: :undo, label: "Undo", keys: "mod+z" },
@@ -13,6 +13,7 @@ pub const keys: List<shortcuts.Command<Command>> = [
   shortcuts.Command { id: :choose(:fine), label: "Fine line", keys: "1" },
   shortcuts.Command { id: :choose(:bold), label: "Bold line", keys: "2" },
   shortcuts.Command { id: :choose(:huge), label: "Huge line", keys: "3" },
+  shortcuts.Command { id: :choose_blot, label: "Blot", keys: "4" },
   shortcuts.Command { id: :hold, label: "Hold still, or let go", keys: "h" },
 ]
 
@@ -24,6 +25,7 @@ pub fn run(command: Command) {
     :redo => session.redo()
     :start(mode) => session.start_over(mode)
     :choose(width) => session.choose_width(width)
+    :choose_blot => session.choose_blot()
     :hold => session.hold_or_let_go()
   }
 }

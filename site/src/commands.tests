@@ -37,6 +37,8 @@ test "the help opens and closes" {
   tab.click("Help")
   expect tab.is_visible("Catching blue")
   expect tab.has_text(css(".help"), "Only land and the shell hold water.")
+  expect tab.has_text(css(".help"), "Hold still lets you")
+    and tab.has_text(css(".help"), "Choose Blot")
   tab.press("escape")
   expect not tab.is_visible("Catching blue")
 }

@@ -29,6 +29,9 @@ live holder = if session.brush is none or demo.caption is not none { none } else
 // Where a mouse or a pen is hovering, or the arrow keys have got to, in the view.
 var cursor: Vector? = none
 
+// The pool that Blot is about to take.
+pub live marked = if @cursor is some(cursor) { session.blot_target(cursor) } else { none }
+
 // While Hold is on, the weight on the ring stays on show between strokes.
 live held_weight = if session.game.is_holding and not session.is_repainting {
   weight_of(session.game.sheet().inked_world().cells)
@@ -40,7 +43,7 @@ pub view Easel() {
   <canvas
     id="easel"
     role="application"
-    aria-label="The sleeping world turtle. The arrow keys move the brush, and Space lowers and lifts it."
+    aria-label="The sleeping world turtle. The arrow keys move the brush, and Space lowers and lifts it, or blots."
     tabindex="0"
     on.mount={await animate(element)}
     on.pointerdown={press_pointer(event)}
@@ -63,10 +66,10 @@ task drop_stroke_on_blur {
 
 fn is_painting(event: PointerEvent) -> Bool { @holder == Hand.pointer(event.id) }
 
-fn lower_brush(hand: Hand, place: Vector) {
+fn use_tool(hand: Hand, place: Vector) {
   demo.stop()
   @last_pressed = hand
-  session.lower_brush(place, session.width)
+  if session.is_blotting { session.blot(place) } else { session.lower_brush(place, session.width) }
 }
 
 // A press ends the keyboard's stroke, so that a stray Space can't lock the mouse out.
@@ -75,7 +78,7 @@ fn press_pointer(event: PointerEvent) {
   if @holder == Hand.keyboard {
     session.lift_brush()
   } else if @holder is none or is_painting(event) {
-    lower_brush(:pointer(event.id), place_of(event))
+    use_tool(:pointer(event.id), place_of(event))
   }
 }
 
@@ -110,7 +113,7 @@ fn step_cursor(step: Vector) {
 fn lower_or_lift() {
   place = @cursor else above_the_shell
   @cursor = place
-  if @holder == Hand.keyboard { session.lift_brush() } else { lower_brush(:keyboard, place) }
+  if @holder == Hand.keyboard { session.lift_brush() } else { use_tool(:keyboard, place) }
 }
 
 fn place_of(event: PointerEvent) -> Vector {
@@ -154,7 +157,13 @@ fn draw_plate(pen: Pen, ink: Ink, layout: Layout, seconds: F64) {
 
   if ink == :pink and session.is_first_stroke { guides.draw_suggestion(pen) }
 
-  if @cursor is some(cursor) { guides.draw_cursor(pen, cursor, session.width) }
+  if @marked is some(marked) { guides.draw_mark(pen, ink, marked, session.game.sheet()) }
+  place = @cursor else return
+  if session.is_blotting and session.brush is none {
+    guides.draw_blotter(pen, place)
+  } else {
+    guides.draw_cursor(pen, place, session.width)
+  }
 }
 
 // Gives the canvas a pixel for each of the screen's, short of a size that would be slow to ink.

@@ -22,6 +22,10 @@ pub view HelpDialog(on.close) {
       <li>
         "Hold still lets you draw upright. Your strokes stay as pale wet ink, and nothing rolls. " "Let go turns them all into land, with one roll."
       </li>
+      <li>
+        "Choose Blot, and press on a pool to send its drops above the sea back there. " "A blotted loop fills again when it next goes under."
+      </li>
+      <li>"Blot and Print are off while there’s wet ink. A match has neither Hold nor Blot."</li>
     </ul>
     <h2>"A match"</h2>
     <ul>
@@ -35,7 +39,8 @@ pub view HelpDialog(on.close) {
     <h2>"Keys"</h2>
     <p>
       "Tab to the picture, and move the brush with the arrow keys. Hold Shift for small steps. "
-      "Space lowers and lifts the brush, and Escape takes the stroke back."
+      "Space lowers and lifts the brush, and Escape takes the stroke back. "
+      "With Blot chosen, Space blots."
     </p>
     <shortcuts.Sheet commands={commands.keys}/>
     <footer><button on.click={on.close()}>"Close"</button></footer>

@@ -38,7 +38,8 @@ test "a face that's painted upright stays wet, rolls once, and comes up full" {
   tab = open_page()
   hold_and_paint_a_face(tab)
   expect face(tab) == [:wet, :wet, :wet, :wet] and water(tab) == ["0", "100,000"]
-  expect tab.is_disabled("Print") and says(tab).starts_with("Wet ink rolls nothing.")
+  expect tab.is_disabled("Print") and tab.is_disabled("Blot")
+  expect says(tab).starts_with("Wet ink rolls nothing.")
 
   click_times(tab, "Let go", 1)
   expect_face_to_hang_down(tab)

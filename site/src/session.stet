@@ -2,7 +2,9 @@
 import storage
 import ./demo
 import ./noises
+import ./rules/angle { Tilt, radians }
 import ./rules/brush { Brush }
+import ./rules/catches { Catch }
 import ./rules/game { Game }
 import ./rules/grid { reach }
 import ./rules/recipe { Bookmark, Recipe }
@@ -19,6 +21,7 @@ live others = storage.slot("earlier", List<Recipe>(), on.outside_change: reopen(
 
 pub var game = Game(@others.value, @bookmark.value)
 pub var width = Width.bold
+var is_blot_chosen = false
 
 // There's a brush from the press until the lift.
 pub var brush: Brush? = none
@@ -27,6 +30,8 @@ pub live can_undo = @game.can_undo() and not @is_repainting
 pub live is_first_stroke = not @game.can_undo() and not @game.can_redo()
 
 pub live can_hold = @game.sheet().mode == :solo and not @is_repainting
+pub live can_blot = @game.sheet().mode == :solo and not @game.has_wet_ink()
+pub live is_blotting = @is_blot_chosen and @can_blot
 pub live can_print = not @game.has_wet_ink() and not @is_repainting
 
 // Nothing can be painted or undone meanwhile, since the sheet has only part of the picture.
@@ -79,7 +84,37 @@ fn save() {
   if not @others.has_failed { @bookmark.set(place) }
 }
 
-pub fn choose_width(chosen: Width) { @width = chosen }
+pub fn choose_width(chosen: Width) {
+  @width = chosen
+  @is_blot_chosen = false
+}
+
+pub fn choose_blot() { @is_blot_chosen = @can_blot }
+
+// The last width stays chosen when Blot comes back on.
+task put_blot_down {
+  run while not @can_blot
+
+  @is_blot_chosen = false
+}
+
+fn cell_under(pointer: Vector) -> Int {
+  Tilt(radians(@game.sheet().picture.angle)).to_grid(pointer).cell_index()
+}
+
+// The pool that a press here would blot.
+pub fn blot_target(pointer: Vector) -> Catch? {
+  if not @is_blotting or @brush is not none or @is_repainting or stage.is_moving { return none }
+  try @game.sheet().catch_at(cell_under(pointer))
+}
+
+pub fn blot(pointer: Vector) {
+  if blot_target(pointer) is not none {
+    make(:blot(cell_under(pointer)))
+  } else if stage.is_moving {
+    stage.hurry()
+  }
+}
 
 // A press well outside the ring is ignored.
 pub fn lower_brush(pointer: Vector, chosen: Width) {

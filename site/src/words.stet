@@ -39,6 +39,12 @@ pub fn hold_advice(sheet: Sheet) -> Text {
   "Wet ink rolls nothing. Paint more, or let go to turn it all into land."
 }
 
+pub fn blot_advice(marked: Catch?, sheet: Sheet) -> Text {
+  if marked is some(caught) { return "Blot {caught.cells.size.with_noun("drop")}." }
+  if sheet.catches.is_empty() { return "There’s no caught water to blot. Choose a width to paint." }
+  "Press on caught water to blot it, and it goes back to the sea."
+}
+
 fn whose_turn(sheet: Sheet) -> Text {
   "{name_of(sheet.next_player())}, stroke {sheet.strokes.size / 2 + 1} of {strokes_each}."
 }

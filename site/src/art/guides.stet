@@ -3,13 +3,17 @@ import browser
 import math { pi }
 import ../rules/angle { radians, turn_between }
 import ../rules/balance { resting_angle }
+import ../rules/catches { Catch }
+import ../rules/cell_set { CellSet }
 import ../rules/grid { Point, reach }
 import ../rules/sheet { Sheet }
 import ../rules/stroke { Stroke, Width }
 import ../rules/vector { Vector }
 import ./land
-import ./press { Ink, Pen, tint, trace_circle }
+import ./outline { outlines_of }
+import ./press { Ink, Pen, knock_out, tint, trace_circle }
 import ./turtle
+import ./water
 
 // It's drawn where the turtle will come to rest, so it stays under the pointer during a roll.
 pub fn draw_brush_stroke(pen: Pen, ink: Ink, painted: Stroke, sheet: Sheet) {
@@ -25,6 +29,27 @@ pub fn draw_cursor(pen: Pen, place: Vector, width: Width) {
   pen.line_width = 6
   trace_circle(pen, place.x, place.y, F64(width.radius))
   pen.stroke()
+}
+
+// Blot's cursor is four ticks round the place that it would press.
+pub fn draw_blotter(pen: Pen, place: Vector) {
+  pen.line_width = 7
+  pen.stroke(Path2D("M {place.x} {place.y} m -44 0 h 22 m 44 0 h 22 m -44 -44 v 22 m 0 44 v 22"))
+}
+
+// The drops that a blot would take turn lilac.
+pub fn draw_mark(pen: Pen, ink: Ink, marked: Catch, sheet: Sheet) {
+  var cells = CellSet()
+  cells.add_all(marked.cells)
+  curves = outlines_of(cells)
+  pen.save()
+  pen.rotate(radians(sheet.picture.angle))
+  match ink {
+    :pink => tint(pen, 0.25, () => water.fill_outlines(pen, curves))
+    :blue => tint(pen, 0.3, () => knock_out(pen, () => water.fill_outlines(pen, curves)))
+  }
+
+  pen.restore()
 }
 
 // A weight on the ring marks the heaviest side, and a line shows its way to the bottom.

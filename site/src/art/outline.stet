@@ -10,9 +10,11 @@ const smoothing = 3
 // Corners are numbered row by row, as cells are, but a row has one more of them.
 const corners_across = side + 1
 
-// A curve goes clockwise round water, and the other way round an island.
-pub fn pool_outlines(world: World) -> List<List<Vector>> {
-  var edges = shore_edges(inked_cells(world)), outlines = List<List<Vector>>()
+pub fn pool_outlines(world: World) -> List<List<Vector>> { outlines_of(inked_cells(world)) }
+
+// A curve goes clockwise round the cells, and the other way round an island.
+pub fn outlines_of(cells: CellSet) -> List<List<Vector>> {
+  var edges = shore_edges(cells), outlines = List<List<Vector>>()
   for start in edges.keys() {
     var corners = List<Vector>(), corner = start
     while edges.get_or_insert(corner, []).pop() is some(next) {

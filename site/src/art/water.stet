@@ -2,6 +2,7 @@
 import browser
 import ../rules/angle { Tilt }
 import ../rules/catches { Catch }
+import ../rules/vector { Vector }
 import ../rules/world { World }
 import ../words
 import ./outline { pool_outlines }
@@ -11,9 +12,9 @@ import ./press { Pen, knock_out, set_type }
 const spread = 8
 const drop_width = 14
 
-pub fn draw(pen: Pen, world: World, tilt: Tilt) {
+pub fn fill_outlines(pen: Pen, curves: [List<Vector>]) {
   pen.begin_path()
-  for curve in pool_outlines(world) {
+  for curve in curves {
     pen.move_to(curve[0].x, curve[0].y)
     for place in curve { pen.line_to(place.x, place.y) }
     pen.close_path()
@@ -22,6 +23,10 @@ pub fn draw(pen: Pen, world: World, tilt: Tilt) {
   pen.line_width = spread
   pen.fill()
   pen.stroke()
+}
+
+pub fn draw(pen: Pen, world: World, tilt: Tilt) {
+  fill_outlines(pen, pool_outlines(world))
 
   pen.begin_path()
   for drop in world.spray {

@@ -239,8 +239,6 @@ pub fn Sheet.after_letting_go(self) -> Sheet? uses nothing {
   if @wet.is_empty() { none } else { @with_step(:let_go) }
 }
 
-pub fn Sheet.can_be_blotted(self) -> Bool { @mode == :solo and @wet.is_empty() }
-
 // One pool's caught drops go back to the sea. This is none if the cell isn't one of them.
 pub fn Sheet.after_blot(self, cell: Int) -> Sheet? uses nothing {
   claim (result is not none)
@@ -252,7 +250,8 @@ pub fn Sheet.after_blot(self, cell: Int) -> Sheet? uses nothing {
     }
   }
 
-  if @can_be_blotted() and @catch_at(cell) is not none { @with_step(:blot(cell)) } else { none }
+  if @mode == :duel or not @wet.is_empty() or @catch_at(cell) is none { return none }
+  @with_step(:blot(cell))
 }
 
 // This is none if the step is refused.

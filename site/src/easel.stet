@@ -2,7 +2,7 @@
 import browser
 import ./art/guides
 import ./art/layout { Layout }
-import ./art/press { Ink, Pen, Press }
+import ./art/press { Ink, Pen, Press, offset_of }
 import ./art/scene { Scene }
 import ./demo
 import ./rules/balance { weight_of }
@@ -145,6 +145,7 @@ fn draw_plate(pen: Pen, ink: Ink, layout: Layout, seconds: F64) {
     sheet: stage.sheet,
     moving_strokes: stage.moving_strokes,
     seconds,
+    slip: offset_of(slip),
   }
 
   scene.draw(pen, ink, layout.far_corner())

@@ -45,6 +45,15 @@ test "a face that's painted upright stays wet, rolls once, and comes up full" {
   expect_face_to_hang_down(tab)
   paint_with(tab, "Huge", anchor)
   expect face(tab) == [:land, :land, :land, :land] and water(tab) == ["2,560", "97,440"]
+
+  // Each eye's outline is pink all round its middle.
+  for left in [-204, 60] {
+    for along in 0..144 by 12 {
+      for (x, y) in [(along, 0), (144, along), (144 - along, 144), (0, 144 - along)] {
+        expect (x, y, color_at(tab, left + x, y - 780)) == (x, y, :pink)
+      }
+    }
+  }
 }
 
 test "Undo leaves a Let go's strokes wet, and they outlast a reload" {

@@ -1,4 +1,4 @@
-// Strokes of land, on the pink plate.
+// Strokes of land and wet ink.
 import browser
 import ../rules/stroke { Stroke }
 import ../rules/vector { Vector }
@@ -6,6 +6,7 @@ import ../rules/world { Player }
 import ./press { Pen, knock_out, tint }
 
 const wet_edge = 6
+const fine_middle_radius = 11
 
 pub fn draw(pen: Pen, painted: Stroke, player: Player) {
   draw_line(pen, painted, painted.width.radius)
@@ -19,6 +20,12 @@ pub fn draw_wet(pen: Pen, wet: [Frozen<Stroke>]) {
     knock_out(pen, () => draw_line(pen, painted, painted.width.radius - wet_edge))
     tint(pen, 0.4, () => draw_line(pen, painted, painted.width.radius - wet_edge))
   }
+}
+
+// Water spreads under its shore, so from both sides it would cover a Fine line. This takes the
+// line's middle off the blue plate.
+pub fn clear_middle(pen: Pen, painted: Stroke) {
+  if painted.width == :fine { knock_out(pen, () => draw_line(pen, painted, fine_middle_radius)) }
 }
 
 fn draw_line(pen: Pen, painted: Stroke, radius: Int) {

@@ -5,7 +5,7 @@ import ../rules/sheet { Sheet }
 import ../rules/vector { Vector }
 import ../words
 import ./layout { Layout }
-import ./press { Ink, Pen, Press, set_type, trace_circle }
+import ./press { Ink, Pen, Press, offset_of, set_type, trace_circle }
 import ./scene { Scene }
 
 pub const size = Layout { width: 1600.0, height: 2000.0 }
@@ -14,15 +14,20 @@ const picture_extent = 1090.0
 const picture_scale = 0.86
 const picture_middle = -265.0
 
+// The blue plate is also turned by this many radians, which moves the sky about this far across.
+const skew = 0.003
+const sky_drift = Vector { x: 800.0 * skew }
+
 pub fn print(paper: CanvasRenderingContext2D, sheet: Sheet) {
   // Each picture slips by its own amount, as no two sheets go through a press alike.
   slip = 7.0 + F64(sheet.picture.angle % 5)
+  sky_slip = (offset_of(slip) + sky_drift) / picture_scale
   roll = Roll.at_rest(sheet.picture)
   press = Press()
   for ink in Ink.all {
     pen = press.start(ink, size, slip)
-    if ink == :blue { pen.rotate(0.003) }
-    draw_picture(pen, ink, Scene { roll, sheet, seconds: 0.0 })
+    if ink == :blue { pen.rotate(skew) }
+    draw_picture(pen, ink, Scene { roll, sheet, seconds: 0.0, slip: sky_slip })
     draw_lettering(pen, ink, sheet)
     draw_registration_marks(pen)
   }

@@ -3,6 +3,7 @@
 import browser
 import math
 import random
+import ../rules/vector { Vector }
 import ./layout { Layout }
 
 pub const paper_color = "#fbf3e2"
@@ -33,7 +34,7 @@ pub fn Press.start(self, ink: Ink, layout: Layout, slip: F64) -> Pen {
   pen.clear_rect(0, 0, layout.width, layout.height)
   pen.translate(layout.width / 2.0, layout.height / 2.0)
   pen.scale(layout.scale(), layout.scale())
-  if ink == :blue { pen.translate(0.8 * slip, 0.6 * slip) }
+  if ink == :blue { pen.translate(offset_of(slip).x, offset_of(slip).y) }
   pen.fill_style = ink.color
   pen.stroke_style = ink.color
   pen.line_cap = :round
@@ -42,6 +43,8 @@ pub fn Press.start(self, ink: Ink, layout: Layout, slip: F64) -> Pen {
   pen.text_baseline = :middle
   pen
 }
+
+pub fn offset_of(slip: F64) -> Vector { Vector { x: 0.8, y: 0.6 } * slip }
 
 pub fn Press.print(self, paper: CanvasRenderingContext2D, layout: Layout) {
   paper.global_composite_operation = :source_over

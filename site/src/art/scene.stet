@@ -11,8 +11,14 @@ import ./press { Ink, Pen, tint }
 import ./turtle
 import ./water
 
-// `seconds` only moves the decorations.
-pub data Scene { roll: read Roll, sheet: read Sheet, moving_strokes: [Stroke] = [], seconds: F64 }
+// `seconds` only moves the decorations. `slip` is where the blue plate lies, from the pink one.
+pub data Scene {
+  roll: read Roll,
+  sheet: read Sheet,
+  moving_strokes: [Stroke] = [],
+  seconds: F64,
+  slip: Vector,
+}
 
 pub fn Scene.turned(self) -> F64 { @roll.swing.turned_at(F64(@roll.tick)) }
 
@@ -52,13 +58,31 @@ fn Scene.draw_blue(self, pen: Pen, corner: Vector) {
   @on_grid(pen, () => {
     backdrop.draw_ring(pen)
     turtle.draw_limbs(pen, :blue, @seconds, @is_grunting())
-    water.draw(pen, @roll.world, Tilt(@turned()))
+    water.draw_pools(pen, @roll.world, Tilt(@turned()).to_grid(@slip))
+  })
+
+  @keep_fine_lines_pink(pen, sea, corner)
+  @on_grid(pen, () => {
+    water.draw_spray(pen, @roll.world, Tilt(@turned()))
     turtle.draw_shell(pen, :blue)
   })
 
   // The turtle has knocked the sea out, so its sunken half gets a thin coat back.
   tint(pen, 0.4, () => pen.fill(sea))
   if @sheet.mode == :duel and @moving_strokes.is_empty() { water.draw_labels(pen, @sheet.catches) }
+}
+
+// This is done above the sea alone, and in register with the pink, so that no paper shows.
+fn Scene.keep_fine_lines_pink(self, pen: Pen, sea: Path2D, corner: Vector) {
+  sky = Path2D(sea)
+  sky.rect(-corner.x, -corner.y, 2.0 * corner.x, 2.0 * corner.y)
+  pen.save()
+  pen.clip(sky, :evenodd)
+  pen.translate(-@slip.x, -@slip.y)
+  pen.rotate(@turned())
+  for painted in @sheet.strokes { land.clear_middle(pen, painted) }
+  for painted in @moving_strokes { land.clear_middle(pen, painted) }
+  pen.restore()
 }
 
 fn Scene.on_grid(self, pen: Pen, draw: fn()) {

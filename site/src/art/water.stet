@@ -25,9 +25,17 @@ pub fn fill_outlines(pen: Pen, curves: [List<Vector>]) {
   pen.stroke()
 }
 
-pub fn draw(pen: Pen, world: World, tilt: Tilt) {
-  fill_outlines(pen, pool_outlines(world))
+// `slip` is on the grid. The pools are inked in register too, or it would bare their corners.
+pub fn draw_pools(pen: Pen, world: World, slip: Vector) {
+  curves = pool_outlines(world)
+  fill_outlines(pen, curves)
+  pen.save()
+  pen.translate(-slip.x, -slip.y)
+  fill_outlines(pen, curves)
+  pen.restore()
+}
 
+pub fn draw_spray(pen: Pen, world: World, tilt: Tilt) {
   pen.begin_path()
   for drop in world.spray {
     tail = drop.place - tilt.to_grid(drop.velocity)

@@ -146,6 +146,7 @@ fn draw_plate(pen: Pen, ink: Ink, layout: Layout, seconds: F64) {
     moving_strokes: stage.moving_strokes,
     seconds,
     slip: offset_of(slip),
+    has_ring: true,
   }
 
   scene.draw(pen, ink, layout.far_corner())

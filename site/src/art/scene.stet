@@ -18,6 +18,7 @@ pub data Scene {
   moving_strokes: [Stroke] = [],
   seconds: F64,
   slip: Vector,
+  has_ring: Bool = false,
 }
 
 pub fn Scene.turned(self) -> F64 { @roll.swing.turned_at(F64(@roll.tick)) }
@@ -42,7 +43,7 @@ fn Scene.is_grunting(self) -> Bool { not @roll.is_over and @roll.tick < 45 }
 
 fn Scene.draw_pink(self, pen: Pen) {
   @on_grid(pen, () => {
-    backdrop.draw_ring(pen)
+    if @has_ring { backdrop.draw_ring(pen) }
     turtle.draw_limbs(pen, :pink, @seconds, @is_grunting())
     if @moving_strokes.is_empty() { land.draw_wet(pen, @sheet.wet) }
     for number, painted in @sheet.strokes { land.draw(pen, painted, @sheet.painter_of(number)) }
@@ -56,7 +57,7 @@ fn Scene.draw_blue(self, pen: Pen, corner: Vector) {
   pen.fill(sea)
   backdrop.draw_sea_life(pen, corner, @seconds)
   @on_grid(pen, () => {
-    backdrop.draw_ring(pen)
+    if @has_ring { backdrop.draw_ring(pen) }
     turtle.draw_limbs(pen, :blue, @seconds, @is_grunting())
     water.draw_pools(pen, @roll.world, Tilt(@turned()).to_grid(@slip))
   })

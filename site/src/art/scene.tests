@@ -50,3 +50,21 @@ test "a Fine line between two pools has a pink middle and no paper beside it, ho
     }
   }
 }
+
+test "the dotted ring is on the easel, and not on the print" {
+  set_time_limit(3m)
+  tab = open_page()
+  tab.resize(1200, 1200)
+  settle(tab)
+  for canvas in ["#easel", "#print"] {
+    if canvas == "#print" { tab.click("Print") }
+
+    // This is six dots' worth of the ring, in the sky on the left.
+    is_inked = List.filled_by(80, step => Tilt(0.2 + F64(step) / 300.0)).any(tilt => {
+      (left, top) = pixel_on(tab, canvas, tilt.to_view(Vector { x: -1000.0 }))
+      tab.color_at(css(canvas), left, top).g < 200
+    })
+
+    expect is_inked == (canvas == "#easel")
+  }
+}

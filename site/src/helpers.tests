@@ -100,6 +100,8 @@ pub fn reload(tab: BrowserTab) {
 
 pub fn says(tab: BrowserTab) -> Text { tab.texts(css(".advice")).join("") }
 
+pub const undone_warning = "Redo brings this picture back. Painting or starting afresh gives it up."
+
 // The face is left as wet ink.
 pub fn hold_and_paint_a_face(tab: BrowserTab) {
   tab.click("Hold still")

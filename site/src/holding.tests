@@ -114,6 +114,7 @@ test "Hold stays on when Undo takes the last wet ink, and letting go of none is 
   paint_with(tab, "Fine", square)
   click_times(tab, "Undo", 1)
   expect is_holding(tab) and look_at(tab, 0, -800) == :bare
+  expect says(tab) == helpers.undone_warning
 
   tab.click("Let go")
   expect says(tab) != "The turtle is rolling…" and not is_holding(tab) and tab.is_disabled("Undo")

@@ -64,3 +64,15 @@ test "the same goes for wide windows of any shape" {
     expect_everything_to_fit(tab, max(568, (height * 3).ceil_div(2)) + rng.below(200), height)
   }
 }
+
+test "on a phone, the longest advice and Let go move no button onto the ring or off the screen" {
+  set_time_limit(3m)
+  tab = open_page()
+  tab.click(each("Hold still", "Two-player match"))
+  helpers.paint_with(tab, "Bold", [(0, 600)])
+  helpers.click_times(tab, "Undo", 1)
+  for (width, height) in [(390, 800), (667, 375), (320, 568), (568, 320)] {
+    tab.resize(width, height)
+    expect_buttons_to_fit(tab, width, height)
+  }
+}

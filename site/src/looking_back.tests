@@ -1,6 +1,8 @@
 // Going back to an earlier picture, and what becomes of the later one.
 import test_tabs { BrowserTab, css, wait }
-import ./helpers { catch_a_square, click_times, color_at, open_page, paint_with, reload, settle, water }
+import ./helpers {
+  catch_a_square, click_times, color_at, open_page, paint_with, reload, settle, water,
+}
 
 with test_tabs
 
@@ -13,7 +15,7 @@ fn catch_a_cupful(tab: BrowserTab) {
 }
 
 fn is_bare(tab: BrowserTab) -> Bool {
-  tab.has_text(css(".advice"), "Paint a cup") and color_at(tab, 0, 800) == :blue
+  helpers.says(tab) == helpers.undone_warning and color_at(tab, 0, 800) == :blue
 }
 
 // The square is on show, and the cup is a later picture.
@@ -102,4 +104,17 @@ test "after a reload, Redo brings a match back to the same scores and result" {
   expect tab.texts(css(".solid .figure")) != [ending[1]]
   click_times(tab, "Redo", 2)
   expect tab.texts(css(".advice, .scores dd")) == ending
+}
+
+test "a picture or a match that's all undone is warned of, until it's given up" {
+  set_time_limit(3m)
+  tab = open_page()
+  tab.click(each("New picture", "Two-player match"))
+  paint_with(tab, "Bold", [(0, 600)])
+  click_times(tab, "Undo", 1)
+  expect is_bare(tab)
+  tab.click("New picture")
+  expect tab.has_text(css(".advice"), "Paint a cup") and tab.is_disabled("Redo")
+  click_times(tab, "Undo", 1)
+  expect helpers.says(tab) != helpers.undone_warning
 }

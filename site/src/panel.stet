@@ -30,6 +30,10 @@ fn advice() -> Text {
   }
 
   if stage.is_moving { return "The turtle is rolling…" }
+  if session.game.is_all_undone() {
+    return "Redo brings this picture back. Painting or starting afresh gives it up."
+  }
+
   if session.is_blotting { return words.blot_advice(easel.marked, stage.sheet) }
   if session.game.is_holding { words.hold_advice(stage.sheet) } else { words.advice(stage.sheet) }
 }

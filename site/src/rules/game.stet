@@ -94,6 +94,7 @@ pub fn Game.sheet(self) -> read Sheet {
 
 pub fn Game.can_undo(self) -> Bool { @made > 0 or not @earlier.is_empty() }
 pub fn Game.can_redo(self) -> Bool { @made < @shown.recipe.steps.size or not @later.is_empty() }
+pub fn Game.is_all_undone(self) -> Bool { @made == 0 and not @shown.recipe.steps.is_empty() }
 pub fn Game.is_repainting(self) -> Bool { @shown.sheets.size <= @made }
 
 // This is about the whole picture, even in the middle of a repaint.

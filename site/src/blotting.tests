@@ -149,3 +149,24 @@ test "Show me paints even if Blot is chosen" {
   wait(7s)
   expect color_at(tab, 0, 770) == :purple
 }
+
+test "a blot keeps the later pictures, and shows in another tab" {
+  set_time_limit(5m)
+  first = open_page()
+  catch_a_square(first)
+  first.click("New picture")
+  paint_with(first, "Bold", [(0, 600)])
+  click_times(first, "Undo", 2)
+  second = open_page()
+  settle(second)
+  first.click("Blot")
+  press_at(first, 0, -650)
+  settle(second)
+  expect water(second)[0] == "0" and second.is_disabled("Redo")
+
+  click_times(second, "Undo", 1)
+  settle(first)
+  expect water(first)[0] == "676"
+  click_times(first, "Undo", 3)
+  expect color_at(first, 0, 600) == :purple and color_at(first, 0, 800) == :blue
+}

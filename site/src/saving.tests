@@ -1,7 +1,7 @@
 // Compares the page's history with a plain list, whatever comes between the strokes.
 import random
-import test_tabs { BrowserTab }
-import ./helpers { color_at, drag, open_page, settle }
+import test_tabs { BrowserTab, css }
+import ./helpers { drag, open_page, settle }
 
 with test_tabs
 
@@ -16,15 +16,39 @@ type Step =
   | start_elsewhere
   | undo_elsewhere
   | redo_elsewhere
+  | hold
 
 // Each stroke is a numbered dot, straight below the turtle so that it never turns.
-type Dots = List<Int>
+type Mark = dot(Int) | wet(Int) | let_go
+type Marks = List<Mark>
+type Dots { land: List<Int> = [], wet: List<Int> = [] }
 const most_dots = 8
 
 fn depth_of(dot: Int) -> Int { 300 + 80 * dot }
 
 // `undone` follows on from `shown`, and the pictures are in the order that they come up under Redo.
-type Model { earlier: List<Dots> = [], shown: Dots = [], undone: Dots = [], later: List<Dots> = [] }
+type Model {
+  earlier: List<Marks> = [],
+  shown: Marks = [],
+  undone: Marks = [],
+  later: List<Marks> = [],
+  is_holding: Bool = false,
+}
+
+fn Model.dots(self) -> Dots {
+  var dots = Dots {}
+  for mark in @shown {
+    match mark {
+      :dot(dot) => dots.land.push(dot)
+      :wet(dot) => dots.wet.push(dot)
+      :let_go => dots.land.append(replace(edit dots.wet, []))
+    }
+  }
+
+  dots
+}
+
+fn Model.has_wet_ink(self) -> Bool { not @dots().wet.is_empty() }
 
 fn Model.can_undo(self) -> Bool { not @shown.is_empty() or not @earlier.is_empty() }
 fn Model.can_redo(self) -> Bool { not @undone.is_empty() or not @later.is_empty() }
@@ -37,43 +61,68 @@ fn Model.turn_redo_off(edit self) {
 
 fn Model.paint(edit self, dot: Int) {
   @turn_redo_off()
-  @shown.push(dot)
+  @shown.push(if @is_holding { :wet(dot) } else { :dot(dot) })
+}
+
+fn Model.hold(edit self) {
+  if @has_wet_ink() {
+    @turn_redo_off()
+    @shown.push(:let_go)
+  }
+
+  @is_holding = not @is_holding
 }
 
 fn Model.start(edit self) {
   @turn_redo_off()
   @earlier.push(replace(edit @shown, []))
+  @is_holding = false
 }
 
 fn Model.undo(edit self) {
-  if @shown.pop() is some(dot) {
-    @undone.insert(0, dot)
+  if @shown.pop() is some(mark) {
+    @undone.insert(0, mark)
   } else if @earlier.pop() is some(dots) {
     @later.insert(0, replace(edit @undone, []))
     @shown = dots
+    @is_holding = false
   }
+
+  if @has_wet_ink() { @is_holding = true }
 }
 
 fn Model.redo(edit self) {
   if not @undone.is_empty() {
+    if @undone[0] is :let_go { @is_holding = false }
     @shown.push(@undone.remove(0))
   } else if not @later.is_empty() {
     @earlier.push(replace(edit @shown, []))
     @undone = @later.remove(0)
+    @is_holding = false
   }
+
+  if @has_wet_ink() { @is_holding = true }
 }
 
 // A picture that was left bare isn't saved.
 fn Model.reopen(edit self) {
   @earlier.retain(dots => not dots.is_empty())
   @later.retain(dots => not dots.is_empty())
+  @is_holding = @has_wet_ink()
 }
 
+// Wet ink absorbs some green, and land most. A wavelet adds green too, about half as much as red.
 fn dots_on(tab: BrowserTab) -> Dots {
   settle(tab)
-  List
-    .filled_by(most_dots, dot => dot)
-    .filter(dot => color_at(tab, 0, depth_of(dot)) is :pink | :purple)
+  var dots = Dots {}
+  for dot in 0..most_dots {
+    (left, top) = helpers.pixel_of(tab, 0, depth_of(dot))
+    pixels = [-1.0, 0.0, 1.0].map(step => tab.color_at(css("#easel"), left + step, top))
+    green = pixels.map(pixel => Int(pixel.g) - Int(pixel.r) / 2).sorted()[0]
+    if green < 40 { dots.land.push(dot) } else if green < 92 { dots.wet.push(dot) }
+  }
+
+  dots
 }
 
 fn paint_dot(tab: BrowserTab, dot: Int) {
@@ -128,8 +177,8 @@ fn expect_nothing_lost(steps: [Step]) {
       }
       :paint_elsewhere => {
         in_another_tab(other => paint_dot(other, dot))
-        model.paint(dot)
         model.reopen()
+        model.paint(dot)
       }
       :start_elsewhere => if not model.shown.is_empty() {
         in_another_tab(other => other.click("New picture"))
@@ -145,6 +194,10 @@ fn expect_nothing_lost(steps: [Step]) {
         in_another_tab(other => other.press("ctrl+shift+z"))
         model.redo()
         model.reopen()
+      }
+      :hold => {
+        tab.press("h")
+        model.hold()
       }
     }
 
@@ -165,13 +218,19 @@ fn expect_nothing_lost(steps: [Step]) {
 }
 
 fn expect_to_show(tab: BrowserTab, model: Model) {
-  expect dots_on(tab) == model.shown
+  expect dots_on(tab) == model.dots() and tab.is_visible("Let go") == model.is_holding
+  expect (tab.is_disabled("Print"), tab.is_disabled("Blot"))
+    == (model.has_wet_ink(), model.has_wet_ink())
   expect (tab.is_enabled("Undo"), tab.is_enabled("Redo")) == (model.can_undo(), model.can_redo())
 }
 
-fn drawn_steps(seed: Int, count: Int) -> List<Step> {
+fn drawn_from(kinds: [Step], seed: Int, count: Int) -> List<Step> {
   var rng = random.new(u64(seed))
-  List.filled_by(count, _ => Step.all[rng.below(Step.all.size)])
+  List.filled_by(count, _ => kinds[rng.below(kinds.size)])
+}
+
+fn drawn_steps(seed: Int, count: Int) -> List<Step> {
+  drawn_from(Step.all.filter(step => step != :hold), seed, count)
 }
 
 // Each run takes seconds in a browser, so there are fewer than a parameter would give.
@@ -189,4 +248,18 @@ test "whatever is done at an earlier picture, the later ones are kept in their o
 test "Redo goes forward again from a picture that had to be repainted" {
   set_time_limit(5m)
   expect_nothing_lost([:paint, :start, :paint, :reload, :undo, :undo, :redo, :redo, :reload])
+}
+
+test "wet ink and Hold follow Undo, Redo, reloads and other tabs" {
+  set_time_limit(5m)
+  kinds = Step.all[..] + [Step.hold, :hold, :undo, :undo]
+  expect_nothing_lost([Step.hold, :paint, :hold, :hold, :paint] + drawn_from(kinds, each(0..5), 6))
+}
+
+test "a wet stroke and a Let go each keep the later pictures, and a bare Let go keeps Redo" {
+  set_time_limit(5m)
+  looking_back: List<Step> = [
+    :hold, :paint, :start, :paint, :hold, :undo, :hold, :redo, :undo, :undo,
+  ]
+  expect_nothing_lost(looking_back + [each(Step.paint, Step.hold)])
 }

@@ -8,12 +8,19 @@ import ./session
 pub view Tools() {
   <div class="widths" role="group" aria-label="Tools">
     for width in Width.all {
-      <button aria-pressed={session.width == width and not session.is_blotting} on.click={commands.run(:choose(width))}>
+      <button
+        aria-pressed={session.width == width and not session.is_blotting}
+        on.click={commands.run(:choose(width))}
+      >
         <span class="dab" style.width="{F64(width.radius) / 72.0}em"></span>
         {width.label}
       </button>
     }
-    <button aria-pressed={session.is_blotting} disabled={not session.can_blot} on.click={commands.run(:choose_blot)}>
+    <button
+      aria-pressed={session.is_blotting}
+      disabled={not session.can_blot}
+      on.click={commands.run(:choose_blot)}
+    >
       <Icon name={icons.droplet_off}/>"Blot"
     </button>
     <button

@@ -35,13 +35,19 @@ pub fn advice(sheet: Sheet) -> Text {
 }
 
 pub fn hold_advice(sheet: Sheet) -> Text {
-  if sheet.wet.is_empty() { return "The turtle is holding still. Your ink stays wet until you let go." }
+  if sheet.wet.is_empty() {
+    return "The turtle is holding still. Your ink stays wet until you let go."
+  }
+
   "Wet ink rolls nothing. Paint more, or let go to turn it all into land."
 }
 
 pub fn blot_advice(marked: Catch?, sheet: Sheet) -> Text {
   if marked is some(caught) { return "Blot {caught.cells.size.with_noun("drop")}." }
-  if sheet.catches.is_empty() { return "There’s no caught water to blot. Choose a width to paint." }
+  if sheet.catches.is_empty() {
+    return "There’s no caught water to blot. Choose a width to paint."
+  }
+
   "Press on caught water to blot it, and it goes back to the sea."
 }
 

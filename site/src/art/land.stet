@@ -25,7 +25,9 @@ pub fn draw_wet(pen: Pen, wet: [Frozen<Stroke>]) {
 // Water spreads under its shore, so from both sides it would cover a Fine line. This takes the
 // line's middle off the blue plate.
 pub fn clear_middle(pen: Pen, painted: Stroke) {
-  if painted.width == :fine { knock_out(pen, () => draw_line(pen, painted, fine_middle_radius)) }
+  if painted.width == :fine {
+    knock_out(pen, () => draw_line(pen, painted, fine_middle_radius))
+  }
 }
 
 fn draw_line(pen: Pen, painted: Stroke, radius: Int) {

@@ -1,6 +1,7 @@
 // The water that has been carried up out of the sea, and whose it is in a match.
 import ./angle { Tilt, radians }
 import ./grid
+import ./loops { walls_of }
 import ./pools
 import ./roll { Picture }
 import ./vector { Vector }
@@ -15,7 +16,18 @@ pub data Catch {
   is_sealed: Bool,
 }
 
+// Each of its cells has a drop that's above the sea, and no wall divides them.
+pub spec fn is_caught_in(picture: Picture, caught: Catch) -> Bool {
+  pools.is_undivided(walls_of(picture.world), caught.pool) and every index in caught.cells {
+    caught.pool.has(index)
+      and picture.world.at(index) is :pool
+      and Tilt(radians(picture.angle)).view_of_cell(index).y < 0.0
+  }
+}
+
 pub fn find_all(picture: Picture) -> List<Catch> {
+  claim every caught in result { is_caught_in(picture, caught) }
+
   tilt = Tilt(radians(picture.angle))
   outdoors = roll.outdoor_cells(picture.world)
   var found = List<Catch>()

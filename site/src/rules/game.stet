@@ -98,7 +98,11 @@ pub fn Game.is_all_undone(self) -> Bool { @made == 0 and not @shown.recipe.steps
 pub fn Game.is_repainting(self) -> Bool { @shown.sheets.size <= @made }
 
 // This is about the whole picture, even in the middle of a repaint.
-pub fn Game.has_wet_ink(self) -> Bool { @shown.recipe.is_wet_after(@made) }
+pub fn Game.has_wet_ink(self) -> Bool {
+  claim @is_repainting() or result == not @shown.sheets[@made].wet.is_empty()
+
+  @shown.recipe.is_wet_after(@made)
+}
 
 // Only a Let go, which is a step, can turn Hold off while there's wet ink.
 pub fn Game.set_hold(edit self, is_on: Bool) {
@@ -188,7 +192,9 @@ pub fn Game.undo(edit self) {
   claim if old @can_undo() { is_a_step_on(self, old self) } else { identical(self, old self) }
 
   // Hold stays on within a picture, even once the last of its wet ink has gone.
-  claim if old @can_undo() { @is_holding == (@has_wet_ink() or (old @is_holding and old @made > 0)) }
+  claim if old @can_undo() {
+    @is_holding == (@has_wet_ink() or (old @is_holding and old @made > 0))
+  }
 
   if @made > 0 {
     @made -= 1
@@ -207,7 +213,9 @@ pub fn Game.redo(edit self) {
 
   // Redoing a Let go turns Hold off, and so does going on to the next picture.
   claim if old @can_redo() {
-    @is_holding == (@has_wet_ink() or (old @is_holding and @made > 0 and @shown.recipe.steps[@made - 1] is not :let_go))
+    @is_holding
+      == (@has_wet_ink()
+        or (old @is_holding and @made > 0 and @shown.recipe.steps[@made - 1] is not :let_go))
   }
 
   if @made < @shown.recipe.steps.size {

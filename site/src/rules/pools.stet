@@ -25,6 +25,9 @@ pub spec fn is_undivided(walls: [Bool], pool: [Int]) -> Bool {
 // The cells of each body of caught water.
 pub fn find_all(world: World) -> List<List<Int>> {
   claim every pool in result { is_undivided(walls_of(world), pool) }
+  claim every pool in result {
+    every index in pool { world.at(index) is :pool }
+  }
 
   var pools = List<List<Int>>(), found = CellSet()
   for start, cell in world.cells {

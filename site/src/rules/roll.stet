@@ -10,7 +10,7 @@ import ./loops {
 import ./pools
 import ./sea { Waterline }
 import ./spray
-import ./stroke { Stroke, is_painted }
+import ./stroke { Stroke, any_covers, is_painted }
 import ./swing { Swing, ticks_per_second }
 import ./world { Fate, Player, World, has_same_land }
 
@@ -101,7 +101,17 @@ pub fn Picture.blotted(self, cells: [Int]) -> Picture {
   claim is_blotted(self, cells, result)
 
   var world = copy @world
-  for index in cells { world.fill(index, :air) }
+  for at, emptied in cells {
+    invariant every index in 0..cell_count {
+      world.cells[index] == if cells[..at].has(index) { :air } else { @world.cells[index] }
+    }
+
+    invariant world.spray.is_empty()
+
+    world.fill(emptied, :air)
+  }
+
+  proof loops.same_land_has_same_walls(world, @world)
   proof water_weighs_nothing(world, @world)
   Picture { world, angle: @angle }
 }
@@ -122,8 +132,7 @@ pub fn Roll.new(before: Picture, painted: [Stroke], player: Player) -> Roll {
   claim result.swing.from == before.angle
   claim starts_with_its_water(before.world, result.swing, result.world)
 
-  var world = copy before.world
-  stroke.paint(edit world, painted, player)
+  var world = stroke.painted_on(before.world, painted, player)
   spec inked = world
   to = balance.resting_angle(weight_of(world.cells), before.angle)
   swing = Swing { from: before.angle, to }
@@ -134,6 +143,30 @@ pub fn Roll.new(before: Picture, painted: [Stroke], player: Player) -> Roll {
   proof water_weighs_nothing(world, inked)
   proof painting_spills_nothing(before.world, inked, swing, waterline, world)
   Roll { world, swing }
+}
+
+// The same ink always causes the same roll, whatever its order, and however it's split into
+// strokes.
+pub proof fn only_the_cells_matter(
+  before: Picture,
+  one: [Stroke],
+  other: [Stroke],
+  player: Player,
+) {
+  require every index in 0..cell_count {
+    before.world.cells[index].is_solid() or any_covers(one, index) == any_covers(other, index)
+  }
+
+  claim if Roll(before, one, player) returns first and Roll(before, other, player) returns second {
+    identical(first, second)
+  }
+
+  prove if stroke.painted_on(before.world, one, player) returns first
+      and stroke.painted_on(before.world, other, player) returns second {
+    (every index in 0..cell_count { first.cells[index] == second.cells[index] })
+      and identical(first.cells, second.cells)
+      and identical(first, second)
+  }
 }
 
 pub fn Roll.at_rest(picture: Picture) -> Roll {

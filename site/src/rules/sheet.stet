@@ -1,10 +1,11 @@
 // A sheet of paper: the steps that have been made on it, and the picture that they came to. The
 // rules of a match are here too.
 import json { Json }
-import ./catches { Catch, drops_held }
+import ./angle { Tilt, radians }
+import ./catches { Catch, drops_held, is_caught_in }
 import ./cell_set { CellSet }
 import ./grid { cell_count }
-import ./loops { is_outdoors, walls_of }
+import ./loops { is_closed_loop, is_outdoors, walls_of }
 import ./roll { Picture, Roll, is_blotted, loops_keep_their_water }
 import ./step { Step }
 import ./stroke { Stroke, any_covers, cells_under, is_painted }
@@ -41,6 +42,8 @@ pub type Sheet {
   pub readonly scores: Scores = Scores {},
 }
   claim @mode == :solo or (@steps.size == @strokes.size <= 2 * strokes_each and @wet.is_empty())
+  claim every caught in @catches { is_caught_in(@picture, caught) }
+  claim @wet.is_empty() == not (@steps.size > 0 and @steps[@steps.size - 1].value is :wet(_))
 
 pub fn Sheet.new(mode: Mode) -> Sheet { Sheet { mode, picture: Picture() } }
 
@@ -49,11 +52,7 @@ pub fn Sheet.last_step(self) -> Step? { try @steps.last() }
 fn Sheet.wet_ink(self) -> List<Stroke> { @wet.map(painted => painted.value) }
 
 // The world as it would be with the wet ink as land, before anything has moved.
-pub fn Sheet.inked_world(self) -> World {
-  var world = copy @picture.world
-  stroke.paint(edit world, @wet_ink(), :solid)
-  world
-}
+pub fn Sheet.inked_world(self) -> World { stroke.painted_on(@picture.world, @wet_ink(), :solid) }
 
 pub fn Sheet.painter_of(self, stroke_number: Int) -> Player {
   if @mode == :duel and stroke_number % 2 == 1 { :striped } else { :solid }
@@ -235,6 +234,7 @@ pub fn Sheet.after_letting_go(self) -> Sheet? uses nothing {
 
   claim if result is some(next) { loops_keep_their_water(@picture, next.picture) }
   claim if result is some(next) { identical(next.picture, @roll_for(@wet_ink()).outcome()) }
+  claim if result is some(next) { identical(next.catches, catches.find_all(next.picture)) }
 
   if @wet.is_empty() { none } else { @with_step(:let_go) }
 }
@@ -250,6 +250,26 @@ pub fn Sheet.after_blot(self, cell: Int) -> Sheet? uses nothing {
     }
   }
 
+  claim if result is some(next) { identical(next.catches, catches.find_all(next.picture)) }
+
+  // No land changes, and nothing goes but drops that are above the sea.
+  claim if result is some(next) {
+    every index in 0..cell_count {
+      next.picture.world.cells[index] == @picture.world.cells[index]
+        or (@picture.world.cells[index] is :pool
+          and Tilt(radians(@picture.angle)).view_of_cell(index).y < 0.0)
+    }
+  }
+
+  // Every closed loop but the one that was pressed keeps each of its drops where it is.
+  claim if result is some(next) {
+    every inside: List<Int> {
+      if is_closed_loop(walls_of(@picture.world), inside) and not inside.has(cell) {
+        every index in inside { next.picture.world.at(index) == @picture.world.at(index) }
+      }
+    }
+  }
+
   if @mode == :duel or not @wet.is_empty() or @catch_at(cell) is none { return none }
   @with_step(:blot(cell))
 }
@@ -259,6 +279,11 @@ pub fn Sheet.after_step(self, step: Step) -> Sheet? uses nothing {
   claim if result is some(next) {
     next.mode == @mode and next.steps == @steps + [Frozen.of(step)]
   }
+
+  claim if step is :stroke(painted) { identical(result, @after(painted)) }
+  claim if step is :wet(painted) { identical(result, @after_wet_stroke(painted)) }
+  claim if step is :let_go { identical(result, @after_letting_go()) }
+  claim if step is :blot(cell) { identical(result, @after_blot(cell)) }
 
   // A repaint gives the very sheet that was painted.
   claim result is none or identical(result, @repainted_with(step))
@@ -296,7 +321,7 @@ fn Sheet.with_step(self, step: Step) -> Sheet {
 
   steps = @steps + [Frozen.of(step)]
   match step {
-    :stroke(_) | :let_go => @with_land(@landed_by(step), steps)
+    :stroke(_) | :let_go => @with_land(step)
     :wet(painted) => Sheet { ..self, steps, wet: @wet + [Frozen.of(painted)] }
     :blot(cell) => {
       // Only a damaged save blots where there's no water.
@@ -311,9 +336,10 @@ fn Sheet.with_step(self, step: Step) -> Sheet {
   }
 }
 
-fn Sheet.with_land(self, landed: [Stroke], take steps: List<Frozen<Step>>) -> Sheet {
-  proved require @mode == :solo or steps.size == @strokes.size + landed.size <= 2 * strokes_each
+fn Sheet.with_land(self, step: Step) -> Sheet {
+  proved require @has_room_for(step) and step is :stroke(_) | :let_go
 
+  landed = @landed_by(step)
   picture = @picture.after(landed, @next_player())
   caught = catches.find_all(picture)
   scores = Scores {
@@ -321,6 +347,7 @@ fn Sheet.with_land(self, landed: [Stroke], take steps: List<Frozen<Step>>) -> Sh
     striped: @scores.striped + drops_held(caught, :striped),
   }
 
+  steps = @steps + [Frozen.of(step)]
   strokes = @strokes + landed.map(painted => Frozen.of(painted))
   Sheet { mode: @mode, picture, steps, strokes, catches: caught, scores }
 }

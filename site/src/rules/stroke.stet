@@ -64,6 +64,11 @@ pub fn paint(edit world: World, strokes: [Stroke], player: Player) {
   for stroke in strokes { paint_dabs(edit world, stroke, player) }
 }
 
+pub fn painted_on(take world: World, strokes: [Stroke], player: Player) -> World {
+  paint(edit world, strokes, player)
+  world
+}
+
 fn paint_dabs(edit world: World, stroke: Stroke, player: Player) {
   claim every index in 0..cell_count {
     world.cells[index] == inked((old world).cells[index], player, stroke.covers(index))

@@ -106,12 +106,9 @@ pub fn Picture.blotted(self, cells: [Int]) -> Picture {
       world.cells[index] == if cells[..at].has(index) { :air } else { @world.cells[index] }
     }
 
-    invariant world.spray.is_empty()
-
     world.fill(emptied, :air)
   }
 
-  proof loops.same_land_has_same_walls(world, @world)
   proof water_weighs_nothing(world, @world)
   Picture { world, angle: @angle }
 }

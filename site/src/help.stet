@@ -23,7 +23,7 @@ pub view HelpDialog(on.close) {
         "Hold still lets you draw upright. Your strokes stay as pale wet ink, and nothing rolls. " "Let go turns them all into land, with one roll."
       </li>
       <li>
-        "Choose Blot, and press on a pool to send its drops above the sea back there. " "A blotted loop fills again when it next goes under."
+        "Choose Blot, and press on a pool. All of it that’s above the sea goes back, leaving bare paper. " "A blotted loop fills again when it next goes under."
       </li>
       <li>"Blot and Print are off while there’s wet ink. A match has neither Hold nor Blot."</li>
     </ul>

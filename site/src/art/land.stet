@@ -1,5 +1,6 @@
 // Strokes of land and wet ink.
 import browser
+import ../rules/grid { Point }
 import ../rules/stroke { Stroke }
 import ../rules/vector { Vector }
 import ../rules/world { Player }
@@ -10,7 +11,7 @@ const fine_middle_radius = 11
 
 pub fn draw(pen: Pen, painted: Stroke, player: Player) {
   draw_line(pen, painted, painted.width.radius)
-  if player == :striped and not painted.dabs.is_empty() { cut_stripes(pen, painted) }
+  if player == :striped { cut_stripes(pen, painted) }
 }
 
 // Wet ink is pale, with one strong edge round all of it. This takes off any pink that's under it.
@@ -31,8 +32,6 @@ pub fn clear_middle(pen: Pen, painted: Stroke) {
 }
 
 fn draw_line(pen: Pen, painted: Stroke, radius: Int) {
-  if painted.dabs.is_empty() { return }
-
   // A browser skips a line of no length, which would lose a single dab.
   trace_line(pen, painted, overshoot: 0.1)
   pen.line_width = 2 * radius
@@ -51,9 +50,16 @@ fn cut_stripes(pen: Pen, painted: Stroke) {
   })
 }
 
-// The line goes through the dabs, and on past each end by `overshoot`.
 fn trace_line(pen: Pen, painted: Stroke, overshoot: F64 = 0.0) {
-  places = painted.dabs.map(dab => Vector.to(dab))
+  pen.begin_path()
+  trace_half(pen, painted.dabs, overshoot)
+  trace_half(pen, painted.twins, overshoot)
+}
+
+// The line goes through the dabs, and on past each end by `overshoot`.
+fn trace_half(pen: Pen, dabs: [Point], overshoot: F64) {
+  if dabs.is_empty() { return }
+  places = dabs.map(dab => Vector.to(dab))
   last = places.size - 1
   (backward, forward) = if last == 0 {
     (Vector { x: -1.0 }, Vector { x: 1.0 })
@@ -63,7 +69,6 @@ fn trace_line(pen: Pen, painted: Stroke, overshoot: F64 = 0.0) {
 
   start = places[0] + backward * (overshoot / backward.length())
   end = places[last] + forward * (overshoot / forward.length())
-  pen.begin_path()
   pen.move_to(start.x, start.y)
   for place in places { pen.line_to(place.x, place.y) }
   pen.line_to(end.x, end.y)

@@ -115,6 +115,20 @@ test "wet ink and blots come back after a reload, in earlier and later pictures 
   }
 }
 
+test "both halves of a mirrored stroke come back after a reload, wet or not" {
+  pair = shapes.mirrored(box(300, -600))
+  var game = Game([], Bookmark {})
+  expect game.make(each(Step.stroke(pair), Step.wet(pair)))
+  painted = copy game.sheet()
+  expect repainted(reloaded(game)).sheet() == painted
+
+  game.undo()
+  game = reloaded(game)
+  expect game.sheet() == Sheet(:solo)
+  game.redo()
+  expect game.sheet() == painted
+}
+
 test "any saved steps can be repainted, though the page would never have made them" {
   steps: List<Step> = [:let_go, :blot(-1), :wet(cup(0, 500)), :blot(7), :stroke(box(0, 600))]
   (mode, count) = each((Mode.solo, 5), (Mode.duel, 1))

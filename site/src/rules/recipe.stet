@@ -65,7 +65,7 @@ pub fn worth_keeping(pictures: [Recipe]) -> List<Recipe> {
 fn is_in_reach(step: Step) -> Bool {
   match step {
     :stroke(painted) | :wet(painted) =>
-      painted.dabs.all(dab => -reach <= dab.x <= reach and -reach <= dab.y <= reach)
+      painted.all_dabs().all(dab => -reach <= dab.x <= reach and -reach <= dab.y <= reach)
     :let_go | :blot(_) => true
   }
 }

@@ -38,3 +38,9 @@ test "toward the limit, wet dabs count, a blot is one, and a Let go is none" {
   full = Recipe { steps: [:wet(wet), :let_go, :blot(0)] }
   expect full.can_be_kept() and not Recipe { steps: full.steps + [Step.blot(0)] }.can_be_kept()
 }
+
+test "toward the limit, a twin counts as a dab" {
+  count = each(50_000, 50_001)
+  half = Stroke { width: :fine, dabs: List.filled(count, grid.Point { x: 300, y: 500 }) }
+  expect Recipe { steps: [:stroke(shapes.mirrored(half))] }.can_be_kept() == (count == 50_000)
+}

@@ -21,6 +21,11 @@ pub fn lines(corners: [(Int, Int)], width: Width = :fine) -> Stroke {
   Stroke { width, dabs }
 }
 
+// The stroke with its twins, as they'd be on an upright turtle.
+pub fn mirrored(half: Stroke) -> Stroke {
+  Stroke { ..half, twins: half.dabs.map(dab => Point { x: -dab.x, y: dab.y }) }
+}
+
 // A square cup that opens toward negative y. It's 16 cells wide inside, and its walls rise 18 cells
 // from its floor to their rounded tips, so it holds 288 drops and two more in those roundings.
 pub fn cup(x: Int, y: Int) -> Stroke {

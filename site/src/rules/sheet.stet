@@ -124,7 +124,8 @@ fn Sheet.is_fair(self, painted: Stroke) -> Bool {
 
   off_limits = @off_limits()
   painted.adds_land_to(@picture.world)
-    and not painted.dabs.any(dab => off_limits.has_any(cells_under(dab, painted.width.radius)))
+    and not painted.all_dabs()
+      .any(dab => off_limits.has_any(cells_under(dab, painted.width.radius)))
 }
 
 // The cells of the rival's pools, which the next stroke mustn't shut in.
@@ -157,7 +158,8 @@ pub fn Sheet.after(self, painted: Stroke) -> Sheet? uses nothing {
     next.mode == @mode
       and next.strokes.size == @strokes.size + 1
       and (@mode == :solo
-        or (next.next_player() != @next_player() and painted.dabs.size <= dabs_per_turn))
+        or (next.next_player() != @next_player()
+          and painted.dabs.size + painted.twins.size <= dabs_per_turn))
   }
 
   // The stroke's land is added, and no other. The canvas draws the land from the list of strokes.
@@ -177,7 +179,7 @@ pub fn Sheet.after(self, painted: Stroke) -> Sheet? uses nothing {
       and @wet.is_empty()
       and (@mode == :solo
         or (@strokes.size < 2 * strokes_each
-          and painted.dabs.size <= dabs_per_turn
+          and painted.dabs.size + painted.twins.size <= dabs_per_turn
           and @spares_the_rival(painted)
           and not @seals_the_rival_in(painted))))
 
@@ -195,7 +197,7 @@ pub fn Sheet.after(self, painted: Stroke) -> Sheet? uses nothing {
     next.scores.solid >= @scores.solid and next.scores.striped >= @scores.striped
   }
 
-  if @is_finished() or painted.dabs.size > @max_dabs() or not @is_fair(painted) { return none }
+  if @is_finished() or painted.dab_count() > @max_dabs() or not @is_fair(painted) { return none }
   if not @wet.is_empty() or @seals_the_rival_in(painted) { return none }
   next = @with_step(:stroke(painted))
 

@@ -1,4 +1,4 @@
-import ./shapes { box, cup, lines, sheet_of }
+import ./shapes { box, cup, lines, mirrored, sheet_of }
 
 // Each of these is balanced from left to right, so the turtle only ever makes half turns.
 fn keel() -> Stroke { lines([(0, 500), (0, 900)], width: :huge) }
@@ -131,6 +131,41 @@ test "a wet stroke is ignored if it's all on the shell, land or wet ink" {
 expect Sheet(:duel).after_wet_stroke(keel()) is none
 expect Sheet(:solo).after_letting_go() is none
 expect with_wet_ink(Sheet(:solo), [roof()]).after(keel()) is none
+
+test "a mirrored stroke is one stroke, and rolls as its two halves would with Hold" {
+  raised = sheet_of(:solo, [cup(0, -500), lines([(0, 500), (200, 900)], width: :huge)])
+  pair = mirrored(each(box(500, -300), cup(90, -700), lines([(-300, -850), (800, -300)])))
+  held = with_wet_ink(raised, [pair.dabs, pair.twins].map(dabs => Stroke { width: :fine, dabs }))
+  landed = raised.after(pair) else panic("the pair is new")
+  expect landed.picture == held.after_letting_go()?.picture
+  expect landed.strokes.size == 3 and landed.steps.size == 3
+}
+
+test "a mirrored stroke counts if either half covers anything new" {
+  pair = mirrored(lines([(400, 600)]))
+  half = sheet_of(:solo, [lines([(each(400, -400), 600)])])
+  expect half.after(pair) is not none and half.after_wet_stroke(pair) is not none
+  expect half.after(pair)?.after(pair) is none
+  expect half.after_wet_stroke(pair)?.after_wet_stroke(pair) is none
+}
+
+test "in a match, the twins use ink" {
+  (length, dabs) = each((540, 55), (550, 56))
+  half = lines([(300, -200), (300, -200 - length)])
+  expect half.dabs.size == dabs and (Sheet(:duel).after(mirrored(half)) is none) == (dabs == 56)
+}
+
+test "a twin can't paint on the rival's land or water" {
+  // This is in Stripy's own pool, or beside its wall.
+  (sheet, half) = (wading_cups(), lines([each((-600, 100), (-475, -50))]))
+  expect sheet.after(half) is not none and sheet.after(mirrored(half)) is none
+}
+
+test "two halves of a lid can't shut a rival's cup" {
+  raised = sheet_of(:duel, [cup(0, -500), keel(), pebble(300)])
+  half = lines([(0, -715), (150, -715)])
+  expect raised.after(half) is not none and raised.after(mirrored(half)) is none
+}
 
 fn blotted(sheet: Sheet, x: Int, y: Int) -> Sheet? { sheet.after_blot(shapes.index_of(x, y)) }
 

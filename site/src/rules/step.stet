@@ -8,9 +8,9 @@ import ./stroke { Stroke, Width }
 pub type Step = stroke(Stroke) | wet(Stroke) | let_go | blot(cell: Int)
 
 // What the step counts as, toward the limit on saved pictures.
-pub fn Step.dab_count(self) -> Size {
+pub fn Step.dab_count(self) -> Int {
   match self {
-    :stroke(painted) | :wet(painted) => painted.dabs.size
+    :stroke(painted) | :wet(painted) => painted.dab_count()
     :let_go => 0
     :blot(_) => 1
   }
@@ -20,17 +20,22 @@ pub fn Step.dab_count(self) -> Size {
 data SavedStep {
   width: Width? = none,
   dabs: List<Point>? = none,
+  twins: List<Point> = [],
   wet: Stroke? = none,
   let_go: Bool? = none,
   blot: Int? = none,
 }
 
-pub SavedStep is Json
+pub SavedStep is Json { omits_defaults = true }
 
 pub Step is StandIn {
   fn stand_in(self) -> SavedStep {
     match self {
-      :stroke(painted) => SavedStep { width: painted.width, dabs: painted.dabs }
+      :stroke(painted) => SavedStep {
+        width: painted.width,
+        dabs: painted.dabs,
+        twins: painted.twins,
+      }
       :wet(painted) => SavedStep { wet: painted }
       :let_go => SavedStep { let_go: true }
       :blot(cell) => SavedStep { blot: cell }
@@ -41,6 +46,6 @@ pub Step is StandIn {
     if saved.wet is some(painted) { return :wet(painted) }
     if saved.let_go == true { return :let_go }
     if saved.blot is some(cell) { return :blot(cell) }
-    :stroke(Stroke { width: try saved.width, dabs: try saved.dabs })
+    :stroke(Stroke { width: try saved.width, dabs: try saved.dabs, twins: saved.twins })
   }
 }

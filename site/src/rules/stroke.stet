@@ -11,9 +11,13 @@ pub table Width | label: Str | radius: Int {
 
 pub Width is Json
 
-// The brush leaves a round dab of land at each point, on the grid.
-pub data Stroke { width: Width, dabs: List<Point> }
-pub Stroke is Json
+// The brush leaves a round dab of land at each point, on the grid. A mirrored stroke has a twin for
+// each dab, and those are a line of their own.
+pub data Stroke { width: Width, dabs: List<Point>, twins: List<Point> = [] }
+pub Stroke is Json { omits_defaults = true }
+
+pub fn Stroke.all_dabs(self) -> List<Point> { @dabs + @twins }
+pub fn Stroke.dab_count(self) -> Int { @dabs.size + @twins.size }
 
 // The cell is within reach, and the dab covers its middle.
 spec fn is_under(index: Int, dab: Point, radius: Int) -> Bool {
@@ -26,7 +30,7 @@ spec fn is_under(index: Int, dab: Point, radius: Int) -> Bool {
 }
 
 pub spec fn Stroke.covers(self, index: Int) -> Bool {
-  any dab in @dabs { is_under(index, dab, @width.radius) }
+  any dab in @dabs + @twins { is_under(index, dab, @width.radius) }
 }
 
 pub spec fn Stroke.covers_a_free_cell(self, world: World) -> Bool {
@@ -74,9 +78,10 @@ fn paint_dabs(edit world: World, stroke: Stroke, player: Player) {
     world.cells[index] == inked((old world).cells[index], player, stroke.covers(index))
   }
 
-  for at, dab in stroke.dabs {
+  dabs = stroke.all_dabs()
+  for at, dab in dabs {
     invariant every index in 0..cell_count {
-      world.cells[index] == inked((old world).cells[index], player, any done in stroke.dabs[..at] {
+      world.cells[index] == inked((old world).cells[index], player, any done in dabs[..at] {
         is_under(index, done, stroke.width.radius)
       })
     }
@@ -157,5 +162,6 @@ proof fn a_leg_is_no_longer(leg: Int, other: Int, radius: Int) {
 pub fn Stroke.adds_land_to(self, world: World) -> Bool {
   claim result == @covers_a_free_cell(world)
 
-  @dabs.any(dab => cells_under(dab, @width.radius).any(index => not world.at(index).is_solid()))
+  @all_dabs()
+    .any(dab => cells_under(dab, @width.radius).any(index => not world.at(index).is_solid()))
 }

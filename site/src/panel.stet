@@ -53,7 +53,7 @@ view Score(player: Player) {
   live has_turn =
     not session.game.sheet().is_finished() and session.game.sheet().next_player() == player
   live held = drops_held(stage.sheet.catches, player)
-  live ink_left = dabs_per_turn - (session.brush?.stroke.dabs.size else 0)
+  live ink_left = dabs_per_turn - (session.brush?.stroke.dab_count() else 0)
 
   <div class={player.name} class.has-turn={@has_turn}>
     <dt>{words.name_of(player)}</dt>

@@ -1,7 +1,6 @@
 // What the page says about a sheet.
 import ./rules/brush { Brush }
 import ./rules/catches { Catch }
-import ./rules/limbs
 import ./rules/sheet { Sheet, strokes_each }
 import ./rules/world { Player }
 
@@ -64,12 +63,12 @@ fn match_tip(sheet: Sheet) -> Str {
 
 // Why the brush isn't following the pointer, or else why its line won't hold water there.
 pub fn brush_trouble(brush: Brush, sheet: Sheet) -> Text? {
-  if brush.stroke.dabs.size == sheet.max_dabs() { return "That’s all your ink. Lift the brush." }
+  if not brush.has_ink() { return "That’s all your ink. Lift the brush." }
   rival = name_of(sheet.next_player().rival())
   match brush.foul {
     some(:covering) => "You can’t paint on {rival}’s land or water."
     some(:sealing) => "You can’t seal {rival}’s water in. Tip it out!"
-    none if limbs.show_at(brush.middle) =>
+    none if brush.is_over_a_limb() =>
       "Its head, flippers and tail leak. Close your loop on the shell."
     none => none
   }

@@ -19,3 +19,10 @@ test "a brush that stops short of a lid says why" {
   for x in [-150.0, 150.0] { brush.drag_to(Vector { x, y: -715.0 }) }
   expect brush_trouble(brush, raised) == "You can’t seal Solid’s water in. Tip it out!"
 }
+
+test "a twin that's over the head is warned of, as the brush would be" {
+  is_mirrored = each(true, false)
+  var brush = Brush(Sheet(:solo), :fine, is_mirrored: is_mirrored)
+  brush.drag_to(Vector { x: -380.0, y: -80.0 })
+  expect (brush_trouble(brush, Sheet(:solo)) else "").contains("leak") == is_mirrored
+}

@@ -3,6 +3,7 @@ import ./angle { Tilt, radians }
 import ./balance { weight_of }
 import ./cell_set { CellSet }
 import ./grid { Point, reach }
+import ./limbs
 import ./sheet { Sheet }
 import ./stroke { Stroke, Width, cells_under }
 import ./vector { Vector }
@@ -15,9 +16,10 @@ pub type Foul = covering | sealing
 
 pub type Brush {
   pub readonly stroke: Stroke,
+  is_mirrored: Bool,
   pub readonly foul: Foul? = none,
   // Where it's being held, on the grid. The last dab can be a little behind.
-  pub readonly middle: Vector = Vector {},
+  middle: Vector = Vector {},
   // What `weight_of` would give if this stroke and any wet ink were land.
   pub readonly weight: Point,
   unpainted: CellSet,
@@ -27,10 +29,11 @@ pub type Brush {
   max_dabs: Int,
 }
 
-pub fn Brush.new(sheet: Sheet, width: Width) -> Brush {
+pub fn Brush.new(sheet: Sheet, width: Width, is_mirrored: Bool = false) -> Brush {
   world = sheet.inked_world()
   Brush {
     stroke: Stroke { width, dabs: [] },
+    is_mirrored,
     weight: weight_of(world.cells),
     unpainted: CellSet.free_in(world),
     tilt: Tilt(radians(sheet.picture.angle)),
@@ -45,13 +48,31 @@ pub fn Brush.new(sheet: Sheet, width: Width) -> Brush {
 pub fn Brush.drag_to(edit self, pointer: Vector) {
   radius = @stroke.width.radius
   @middle = @tilt.to_grid(pointer).limited_to(F64(reach - radius))
-  while @stroke.dabs.size < @max_dabs and @next_dab(@middle) is some(dab) {
-    covered = cells_under(dab, radius)
+  while @has_ink() and @next_dab(@middle) is some(dab) {
+    twin = @twin_of(Vector.to(dab)).map(place => place.rounded())
+    var covered = cells_under(dab, radius)
+    if twin is some(place) { covered.append(cells_under(place, radius)) }
     @foul = @foul_of(covered)
     if @foul is not none { return }
     @stroke.dabs.push(dab)
+    if twin is some(place) { @stroke.twins.push(place) }
     for index in covered { @weigh(index) }
   }
+}
+
+// Whether there's enough for another dab, with its twin.
+pub fn Brush.has_ink(self) -> Bool {
+  @stroke.dab_count() + (if @is_mirrored { 2 } else { 1 }) <= @max_dabs
+}
+
+// Whether the middle of the brush, or of its twin, is over the head, a flipper or the tail.
+pub fn Brush.is_over_a_limb(self) -> Bool {
+  limbs.show_at(@middle) or (@twin_of(@middle) is some(twin) and limbs.show_at(twin))
+}
+
+// Both places are on the grid, and the mirror is upright in the view.
+fn Brush.twin_of(self, place: Vector) -> Vector? {
+  if @is_mirrored { @tilt.to_grid(@tilt.to_view(place).mirrored()) } else { none }
 }
 
 fn Brush.foul_of(self, covered: [Int]) -> Foul? {

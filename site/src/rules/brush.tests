@@ -77,3 +77,80 @@ test "the brush stops just before it seals the rival's water in, so its stroke i
   closed = Stroke { ..brush.stroke, dabs: brush.stroke.dabs + [one_more] }
   expect is_cup_sealed(raised.roll_for([closed]).world)
 }
+
+fn mirrored_along(corners: [(Int, Int)], sheet: Sheet, width: Width = :fine) -> Brush {
+  var brush = Brush(sheet, width, is_mirrored: true)
+  for (x, y) in corners { brush.drag_to(Vector.to(Point { x, y })) }
+  brush
+}
+
+expect mirrored_along([(12, -500), (-13, -500)], Sheet(:solo)).stroke.twins.map(twin => twin.x)
+  == [-12, 0, 12]
+
+// A dot anywhere off the shell leans the turtle its own way.
+fn leaning(turn: u8) -> Sheet {
+  dot = Tilt(radians(Int(turn) * 14)).to_grid(Vector { y: 400.0 }).rounded()
+  sheet_of(:solo, [Stroke { width: :bold, dabs: [dot] }])
+}
+
+test "however the turtle leans, a twin is level with its dab and as far across" (
+  turn: u8,
+  width: Width,
+  corners: [(i8, i8); 3],
+) {
+  set_time_limit(3m)
+  sheet = leaning(turn)
+  path = corners.map(((x, y)) => (Int(x) * 9, Int(y) * 9))
+  brush = mirrored_along(path, sheet, width: width)
+  var plain = Brush(sheet, width)
+  for (x, y) in path { plain.drag_to(Vector.to(Point { x, y })) }
+  expect brush.stroke.dabs == plain.stroke.dabs
+    and brush.stroke.twins.size == plain.stroke.dabs.size
+
+  // A twin is at the nearest whole place on the grid.
+  tilt = Tilt(radians(sheet.picture.angle))
+  for at, twin in brush.stroke.twins {
+    (own, other) = (tilt.to_view(Vector.to(plain.stroke.dabs[at])), tilt.to_view(Vector.to(twin)))
+    expect (own.x + other.x).abs() < 0.71 and (own.y - other.y).abs() < 0.71
+    expect twin.is_within(reach, Point { x: 0, y: 0 })
+  }
+
+  expect brush.weight == weight_of(sheet.roll_for([brush.stroke]).world.cells)
+}
+
+test "however the turtle leans, a twin's loop is closed, and so is one that's half each" {
+  sheet = leaning(u8(each(0..16) * 17))
+  apart = mirrored_along([(200, -800), (501, -800), (500, -499), (199, -500), (200, -801)], sheet)
+  joined = mirrored_along([(0, -900), (301, -900), (300, -299), (-1, -300)], sheet)
+  loops = [apart, joined].map(brush => shapes.closed_loops(shapes.dry_world([brush.stroke])))
+  expect loops.map(found => found.count(inside => inside.size > 600)) == [2, 1]
+}
+
+test "in a match, a mirrored brush goes half as far, and its stroke is accepted" {
+  brush = mirrored_along([(each(0, 300), -900), (300, 900)], Sheet(:duel))
+  expect (brush.stroke.dabs.size, brush.stroke.twins.size) == (55, 55) and not brush.has_ink()
+  expect Sheet(:duel).after(brush.stroke) is not none
+}
+
+test "both halves stop when the twin comes to the rival's land" {
+  sheet = sheet_of(:duel, [
+    Stroke {
+      width: :fine,
+      dabs: [(-300, 300), (150, 900), (150, 700)].map(((x, y)) => Point { x, y }),
+    },
+  ])
+  brush = mirrored_along([(600, 300), (200, 300)], sheet)
+  expect sheet.picture.angle == 0 and brush.foul == Foul.covering
+  expect brush.stroke.twins.last() == Point { x: -336, y: 300 }
+  expect brush.stroke.dabs.last() == Point { x: 336, y: 300 }
+  expect sheet.after(brush.stroke) is not none
+}
+
+test "both halves stop just before they meet over the rival's water" {
+  keel = lines([(0, 500), (0, 900)], width: :huge)
+  raised = sheet_of(:duel, [shapes.cup(0, -500), keel, lines([(0, 300)])])
+  brush = mirrored_along([(each(150, 156), -715), (0, -715)], raised)
+  expect brush.foul == Foul.sealing and brush.stroke.dabs.size > 10
+  next = raised.after(brush.stroke) else panic("the brush's stroke was refused")
+  expect not is_cup_sealed(next.picture.world)
+}

@@ -12,6 +12,9 @@ pub fn Vector.rounded(self) -> Point {
   Point { x: @x.round().to_int_clamped(), y: @y.round().to_int_clamped() }
 }
 
+// For a place in the view, this is at the same height, and as far on the other side of the middle.
+pub fn Vector.mirrored(self) -> Vector { Vector { x: -@x, y: @y } }
+
 pub fn Vector.limited_to(self, length: F64) -> Vector {
   if @length() > length { self * (length / @length()) } else { self }
 }

@@ -140,6 +140,7 @@ h1 { margin: 0; font-size: 1.6rem; line-height: 1; }
 :is(.widths, .actions) svg { width: min(var(--mark), 1.35rem); height: min(var(--mark), 1.35rem); }
 .dab { aspect-ratio: 1; border-radius: 50%; background: var(--pink); font-size: var(--mark); }
 .widths .hold { min-width: 4.25rem; }
+.widths .mirror { min-width: 3.1rem; }
 .widths .holding:enabled { background: #ffb3d9; }
 
 @media (min-width: 46rem) {
@@ -184,12 +185,15 @@ h1 { margin: 0; font-size: 1.6rem; line-height: 1; }
   .panel { min-width: min-content; }
 }
 
-/* The title and its buttons share the left side with two rows of tools. */
+/* The title and its buttons share the left side with up to three rows of tools. */
 
 @media (min-aspect-ratio: 3 / 2) and (max-height: 27rem) {
   h1 { font-size: 1.2rem; }
+  main > header { padding-bottom: 0; }
+  .starts { gap: 0.35rem; }
   .starts button { padding: 0.25rem 0.35rem; font-size: 0.8rem; }
-  .widths, .actions { --mark: 1.25rem; }
+  .widths, .actions { --mark: 1.25rem; padding-top: 0; }
+  :is(.widths, .actions) button { padding-block: 0.1rem; }
 }
 
 @media (min-aspect-ratio: 3 / 2) and (min-width: 70rem) and (min-height: 36rem) {

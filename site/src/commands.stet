@@ -5,7 +5,7 @@ import ./rules/sheet { Mode }
 import ./rules/stroke { Width }
 import ./session
 
-pub type Command = undo | redo | start(Mode) | choose(Width) | choose_blot | hold
+pub type Command = undo | redo | start(Mode) | choose(Width) | choose_blot | hold | mirror
 
 pub const keys: List<shortcuts.Command<Command>> = [
   shortcuts.Command { id: :undo, label: "Undo", keys: "mod+z" },
@@ -15,6 +15,7 @@ pub const keys: List<shortcuts.Command<Command>> = [
   shortcuts.Command { id: :choose(:huge), label: "Huge line", keys: "3" },
   shortcuts.Command { id: :choose_blot, label: "Blot", keys: "4" },
   shortcuts.Command { id: :hold, label: "Hold still, or let go", keys: "h" },
+  shortcuts.Command { id: :mirror, label: "Mirror", keys: "m" },
 ]
 
 // Any command takes the brush back from the demonstration.
@@ -27,5 +28,6 @@ pub fn run(command: Command) {
     :choose(width) => session.choose_width(width)
     :choose_blot => session.choose_blot()
     :hold => session.hold_or_let_go()
+    :mirror => session.switch_mirror()
   }
 }

@@ -69,7 +69,11 @@ fn is_painting(event: PointerEvent) -> Bool { @holder == Hand.pointer(event.id) 
 fn use_tool(hand: Hand, place: Vector) {
   demo.stop()
   @last_pressed = hand
-  if session.is_blotting { session.blot(place) } else { session.lower_brush(place, session.width) }
+  if session.is_blotting {
+    session.blot(place)
+  } else {
+    session.lower_brush(place, session.width, is_mirrored: session.is_mirroring)
+  }
 }
 
 // A press ends the keyboard's stroke, so that a stray Space can't lock the mouse out.

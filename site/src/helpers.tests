@@ -113,5 +113,16 @@ pub fn hold_and_paint_a_face(tab: BrowserTab) {
 
 pub const anchor: List<(Int, Int)> = [(0, -300), (0, -877), (-241, -876), (241, -876)]
 
+pub const half_anchor: List<(Int, Int)> = [(0, -300), (0, -877), (241, -876)]
+
+pub type Look = bare | wet | land
+
+// For a place above the sea. Wet ink takes out some of the paper's green, and land nearly all.
+pub fn look_at(tab: BrowserTab, x: Int, y: Int) -> Look {
+  (left, top) = pixel_of(tab, x, y)
+  green = [-1.0, 0.0, 1.0].sum(step => Int(tab.color_at(css("#easel"), left + step, top).g)) / 3
+  if green > 215 { :bare } else if green > 140 { :wet } else { :land }
+}
+
 // The drops that are caught, and those in the sea.
 pub fn water(tab: BrowserTab) -> List<Text> { tab.texts(css(".water dd")) }

@@ -1,20 +1,11 @@
 // Hold still, wet ink and Let go.
 import test_tabs { BrowserTab, css, wait }
 import ./helpers {
-  anchor, click_times, color_at, drag, hold_and_paint_a_face, open_page, paint_with, reload, says,
+  Look, anchor, click_times, color_at, drag, hold_and_paint_a_face, look_at, open_page, paint_with, reload, says,
   settle, square, water,
 }
 
 with test_tabs
-
-type Look = bare | wet | land
-
-// For a place above the sea. Wet ink takes out some of the paper's green, and land nearly all.
-fn look_at(tab: BrowserTab, x: Int, y: Int) -> Look {
-  (left, top) = helpers.pixel_of(tab, x, y)
-  green = [-1.0, 0.0, 1.0].sum(step => Int(tab.color_at(css("#easel"), left + step, top).g)) / 3
-  if green > 215 { :bare } else if green > 140 { :wet } else { :land }
-}
 
 // The head, each eye and the mouth.
 fn face(tab: BrowserTab) -> List<Look> {

@@ -21,6 +21,7 @@ live others = storage.slot("earlier", List<Recipe>(), on.outside_change: reopen(
 
 pub var game = Game(@others.value, @bookmark.value)
 pub var width = Width.bold
+pub var is_mirroring = false
 var is_blot_chosen = false
 
 // There's a brush from the press until the lift.
@@ -91,6 +92,10 @@ pub fn choose_width(chosen: Width) {
 
 pub fn choose_blot() { @is_blot_chosen = @can_blot }
 
+pub fn switch_mirror() {
+  if @brush is none { @is_mirroring = not @is_mirroring }
+}
+
 // The last width stays chosen when Blot comes back on.
 task put_blot_down {
   run while not @can_blot
@@ -117,10 +122,10 @@ pub fn blot(pointer: Vector) {
 }
 
 // A press well outside the ring is ignored.
-pub fn lower_brush(pointer: Vector, chosen: Width) {
+pub fn lower_brush(pointer: Vector, chosen: Width, is_mirrored: Bool = false) {
   if @is_repainting or @game.sheet().is_finished() { return }
   if pointer.length() > F64(reach + chosen.radius) { return }
-  @brush = Brush(@game.sheet(), chosen)
+  @brush = Brush(@game.sheet(), chosen, is_mirrored: is_mirrored)
   move_brush(pointer)
   stage.hurry()
 }

@@ -35,6 +35,9 @@ pub view Tools() {
         <Icon name={icons.hand_grab}/>"Hold still"
       }
     </button>
+    <button class="mirror" aria-pressed={session.is_mirroring} on.click={commands.run(:mirror)}>
+      <Icon name={icons.flip_vertical_2}/>"Mirror"
+    </button>
   </div>
 }
 

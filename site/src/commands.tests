@@ -39,6 +39,7 @@ test "the help opens and closes" {
   expect tab.has_text(css(".help"), "Only land and the shell hold water.")
   expect tab.has_text(css(".help"), "Hold still lets you")
     and tab.has_text(css(".help"), "Choose Blot")
+  expect tab.has_text(css(".help"), "With Mirror on")
   tab.press("escape")
   expect not tab.is_visible("Catching blue")
 }

@@ -161,6 +161,7 @@ fn draw_plate(pen: Pen, ink: Ink, layout: Layout, seconds: F64) {
     guides.draw_plumb(pen, weight, session.game.sheet())
   }
 
+  if session.is_mirroring { guides.draw_mirror_line(pen) }
   if ink == :pink and session.is_first_stroke { guides.draw_suggestion(pen) }
 
   if @marked is some(marked) { guides.draw_mark(pen, ink, marked, session.game.sheet()) }
@@ -169,6 +170,7 @@ fn draw_plate(pen: Pen, ink: Ink, layout: Layout, seconds: F64) {
     guides.draw_blotter(pen, place)
   } else {
     guides.draw_cursor(pen, place, session.width)
+    if session.is_mirroring { guides.draw_cursor(pen, place.mirrored(), session.width) }
   }
 }
 

@@ -27,6 +27,16 @@ pub view HelpDialog(on.close) {
       </li>
       <li>"Blot and Print are off while there’s wet ink. A match has neither Hold nor Blot."</li>
     </ul>
+    <h2>"Matching halves"</h2>
+    <ul>
+      <li>
+        "With Mirror on, all that you paint has a twin on the other side of the faint line. " "The pair is one stroke, with one roll."
+      </li>
+      <li>"Start and end on the line to join the halves. Blot isn’t mirrored."</li>
+      <li>
+        "In a match, the two halves share the stroke’s ink, and both stop if either would foul."
+      </li>
+    </ul>
     <h2>"A match"</h2>
     <ul>
       <li>"Solid and Stripy take turns, with {strokes_each} strokes each, of limited length."</li>

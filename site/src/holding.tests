@@ -1,8 +1,8 @@
 // Hold still, wet ink and Let go.
 import test_tabs { BrowserTab, css, wait }
 import ./helpers {
-  Look, anchor, click_times, color_at, drag, hold_and_paint_a_face, look_at, open_page, paint_with, reload, says,
-  settle, square, water,
+  Look, anchor, click_times, color_at, drag, hold_and_paint_a_face, look_at, open_page, paint_with,
+  reload, says, settle, square, water,
 }
 
 with test_tabs

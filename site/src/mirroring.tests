@@ -125,6 +125,23 @@ test "a stroke counts if only its twin is new, and the weight on the ring counts
   expect looks_at(tab, 400, -600) == [:wet, :bare] and is_mirroring(tab)
 }
 
+// This goes down across the bottom of a Huge cursor, or the lowest tick of Blot's.
+fn has_cursor(tab: BrowserTab, x: Int) -> Bool {
+  List.filled_by(16, step => look_at(tab, x, -570 + 3 * step)).any(look => look != :bare)
+}
+
+test "the twin has a cursor, and Blot's has no twin" {
+  set_time_limit(3m)
+  tab = open_page()
+  tab.press("3")
+  helpers.point_at(tab, 500, -600)
+  for (key, has_twin) in [("3", false), ("m", true), ("4", false)] {
+    tab.press(key)
+    wait(250ms)
+    expect has_cursor(tab, 500) and has_cursor(tab, -500) == has_twin
+  }
+}
+
 // This goes down one of Stripy's bars.
 fn is_striped(tab: BrowserTab, x: Int) -> Bool {
   colors = List.filled_by(12, step => color_at(tab, x, 650 + 8 * step))

@@ -31,6 +31,14 @@ pub fn draw_cursor(pen: Pen, place: Vector, width: Width) {
   pen.stroke()
 }
 
+// It goes on both plates, so that it shows over the land and the sea.
+pub fn draw_mirror_line(pen: Pen) {
+  tint(pen, 0.25, () => {
+    pen.line_width = 7
+    pen.stroke(Path2D("M 0 {-reach} V {reach}"))
+  })
+}
+
 // Blot's cursor is four ticks round the place that it would press.
 pub fn draw_blotter(pen: Pen, place: Vector) {
   pen.line_width = 7

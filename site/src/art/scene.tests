@@ -51,6 +51,29 @@ test "a Fine line between two pools has a pink middle and no paper beside it, ho
   }
 }
 
+// The mean of the green down an upright line in the sky, which evens out the grain.
+fn green_down(tab: BrowserTab, canvas: Str, x: F64) -> Int {
+  places =
+    List.filled_by(20, step => pixel_on(tab, canvas, Vector { x, y: -900.0 + 20.0 * F64(step) }))
+  places.sum(((left, top)) => Int(tab.color_at(css(canvas), left, top).g)) / places.size
+}
+
+test "Mirror's line is faint, upright on a tilted turtle, and not on the print" {
+  set_time_limit(3m)
+  tab = open_page()
+  tab.resize(1200, 1200)
+  tab.store(:local, "picture", json.encode(recipe_of(:solo, [lines([(600, -400)])])))
+  settle(tab)
+  expect green_down(tab, "#easel", 1.0) > 230
+
+  tab.click("Mirror")
+  settle(tab)
+  expect 160 < green_down(tab, "#easel", 1.0) < 215
+  expect [-20.0, 20.0].all(x => green_down(tab, "#easel", x) > 230)
+  tab.click("Print")
+  expect [1.0, 8.0].all(x => green_down(tab, "#print", x) > 230)
+}
+
 test "the dotted ring is on the easel, and not on the print" {
   set_time_limit(3m)
   tab = open_page()

@@ -28,6 +28,9 @@ pub type Brush {
   rivals_water: List<Int>,
   max_dabs: Int,
 }
+  // Every dab has a twin or none does, and the two halves together never overdraw the ink.
+  claim @stroke.twins.size == if @is_mirrored { @stroke.dabs.size } else { 0 }
+  claim @stroke.dabs.size + @stroke.twins.size <= @max_dabs
 
 pub fn Brush.new(sheet: Sheet, width: Width, is_mirrored: Bool = false) -> Brush {
   world = sheet.inked_world()

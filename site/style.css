@@ -187,7 +187,7 @@ h1 { margin: 0; font-size: 1.6rem; line-height: 1; }
 
 /* The title and its buttons share the left side with up to three rows of tools. */
 
-@media (min-aspect-ratio: 3 / 2) and (max-height: 27rem) {
+@media (min-aspect-ratio: 3 / 2) and (max-height: 30rem) {
   h1 { font-size: 1.2rem; }
   main > header { padding-bottom: 0; }
   .starts { gap: 0.35rem; }

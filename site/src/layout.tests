@@ -49,7 +49,7 @@ test "the same goes for other common screens" {
   tab = open_page()
   for (width, height) in [
     (568, 320), (640, 360), (667, 331), (736, 414), (740, 360), (844, 390), (360, 640), (768, 1024),
-    (1024, 768), (1280, 720), (390, 800), (320, 568), (375, 553),
+    (1024, 768), (1280, 720), (390, 800), (320, 568), (375, 553), (650, 433), (722, 481),
   ] {
     expect_everything_to_fit(tab, width, height)
   }

@@ -17,6 +17,7 @@ type Step =
   | undo_elsewhere
   | redo_elsewhere
   | hold
+  | mirror
 
 // Each stroke is a numbered dot, straight below the turtle so that it never turns.
 type Mark = dot(Int) | wet(Int) | let_go
@@ -33,6 +34,7 @@ type Model {
   undone: Marks = [],
   later: List<Marks> = [],
   is_holding: Bool = false,
+  is_mirroring: Bool = false,
 }
 
 fn Model.dots(self) -> Dots {
@@ -111,12 +113,18 @@ fn Model.reopen(edit self) {
   @is_holding = @has_wet_ink()
 }
 
+fn Model.reload(edit self) {
+  @reopen()
+  @is_mirroring = false
+}
+
 // Wet ink absorbs some green, and land most. A wavelet adds green too, about half as much as red.
+// This looks just beside Mirror's line.
 fn dots_on(tab: BrowserTab) -> Dots {
   settle(tab)
   var dots = Dots {}
   for dot in 0..most_dots {
-    (left, top) = helpers.pixel_of(tab, 0, depth_of(dot))
+    (left, top) = helpers.pixel_of(tab, -14, depth_of(dot))
     pixels = [-1.0, 0.0, 1.0].map(step => tab.color_at(css("#easel"), left + step, top))
     green = pixels.map(pixel => Int(pixel.g) - Int(pixel.r) / 2).sorted()[0]
     if green < 40 { dots.land.push(dot) } else if green < 92 { dots.wet.push(dot) }
@@ -145,7 +153,7 @@ fn expect_nothing_lost(steps: [Step]) {
     if step is :undo_elsewhere | :redo_elsewhere {
       // A tab that's just been opened has no bare pictures to step through.
       tab.reload()
-      model.reopen()
+      model.reload()
     }
 
     match step {
@@ -167,12 +175,12 @@ fn expect_nothing_lost(steps: [Step]) {
       }
       :reload => {
         tab.reload()
-        model.reopen()
+        model.reload()
       }
       :start_while_repainting => {
         tab.reload()
         tab.click("New picture")
-        model.reopen()
+        model.reload()
         model.start()
       }
       :paint_elsewhere => {
@@ -199,6 +207,10 @@ fn expect_nothing_lost(steps: [Step]) {
         tab.press("h")
         model.hold()
       }
+      :mirror => {
+        tab.press("m")
+        model.is_mirroring = not model.is_mirroring
+      }
     }
 
     expect_to_show(tab, model)
@@ -219,6 +231,7 @@ fn expect_nothing_lost(steps: [Step]) {
 
 fn expect_to_show(tab: BrowserTab, model: Model) {
   expect dots_on(tab) == model.dots() and tab.is_visible("Let go") == model.is_holding
+  expect tab.attribute("Mirror", "aria-pressed") == "{model.is_mirroring}"
   expect (tab.is_disabled("Print"), tab.is_disabled("Blot"))
     == (model.has_wet_ink(), model.has_wet_ink())
   expect (tab.is_enabled("Undo"), tab.is_enabled("Redo")) == (model.can_undo(), model.can_redo())
@@ -230,7 +243,7 @@ fn drawn_from(kinds: [Step], seed: Int, count: Int) -> List<Step> {
 }
 
 fn drawn_steps(seed: Int, count: Int) -> List<Step> {
-  drawn_from(Step.all.filter(step => step != :hold), seed, count)
+  drawn_from(Step.all.filter(step => step is not :hold | :mirror), seed, count)
 }
 
 // Each run takes seconds in a browser, so there are fewer than a parameter would give.
@@ -252,7 +265,7 @@ test "Redo goes forward again from a picture that had to be repainted" {
 
 test "wet ink and Hold follow Undo, Redo, reloads and other tabs" {
   set_time_limit(5m)
-  kinds = Step.all[..] + [Step.hold, :hold, :undo, :undo]
+  kinds = Step.all.filter(step => step != :mirror) + [Step.hold, :hold, :undo, :undo]
   expect_nothing_lost([Step.hold, :paint, :hold, :hold, :paint] + drawn_from(kinds, each(0..5), 6))
 }
 
@@ -262,4 +275,10 @@ test "a wet stroke and a Let go each keep the later pictures, and a bare Let go 
     :hold, :paint, :start, :paint, :hold, :undo, :hold, :redo, :undo, :undo,
   ]
   expect_nothing_lost(looking_back + [each(Step.paint, Step.hold)])
+}
+
+test "switching Mirror is no step, and only a reload turns it off" {
+  set_time_limit(5m)
+  kinds = Step.all[..] + [Step.mirror, :mirror, :undo]
+  expect_nothing_lost([Step.mirror, :paint, :paint, :undo] + drawn_from(kinds, each(0..3), 6))
 }

@@ -48,3 +48,58 @@ counted as bugs. The first three lose work with no warning.
 8. **In a short window, some buttons need scrolling to.** The last row is 90 pixels over the edge at
    320 by 454, and 24 at 568 by 270, which is about what a browser's bars leave of the smallest
    phones. It's 102 over at 568 by 400, and 22 at 640 by 480. The ticket's four sizes all fit.
+
+## 2027-01-08, a second look after Mirror (00caa25)
+
+**One bug was found.** This review looked where the one above didn't. Places are given as above.
+
+### The bug
+
+**On a touch screen of 568 by 320, six buttons are cut off, and one is on the ring.**
+
+- **Input:** open the page at 568 by 320, with nothing saved, in a browser that says it has a touch
+  screen, as a phone's does. In a test, call `add_touch_screen()` on a tab from `open_blank_tab()`,
+  and then visit the page.
+- **The right answer:** "every button is wholly on the screen, and none overlaps the ring". That's
+  the ticket's case 8, which names this size, and README.md promises it too.
+- **What the page did:** in a picture and in a match, Fine, Bold, Huge, Print, Mute and Help hang 21
+  of their 44 pixels over the bottom edge, so their labels can't be seen. Two-player match is 3
+  pixels inside the ring, and the ring's lowest 18 pixels are off the screen. A swipe on the picture
+  paints or does nothing, and only one that starts on a button scrolled the page.
+
+Buttons are cut off by as much at 580, 600 and 620 by 320, and by 2 pixels at 640 by 340. The
+ticket's other three sizes fit. With a mouse all four do, so the last line of item 8 above holds
+only for a mouse.
+
+### What was tried
+
+All of it was in Chromium, with emulated touch and pen, and none on a real phone. The machine has no
+Georgia, so a phone's lettering may wrap differently.
+
+- Both modes in 12 sizes, each with a mouse and with a touch screen, and 35 short sizes with touch.
+- A finger, two fingers, a long press, a canceled touch, a pen, and the right button during a drag.
+- The ticket's cases 4, 5 and 7, apart from case 7's comparison of the two cats.
+- The sound, measured at its output. A roll sounds, dies away, and is silent with Mute on.
+- The downloaded PNG, dark mode, forced colors, Caps Lock, and French and Russian keys.
+- A browser that blocks storage, and Back to the page after another tab had saved.
+- 336 random touches and buttons, over 24 pictures and matches. Each canvas was the same, pixel for
+  pixel, after an Undo and a Redo, and again after a reload.
+
+### For the owner to decide
+
+Each of these was seen, and none is counted as a bug.
+
+1. **The warning about giving up a picture comes late.** Undo a picture's first stroke. The advice
+   says "The turtle is rolling…" until the rewind ends, which took 1.2 seconds. A dab in that time
+   gives up the whole picture, and the warning never shows. Should it come first?
+2. **Undo runs on after its key is let go.** In a picture of 40 small cups and loops, keep Ctrl+Z
+   down for a second, which is 30 repeats. The page went on undoing for nearly 7 seconds more. Redo
+   brought it all back.
+3. **A flat bar catches water, and scores.** In a match, Solid paints Fine from (-600, -500) to
+   (601, -500), and Stripy paints Huge from (0, -300) to (0, -920). The bar comes up level with a
+   puddle near one end, and Solid gets 12 points with no hook or hollow.
+4. **Turning the phone during a stroke paints a stray line.** A Bold stroke from (300, -300) to
+   (500, -300) ended with 144 dabs in place of 17, since the picture moved under the finger. Should
+   that count as an interruption?
+5. **Some keys depend on the keyboard's language.** M does nothing on a Russian one, though Ctrl+Z
+   works, and a French one needs Shift for the widths.

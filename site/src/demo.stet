@@ -86,7 +86,7 @@ fn paint(lesson: Lesson) {
     session.move_brush(place)
   }
 
-  session.lift_brush()
+  session.lift_brush(is_demo: true)
 }
 
 // Cuts each corner off, a quarter of the way along its two sides.

@@ -1,6 +1,6 @@
 // Compares the page's history with a plain list, whatever comes between the strokes.
 import random
-import test_tabs { BrowserTab, css }
+import test_tabs { BrowserTab, css, wait }
 import ./helpers { drag, open_page, settle }
 
 with test_tabs
@@ -18,12 +18,17 @@ type Step =
   | redo_elsewhere
   | hold
   | mirror
+  | show_me
 
 // Each stroke is a numbered dot, straight below the turtle so that it never turns.
-type Mark = dot(Int) | wet(Int) | let_go
+type Mark = dot(Int) | wet(Int) | let_go | cat
 type Marks = List<Mark>
 type Dots { land: List<Int> = [], wet: List<Int> = [] }
 const most_dots = 8
+
+// Show me is stopped after its first stroke. That hangs across this dot's place, so a test that
+// presses Show me paints only the dots before it.
+const cat_dot = 6
 
 fn depth_of(dot: Int) -> Int { 300 + 80 * dot }
 
@@ -44,9 +49,11 @@ fn Model.dots(self) -> Dots {
       :dot(dot) => dots.land.push(dot)
       :wet(dot) => dots.wet.push(dot)
       :let_go => dots.land.append(replace(edit dots.wet, []))
+      :cat => dots.land.push(cat_dot)
     }
   }
 
+  dots.land.sort()
   dots
 }
 
@@ -106,10 +113,10 @@ fn Model.redo(edit self) {
   if @has_wet_ink() { @is_holding = true }
 }
 
-// A picture that was left bare isn't saved.
+// A picture that was left bare, or with only Show me's steps, isn't saved.
 fn Model.reopen(edit self) {
-  @earlier.retain(dots => not dots.is_empty())
-  @later.retain(dots => not dots.is_empty())
+  @earlier.retain(marks => marks.any(mark => mark != :cat))
+  @later.retain(marks => marks.any(mark => mark != :cat))
   @is_holding = @has_wet_ink()
 }
 
@@ -211,6 +218,13 @@ fn expect_nothing_lost(steps: [Step]) {
         tab.press("m")
         model.is_mirroring = not model.is_mirroring
       }
+      :show_me => {
+        tab.click("Show me")
+        wait(2s)
+        tab.click("Bold")
+        model.start()
+        model.shown.push(:cat)
+      }
     }
 
     expect_to_show(tab, model)
@@ -243,7 +257,7 @@ fn drawn_from(kinds: [Step], seed: Int, count: Int) -> List<Step> {
 }
 
 fn drawn_steps(seed: Int, count: Int) -> List<Step> {
-  drawn_from(Step.all.filter(step => step is not :hold | :mirror), seed, count)
+  drawn_from(Step.all.filter(step => step is not :hold | :mirror | :show_me), seed, count)
 }
 
 // Each run takes seconds in a browser, so there are fewer than a parameter would give.
@@ -265,7 +279,7 @@ test "Redo goes forward again from a picture that had to be repainted" {
 
 test "wet ink and Hold follow Undo, Redo, reloads and other tabs" {
   set_time_limit(5m)
-  kinds = Step.all.filter(step => step != :mirror) + [Step.hold, :hold, :undo, :undo]
+  kinds = Step.all.filter(step => step is not :mirror | :show_me) + [Step.hold, :hold, :undo, :undo]
   expect_nothing_lost([Step.hold, :paint, :hold, :hold, :paint] + drawn_from(kinds, each(0..5), 6))
 }
 
@@ -279,6 +293,19 @@ test "a wet stroke and a Let go each keep the later pictures, and a bare Let go 
 
 test "switching Mirror is no step, and only a reload turns it off" {
   set_time_limit(5m)
-  kinds = Step.all[..] + [Step.mirror, :mirror, :undo]
+  kinds = Step.all.filter(step => step != :show_me) + [Step.mirror, :mirror, :undo]
   expect_nothing_lost([Step.mirror, :paint, :paint, :undo] + drawn_from(kinds, each(0..3), 6))
+}
+
+test "whatever comes between them, a cat outlasts a reload only if it's on show or is mine" {
+  set_time_limit(5m)
+  kinds = Step.all[..] + [Step.show_me, :show_me, :undo, :reload]
+  expect_nothing_lost([Step.paint, :show_me] + drawn_from(kinds, each(0..4), 5) + [Step.reload])
+}
+
+test "a cat is mine while it has a step of mine, made or undone, and no longer" {
+  set_time_limit(5m)
+  ending =
+    each<List<Step>>([:undo, :undo], [:start], [:redo, :start, :reload, :undo, :undo, :start])
+  expect_nothing_lost([Step.paint, :show_me, :reload, :paint, :undo] + ending + [Step.reload])
 }

@@ -10,7 +10,7 @@ import ./rules/grid { reach }
 import ./rules/recipe { Bookmark, Recipe }
 import ./rules/sheet { Mode, Sheet }
 import ./rules/step { Step }
-import ./rules/stroke { Width }
+import ./rules/stroke { Stroke, Width }
 import ./rules/vector { Vector }
 import ./stage
 
@@ -134,9 +134,10 @@ pub fn move_brush(pointer: Vector) {
   if edit @brush is some(held) { held.drag_to(pointer) }
 }
 
-pub fn lift_brush() {
+pub fn lift_brush(is_demo: Bool = false) {
   lifted = @brush.take() else return
-  make(if @game.is_holding { :wet(lifted.stroke) } else { :stroke(lifted.stroke) })
+  painted = Stroke { ..lifted.stroke, is_demo }
+  make(if @game.is_holding { :wet(painted) } else { :stroke(painted) })
 }
 
 pub fn drop_stroke() { @brush = none }

@@ -64,6 +64,13 @@ pub fn Game.to_save(self) -> (List<Recipe>, Bookmark) {
     identical(result.0[..], earlier + later) and ahead.later_pictures == later.size
   }
 
+  // Show me's cats take no room, so however many there are, they push no one's own picture out.
+  spec own = (recipes(@earlier) + recipes(@later)).filter(
+    picture => picture.is_own() and picture.dab_count() > 0
+  )
+  claim every picture in result.0 { picture.is_own() }
+  claim if recipe.is_room_for(own) { identical(result.0[..], own[..]) }
+
   others = recipe.worth_keeping(recipes(@earlier) + recipes(@later))
   prove identical(keepable(recipes(@earlier) + recipes(@later)), earlier + later)
   prove @later.count(draft => draft.recipe.can_be_kept()) == later.size

@@ -29,7 +29,10 @@ pub Redo is Json { steps as "strokes" }
 // Whether the first `count` steps leave any ink wet.
 pub fn Recipe.is_wet_after(self, count: Size) -> Bool { count > 0 and @steps[count - 1] is :wet(_) }
 
-fn Recipe.dab_count(self) -> Int { @steps.sum(step => step.dab_count()) }
+pub fn Recipe.dab_count(self) -> Int { @steps.sum(step => step.dab_count()) }
+
+// A picture is a person's own if they made any of its steps, even one that's been undone.
+pub fn Recipe.is_own(self) -> Bool { @steps.any(step => step.is_own()) }
 
 // One that's over the limit by itself would push out all the others, and still not fit.
 pub fn Recipe.can_be_kept(self) -> Bool { 0 < @dab_count() <= max_dabs }

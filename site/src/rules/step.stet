@@ -16,11 +16,15 @@ pub fn Step.dab_count(self) -> Int {
   }
 }
 
+// Whether a person made the step. Show me makes only strokes.
+pub fn Step.is_own(self) -> Bool { not (self is :stroke(painted) and painted.is_demo) }
+
 // Older saves have only strokes, so a stroke is still written bare. Each other step has one field.
 data SavedStep {
   width: Width? = none,
   dabs: List<Point>? = none,
   twins: List<Point> = [],
+  is_demo: Bool = false,
   wet: Stroke? = none,
   let_go: Bool? = none,
   blot: Int? = none,
@@ -35,6 +39,7 @@ pub Step is StandIn {
         width: painted.width,
         dabs: painted.dabs,
         twins: painted.twins,
+        is_demo: painted.is_demo,
       }
       :wet(painted) => SavedStep { wet: painted }
       :let_go => SavedStep { let_go: true }
@@ -46,6 +51,11 @@ pub Step is StandIn {
     if saved.wet is some(painted) { return :wet(painted) }
     if saved.let_go == true { return :let_go }
     if saved.blot is some(cell) { return :blot(cell) }
-    :stroke(Stroke { width: try saved.width, dabs: try saved.dabs, twins: saved.twins })
+    :stroke(Stroke {
+      width: try saved.width,
+      dabs: try saved.dabs,
+      twins: saved.twins,
+      is_demo: saved.is_demo,
+    })
   }
 }

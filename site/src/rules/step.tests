@@ -22,6 +22,13 @@ test "a save from before Mirror has no twins, and is written back the same" {
   expect json.encode(bookmark) == saved
 }
 
+test "a saved stroke is a person's own unless it's marked as Show me's" {
+  (mark, is_own) = each(("", true), (`,"is_demo":true`, false))
+  saved = `{"width":"bold","dabs":[{"x":0,"y":600}]` + mark + "}"
+  step = json.decode<Step>(saved)
+  expect step.is_own() == is_own and json.encode(step) == saved
+}
+
 test "a save is damaged if a twin is out of reach" {
   x = each(-1000, -1001)
   pair = Stroke { width: :fine, dabs: [Point { x: 900, y: 0 }], twins: [Point { x, y: 0 }] }

@@ -12,8 +12,8 @@ pub table Width | label: Str | radius: Int {
 pub Width is Json
 
 // The brush leaves a round dab of land at each point, on the grid. A mirrored stroke has a twin for
-// each dab, and those are a line of their own.
-pub data Stroke { width: Width, dabs: List<Point>, twins: List<Point> = [] }
+// each dab, and those are a line of their own. A demo stroke is one that Show me painted.
+pub data Stroke { width: Width, dabs: List<Point>, twins: List<Point> = [], is_demo: Bool = false }
 pub Stroke is Json { omits_defaults = true }
 
 pub fn Stroke.all_dabs(self) -> List<Point> { @dabs + @twins }

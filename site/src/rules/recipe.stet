@@ -34,8 +34,9 @@ pub fn Recipe.dab_count(self) -> Int { @steps.sum(step => step.dab_count()) }
 // A picture is a person's own if they made any of its steps, even one that's been undone.
 pub fn Recipe.is_own(self) -> Bool { @steps.any(step => step.is_own()) }
 
-// One that's over the limit by itself would push out all the others, and still not fit.
-pub fn Recipe.can_be_kept(self) -> Bool { 0 < @dab_count() <= max_dabs }
+// Show me can paint its cat again. A picture that's over the limit by itself would push out all the
+// others, and still not fit.
+pub fn Recipe.can_be_kept(self) -> Bool { @is_own() and 0 < @dab_count() <= max_dabs }
 
 pub spec fn is_room_for(pictures: [Recipe]) -> Bool {
   pictures.size <= max_pictures and pictures.sum(picture => picture.dab_count()) <= max_dabs

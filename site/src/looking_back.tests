@@ -118,3 +118,33 @@ test "a picture or a match that's all undone is warned of, until it's given up" 
   click_times(tab, "Undo", 1)
   expect helpers.says(tab) != helpers.undone_warning
 }
+
+test "the warning shows while the turtle is still rolling back, in a match too" {
+  set_time_limit(3m)
+  tab = open_page()
+  (start, figures) = each(("New picture", square_water), ("Two-player match", ["0", "0"]))
+  tab.click(start)
+  catch_a_square(tab)
+  tab.click("Undo")
+  expect helpers.says(tab) == "The turtle is rolling…"
+  settle(tab)
+
+  tab.click("Undo")
+  wait(250ms)
+  expect helpers.says(tab) == helpers.undone_warning
+  click_times(tab, "Redo", 2)
+  expect tab.texts(css(".figure")) == figures and color_at(tab, 0, -650) == :blue
+}
+
+test "while it rolls back, a leak is still warned of first, and painting gives the picture up" {
+  set_time_limit(3m)
+  tab = open_page()
+  paint_with(tab, "Fine", helpers.square)
+  tab.click("Undo")
+  helpers.drag(tab, [(380, -80)])
+  expect tab.has_text(css(".advice"), "leak")
+  helpers.point_at(tab, 380, -300)
+  expect helpers.says(tab) == helpers.undone_warning
+  tab.pointer_up()
+  expect helpers.says(tab) == "The turtle is rolling…" and tab.is_disabled("Redo")
+}

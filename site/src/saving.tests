@@ -243,7 +243,10 @@ fn expect_nothing_lost(steps: [Step]) {
   }
 }
 
+// The warning is read before anything has settled, since a dab could come as soon as that.
 fn expect_to_show(tab: BrowserTab, model: Model) {
+  is_all_undone = model.shown.is_empty() and not model.undone.is_empty()
+  expect (helpers.says(tab) == helpers.undone_warning) == is_all_undone
   expect dots_on(tab) == model.dots() and tab.is_visible("Let go") == model.is_holding
   expect tab.attribute("Mirror", "aria-pressed") == "{model.is_mirroring}"
   expect (tab.is_disabled("Print"), tab.is_disabled("Blot"))

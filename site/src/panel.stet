@@ -29,11 +29,12 @@ fn advice() -> Text {
     return trouble
   }
 
-  if stage.is_moving { return "The turtle is rolling…" }
+  // A dab can give the picture up while the turtle is still rolling back.
   if session.game.is_all_undone() {
     return "Redo brings this picture back. Painting or starting afresh gives it up."
   }
 
+  if stage.is_moving { return "The turtle is rolling…" }
   if session.is_blotting { return words.blot_advice(easel.marked, stage.sheet) }
   if session.game.is_holding { words.hold_advice(stage.sheet) } else { words.advice(stage.sheet) }
 }

@@ -5,8 +5,9 @@ import test_tabs { BrowserTab, becomes_true, css, open_blank_tab, wait }
 pub type Color = paper | pink | blue | purple
 
 // Frames are few and the window is small, since a test's browser draws in software.
-pub fn open_page(frame_rate: Int = 4, browser: Str = "tab") -> BrowserTab {
+pub fn open_page(frame_rate: Int = 4, browser: Str = "tab", has_touch: Bool = false) -> BrowserTab {
   tab = open_blank_tab(browser: browser)
+  if has_touch { tab.add_touch_screen() }
   tab.resize(1000, 560)
   tab.visit("/")
   tab.set_frame_rate(frame_rate)

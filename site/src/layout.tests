@@ -44,6 +44,14 @@ test "on a phone that's held sideways, the ring is clear and the figures are lev
   expect_everything_to_fit(tab, 667, 375)
 }
 
+test "the same goes for the smallest phones, with a touch screen or a mouse" {
+  set_time_limit(3m)
+  tab = open_page(has_touch: each(true, false))
+  for (width, height) in [(568, 320), (620, 320), (640, 340), (667, 375), (320, 568), (390, 800)] {
+    expect_everything_to_fit(tab, width, height)
+  }
+}
+
 test "the same goes for other common screens" {
   set_time_limit(3m)
   tab = open_page()

@@ -1,4 +1,4 @@
-// Where the buttons and figures are, on screens of many shapes.
+// Where the buttons and figures are, on screens of many shapes, with a finger and with a mouse.
 import random
 import test_tabs { BoundingBox, BrowserTab, css, wait }
 import ./helpers { open_page }
@@ -16,6 +16,9 @@ fn expect_buttons_to_fit(tab: BrowserTab, width: Int, height: Int) {
 
   // The ring's dots reach 4 units past it.
   radius = helpers.pixel_of(tab, 1004, 0).0 - x
+  expect radius <= easel.x + x <= F64(width) - radius
+  expect radius <= easel.y + y <= F64(height) - radius
+
   buttons = tab.bounding_boxes(css("button"))
   for at, button in buttons {
     expect distance_to(button, easel.x + x, easel.y + y) >= radius
@@ -38,13 +41,13 @@ fn expect_everything_to_fit(tab: BrowserTab, width: Int, height: Int) {
 }
 
 test "on a phone that's held sideways, the ring is clear and the figures are level" {
-  tab = open_page()
+  tab = open_page(has_touch: each(true, false))
   tab.resize(375, 667)
   wait(250ms)
   expect_everything_to_fit(tab, 667, 375)
 }
 
-test "the same goes for the smallest phones, with a touch screen or a mouse" {
+test "the same goes for the smallest phones" {
   set_time_limit(3m)
   tab = open_page(has_touch: each(true, false))
   for (width, height) in [(568, 320), (620, 320), (640, 340), (667, 375), (320, 568), (390, 800)] {
@@ -54,7 +57,7 @@ test "the same goes for the smallest phones, with a touch screen or a mouse" {
 
 test "the same goes for other common screens" {
   set_time_limit(3m)
-  tab = open_page()
+  tab = open_page(has_touch: each(true, false))
   for (width, height) in [
     (568, 320), (640, 360), (667, 331), (736, 414), (740, 360), (844, 390), (360, 640), (768, 1024),
     (1024, 768), (1280, 720), (390, 800), (320, 568), (375, 553), (650, 433), (722, 481),
@@ -65,7 +68,7 @@ test "the same goes for other common screens" {
 
 test "the same goes for wide windows of any shape" {
   set_time_limit(3m)
-  tab = open_page()
+  tab = open_page(has_touch: each(true, false))
   var rng = random.new(u64(each(0..3)))
   for _ in 0..10 {
     height = 320 + rng.below(300)
@@ -75,12 +78,38 @@ test "the same goes for wide windows of any shape" {
 
 test "on a phone, the longest advice and Let go move no button onto the ring or off the screen" {
   set_time_limit(3m)
-  tab = open_page()
+  tab = open_page(has_touch: each(true, false))
   tab.click(each("Hold still", "Two-player match"))
   helpers.paint_with(tab, "Bold", [(0, 600)])
   helpers.click_times(tab, "Undo", 1)
-  for (width, height) in [(390, 800), (667, 375), (320, 568), (568, 320)] {
+  for (width, height) in [(390, 800), (667, 375), (320, 568), (568, 320), (640, 320)] {
     tab.resize(width, height)
     expect_buttons_to_fit(tab, width, height)
+  }
+}
+
+// Most of these are near the smallest sizes, where there's least to spare.
+fn drawn_phones(seed: Int) -> List<(Int, Int)> {
+  var rng = random.new(u64(seed)), sizes = List<(Int, Int)>()
+  for spread in [10, 30, 30, 60, 60, 60, 120, 240] {
+    height = 320 + rng.below(spread)
+    sizes.push((max(568, (height * 3).ceil_div(2)) + rng.below(2 * spread), height))
+    sizes.push((320 + rng.below(spread), 568 + rng.below(2 * spread)))
+  }
+
+  sizes
+}
+
+test "on any phone, either way up, it all fits, and no button is too low for a finger" {
+  set_time_limit(3m)
+  tab = open_page(has_touch: true)
+  (start, seed) = each(("New picture", 0), ("Two-player match", 1))
+  tab.click(start)
+  helpers.paint_with(tab, "Bold", [(0, 600)])
+  helpers.click_times(tab, "Undo", 1)
+  for (width, height) in drawn_phones(seed) {
+    tab.resize(width, height)
+    expect_buttons_to_fit(tab, width, height)
+    expect tab.bounding_boxes(css("button")).all(button => button.height >= 44.0)
   }
 }

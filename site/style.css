@@ -182,18 +182,28 @@ h1 { margin: 0; font-size: 1.6rem; line-height: 1; }
   .actions button:first-child { grid-column: 2; }
   .starts button { max-width: 100%; white-space: normal; }
   main > header { grid-template-columns: minmax(0, 1fr); }
-  .panel { min-width: min-content; }
+  .panel { grid-row: 1 / -1; min-width: min-content; }
 }
 
 /* The title and its buttons share the left side with up to three rows of tools. */
 
 @media (min-aspect-ratio: 3 / 2) and (max-height: 30rem) {
   h1 { font-size: 1.2rem; }
+  .heavy, .sleeping { white-space: nowrap; }
   main > header { padding-bottom: 0; }
   .starts { gap: 0.35rem; }
   .starts button { padding: 0.25rem 0.35rem; font-size: 0.8rem; }
   .widths, .actions { --mark: 1.25rem; padding-top: 0; }
   :is(.widths, .actions) button { padding-block: 0.1rem; }
+}
+
+/* Buttons are taller for a finger, so here six rows of them leave the title just one line. */
+
+@media (min-aspect-ratio: 3 / 2) and (max-width: 44rem) and (height < 22.5rem) and (pointer: coarse) {
+  h1 { font-size: 1rem; white-space: nowrap; }
+  main > header { gap: 0.25rem; padding-block: 0.3rem; }
+  .starts, .widths, .actions { row-gap: 0.25rem; }
+  .widths, .actions { padding-bottom: 0.3rem; }
 }
 
 @media (min-aspect-ratio: 3 / 2) and (min-width: 70rem) and (min-height: 36rem) {

@@ -99,3 +99,56 @@ test "a click ends the keyboard's stroke, and keeps it" {
   tab.click(css("#easel"))
   expect tab.is_enabled("Undo")
 }
+
+fn slide(tab: BrowserTab, x: Int, y: Int) {
+  (left, top) = pixel_of(tab, x, y)
+  tab.finger_move(css("#easel"), left, top)
+}
+
+test "turning the phone drops the stroke, which uses no turn, and the next one paints as usual" {
+  set_time_limit(3m)
+  tab = open_page(has_touch: true)
+  tab.resize(390, 800)
+  is_match = each(false, true)
+  if is_match { tab.click("Two-player match") }
+  untouched = (helpers.says(tab), tab.stored(:local, "picture"))
+  touch(tab, 300, -300, 1)
+  slide(tab, 500, -300)
+  tab.resize(800, 390)
+  slide(tab, 500, 600)
+  tab.finger_up()
+  wait(250ms)
+  expect (helpers.says(tab), tab.stored(:local, "picture")) == untouched
+  expect color_at(tab, 400, -300) == :paper and tab.is_enabled("Undo") == is_match
+  expect tab.has_text(css(".advice"), "Solid, stroke 1 of 4.") == is_match
+
+  touch(tab, 0, 600, 1)
+  tab.finger_up()
+  helpers.settle(tab)
+  expect color_at(tab, 0, 600) == :purple
+}
+
+test "the keyboard's stroke carries on when the window changes size" {
+  set_time_limit(3m)
+  tab = tab_to_easel()
+  tab.press("space")
+  press_times(tab, "up", 3)
+  tab.resize(900, 600)
+  wait(250ms)
+  tab.press("space")
+  expect helpers.says(tab) == "The turtle is rolling…"
+  helpers.settle(tab)
+  expect [480, 588].map(y => color_at(tab, 0, y)) == [:purple, :purple]
+}
+
+test "so does Show me's, though a pointer was the last to paint" {
+  set_time_limit(3m)
+  tab = open_page()
+  helpers.drag(tab, [(0, 0)])
+  tab.pointer_up()
+  tab.click("Show me")
+  wait(1s)
+  tab.resize(900, 600)
+  wait(6s)
+  expect color_at(tab, 0, 770) == :purple
+}

@@ -152,3 +152,32 @@ test "so does Show me's, though a pointer was the last to paint" {
   wait(6s)
   expect color_at(tab, 0, 770) == :purple
 }
+
+// The window may change by a pixel or by a lot, in one direction or both, or go and come back.
+test "a pointer's stroke is kept exactly if the window has stayed the same size" {
+  set_time_limit(3m)
+  (tool, seed) = each(("Bold", 0), ("Mirror", 1), ("Hold still", 2), ("Two-player match", 3))
+  var rng = random.new(u64(seed)), size = (1000, 560)
+  tab = open_page()
+  tab.click(tool)
+  for _ in 0..8 {
+    (saved, is_finger) = (tab.stored(:local, "picture"), rng.below(2) == 0)
+    if is_finger { touch(tab, 300, 500, 1) } else { helpers.drag(tab, [(300, 500)]) }
+
+    var has_changed = false
+    for _ in 0..1 + rng.below(2) {
+      next = [size, size, (1000, 560), (1001, 560), (1000, 559), (560, 700)][rng.below(6)]
+      has_changed = has_changed or next != size
+      size = next
+      tab.resize(size.0, size.1)
+    }
+
+    if rng.below(2) == 0 {
+      if is_finger { slide(tab, 300, 700) } else { helpers.point_at(tab, 300, 700) }
+    }
+
+    if is_finger { tab.finger_up() } else { tab.pointer_up() }
+    expect (tab.stored(:local, "picture") == saved) == has_changed
+    if not has_changed { tab.press("ctrl+z") }
+  }
+}

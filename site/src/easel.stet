@@ -22,6 +22,7 @@ const above_the_shell = Vector { y: -480.0 }
 type Hand = pointer(id: Int) | keyboard
 
 var last_pressed: Hand? = none
+var window_size_at_press = (0, 0)
 
 // Only the hand that began a stroke can continue it, so a second finger or a palm does nothing.
 live holder = if session.brush is none or demo.caption is not none { none } else { @last_pressed }
@@ -48,7 +49,7 @@ pub view Easel() {
     on.mount={await animate(element)}
     on.pointerdown={press_pointer(event)}
     on.pointermove={move_pointer(event)}
-    on.pointerup={if is_painting(event) { session.lift_brush() }}
+    on.pointerup={lift_pointer(event)}
     on.pointercancel={if is_painting(event) { session.drop_stroke() }}
     on.pointerleave={if @holder != Hand.keyboard { @cursor = none }}
     on.keydown={press_key(event)}
@@ -64,11 +65,27 @@ task drop_stroke_on_blur {
   }
 }
 
+task watch_window_size {
+  loop {
+    await Window.wait_for(["resize"])
+    drop_stroke_if_resized()
+  }
+}
+
+// The picture has then moved under the pointer. A browser doesn't report a resize until its next
+// frame, so a move or a lift has to check too.
+fn drop_stroke_if_resized() {
+  if @holder is some(:pointer(_)) and Window.size() != @window_size_at_press {
+    session.drop_stroke()
+  }
+}
+
 fn is_painting(event: PointerEvent) -> Bool { @holder == Hand.pointer(event.id) }
 
 fn use_tool(hand: Hand, place: Vector) {
   demo.stop()
   @last_pressed = hand
+  @window_size_at_press = Window.size()
   if session.is_blotting {
     session.blot(place)
   } else {
@@ -89,7 +106,13 @@ fn press_pointer(event: PointerEvent) {
 fn move_pointer(event: PointerEvent) {
   if @holder == Hand.keyboard { return }
   @cursor = if event.touch { none } else { place_of(event) }
+  drop_stroke_if_resized()
   if is_painting(event) { session.move_brush(place_of(event)) }
+}
+
+fn lift_pointer(event: PointerEvent) {
+  drop_stroke_if_resized()
+  if is_painting(event) { session.lift_brush() }
 }
 
 fn press_key(event: KeyEvent) {

@@ -1,5 +1,5 @@
-import test_tabs { css, wait }
-import ./helpers { color_at, drag, open_page, paint }
+import test_tabs { BrowserTab, css, wait }
+import ./helpers { color_at, drag, open_page, paint, settle }
 
 with test_tabs
 
@@ -42,4 +42,30 @@ test "the help opens and closes" {
   expect tab.has_text(css(".help"), "With Mirror on")
   tab.press("escape")
   expect not tab.is_visible("Catching blue")
+}
+
+// The keys go down in their order, and the last one repeats.
+fn keep_down(tab: BrowserTab, keys: [Str], repeats: Int) {
+  for key in keys { tab.key_down(key) }
+  for _ in 0..repeats { tab.key_repeat(keys[keys.size - 1]) }
+  for key in reverse keys { tab.key_up(key) }
+}
+
+test "a key that's kept down undoes or redoes one step, and a fresh press still counts" {
+  set_time_limit(5m)
+  tab = open_page()
+  helpers.catch_a_square(tab)
+  keep_down(tab, ["ctrl", "z"], 30)
+  settle(tab)
+  expect (color_at(tab, 0, -650), color_at(tab, 0, 800)) == (:paper, :purple)
+  tab.press("ctrl+z")
+  settle(tab)
+  expect color_at(tab, 0, 800) == :blue and tab.is_disabled("Undo")
+
+  keep_down(tab, ["ctrl", "shift", "z"], 30)
+  settle(tab)
+  expect (color_at(tab, 0, -650), color_at(tab, 0, 800)) == (:paper, :purple)
+  tab.press("ctrl+shift+z")
+  settle(tab)
+  expect helpers.water(tab) == ["676", "99,324"]
 }

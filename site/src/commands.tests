@@ -1,5 +1,9 @@
+import json
 import test_tabs { BrowserTab, css, wait }
 import ./helpers { color_at, drag, open_page, paint, settle }
+import ./rules/recipe { Bookmark, Redo }
+import ./rules/shapes
+import ./rules/step { Step }
 
 with test_tabs
 
@@ -68,4 +72,33 @@ test "a key that's kept down undoes or redoes one step, and a fresh press still 
   tab.press("ctrl+shift+z")
   settle(tab)
   expect helpers.water(tab) == ["676", "99,324"]
+}
+
+// There are several steps to undo and to redo, so that one too many would show.
+fn open_midway(browser: Str) -> BrowserTab {
+  tab = open_page(frame_rate: 1, browser: browser)
+  dots = List.filled_by(6, at => Step.stroke(shapes.lines([(0, 400 + 80 * at)])))
+  tab.store(:local, "picture", json.encode(Bookmark {
+    steps: dots[..3],
+    redo: Redo { steps: dots[3..] },
+  }))
+
+  settle(tab)
+  tab
+}
+
+fn state_of(tab: BrowserTab) -> List<Text> {
+  saved = tab.stored(:local, "picture") else ""
+  [saved, tab.screen()] + tab.texts(css("[aria-pressed=true]"))
+}
+
+test "every shortcut does the same when it's kept down as when it's pressed once" {
+  set_time_limit(3m)
+  (tapped, held) = (open_midway("tapped"), open_midway("held"))
+  for command in keys {
+    chord = command.keys.replace("mod", "ctrl")
+    tapped.press(chord)
+    keep_down(held, chord.split('+').list(), 1)
+    expect (chord, state_of(held)) == (chord, state_of(tapped))
+  }
 }

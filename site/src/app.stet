@@ -24,10 +24,10 @@ view Page() {
   var listener = shortcuts.Listener()
   var is_helping = false
 
-  // An H or an M that's kept down would switch on and off, over and over.
+  // A key that's kept down counts once. Its repeats can come faster than Undo can work them off.
   fn press_key(event: KeyEvent) {
     command = @listener.press(event, commands.keys) else return
-    if not (event.repeat and command is :hold | :mirror) { commands.run(command) }
+    if not event.repeat { commands.run(command) }
   }
 
   <main class="light" on.keydown={press_key(event)}>

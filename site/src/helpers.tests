@@ -59,8 +59,8 @@ pub fn paint(tab: BrowserTab, corners: [(Int, Int)]) {
   wait(6s)
 }
 
-// Waits for any roll or repaint to end, and for the next frame. While the advice has the warning, it
-// doesn't say whether the turtle is rolling back, so that gets time enough for half a turn.
+// Waits for any roll or repaint to end, and for the next frame. While the advice has the warning,
+// it doesn't say whether the turtle is rolling back, so that gets time enough for half a turn.
 pub fn settle(tab: BrowserTab) {
   expect becomes_true(10s, () => not tab.has_text(css(".advice"), "…"))
   wait(if says(tab) == undone_warning { 1750ms } else { 250ms })

@@ -79,8 +79,8 @@ test "a press off the caught water does nothing, and a blot leaves a pool's sunk
   expect color_at(tab, 650, -50) == :paper
 
   // The page shows no figure for a sunken pool, so that's counted from the save.
-  var game = Game([], json.decode<Bookmark>(tab.stored(:local, "picture") else panic("it's saved")))
-  while game.is_repainting() { game.repaint_a_step() }
+  saved = json.decode<Bookmark>(tab.stored(:local, "picture") else panic("it's saved"))
+  game = shapes.repainted(Game([], saved))
   expect shapes.pooled(game.sheet().picture.world) == sunken
 }
 

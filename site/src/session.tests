@@ -1,7 +1,7 @@
 import json
 import test_tabs { css, wait }
 import ./helpers { catch_a_square, color_at, drag, open_page, settle, water }
-import ./rules/shapes { lines }
+import ./rules/shapes { keel, lines, pebble }
 
 with test_tabs
 
@@ -59,8 +59,7 @@ test "an open cup catches the same water, whether or not the painter waits for t
 
 // The last stroke is in Solid's cup, which an older version of the page may have left dry there.
 test "a saved match comes back whole, even if one of its strokes would be refused today" {
-  keel = lines([(0, 500), (0, 900)], width: :huge)
-  strokes: List<stroke.Stroke> = [shapes.cup(0, -500), keel, lines([(0, 300)]), lines([(0, -545)])]
+  strokes: List<stroke.Stroke> = [shapes.cup(0, -500), keel(), pebble(300), pebble(-545)]
   tab = open_page()
   tab.store(:local, "picture", json.encode(shapes.recipe_of(:duel, strokes)))
   tab.reload()
@@ -198,7 +197,7 @@ test "going back erases no picture when there's no room to move it" {
 test "what the page saved before it kept Redo still opens, with the same water" {
   set_time_limit(3m)
   tab = open_page()
-  square = [shapes.box(0, -600), lines([(0, 500), (0, 900)], width: :huge)]
+  square = [shapes.box(0, -600), keel()]
   tab.store(:local, "earlier", `[{"mode":"solo","strokes":` + json.encode(square) + "}]")
   tab.store(:local, "picture", saved_dot)
   tab.reload()

@@ -1,20 +1,18 @@
-import ./rules/shapes { box, cup, lines, sheet_of }
+import ./rules/shapes { box, cup, keel, pebble, sheet_of }
 import ./rules/vector { Vector }
 
 test "a pool is labeled with its owner, and the outcome counts only open water" {
-  keel = lines([(0, 500), (0, 900)], width: :huge)
-  open = sheet_of(:duel, [cup(0, -500), keel])
+  open = sheet_of(:duel, [cup(0, -500), keel()])
   expect label_of(open.catches[0]) == "Solid"
   expect outcome(open) == "Solid leads, {shapes.pooled(open.picture.world)} to 0."
 
-  closed = sheet_of(:duel, [box(0, -600), keel])
+  closed = sheet_of(:duel, [box(0, -600), keel()])
   expect label_of(closed.catches[0]) == "sealed"
   expect outcome(closed) == "It’s a tie, at 0 each."
 }
 
 test "a brush that stops short of a lid says why" {
-  keel = lines([(0, 500), (0, 900)], width: :huge)
-  raised = sheet_of(:duel, [cup(0, -500), keel, lines([(0, 300)])])
+  raised = sheet_of(:duel, [cup(0, -500), keel(), pebble(300)])
   var brush = Brush(raised, :fine)
   for x in [-150.0, 150.0] { brush.drag_to(Vector { x, y: -715.0 }) }
   expect brush_trouble(brush, raised) == "You can’t seal Solid’s water in. Tip it out!"

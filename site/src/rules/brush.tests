@@ -1,4 +1,4 @@
-import ./shapes { lines, sheet_of }
+import ./shapes { keel, lines, pebble, sheet_of }
 import ./world { World }
 
 fn dragged(pointers: [(F64, F64)], sheet: Sheet) -> List<(Int, Int)> {
@@ -27,18 +27,18 @@ test "ink runs out only in a match" {
 
 test "the brush crosses its own land, but stops at the rival's" {
   (mode, end) = each((sheet.Mode.solo, 120), (sheet.Mode.duel, -36))
-  keel = sheet_of(mode, [lines([(0, 300), (0, 900)])])
-  expect dragged([(-120.0, 600.0), (120.0, 600.0)], keel).last() == some((end, 600))
+  finned = sheet_of(mode, [lines([(0, 300), (0, 900)])])
+  expect dragged([(-120.0, 600.0), (120.0, 600.0)], finned).last() == some((end, 600))
 }
 
 test "the brush foresees the weight of a stroke that crosses the shell, old land and itself" {
-  keel = sheet_of(:solo, [lines([(0, 300), (0, 900)])])
-  var brush = Brush(keel, :bold)
+  finned = sheet_of(:solo, [lines([(0, 300), (0, 900)])])
+  var brush = Brush(finned, :bold)
   for (x, y) in [(0.0, 0.0), (300.0, 600.0), (-300.0, 600.0), (700.0, -100.0)] {
     brush.drag_to(Vector { x, y })
   }
 
-  expect brush.weight == weight_of(keel.roll_for([brush.stroke]).world.cells)
+  expect brush.weight == weight_of(finned.roll_for([brush.stroke]).world.cells)
 }
 
 test "the brush counts wet ink in the weight, and only once where it goes over it" {
@@ -54,8 +54,7 @@ fn is_cup_sealed(world: World) -> Bool {
 }
 
 test "the brush stops just before it seals the rival's water in, so its stroke isn't refused" {
-  keel = lines([(0, 500), (0, 900)], width: :huge)
-  raised = sheet_of(:duel, [shapes.cup(0, -500), keel, lines([(0, 300)])])
+  raised = sheet_of(:duel, [shapes.cup(0, -500), keel(), pebble(300)])
   var brush = Brush(raised, each(Width.fine, Width.bold))
   (right, top, bottom) = (each(165.0, 170.0), each(-735.0, -743.0), -440.0)
   for (x, y) in [
@@ -147,8 +146,7 @@ test "both halves stop when the twin comes to the rival's land" {
 }
 
 test "both halves stop just before they meet over the rival's water" {
-  keel = lines([(0, 500), (0, 900)], width: :huge)
-  raised = sheet_of(:duel, [shapes.cup(0, -500), keel, lines([(0, 300)])])
+  raised = sheet_of(:duel, [shapes.cup(0, -500), keel(), pebble(300)])
   brush = mirrored_along([(each(150, 156), -715), (0, -715)], raised)
   expect brush.foul == Foul.sealing and brush.stroke.dabs.size > 10
   next = raised.after(brush.stroke) else panic("the brush's stroke was refused")

@@ -1,6 +1,6 @@
 import json
 import ./grid { Point }
-import ./shapes { box, cup, lines }
+import ./shapes { box, cup, lines, repainted }
 import ./stroke { Stroke }
 
 fn reloaded(game: Game) -> Game {
@@ -52,13 +52,13 @@ test "after a reload, Redo and Undo give the very sheets that were painted" {
   for sheet in seen[2..] {
     game = reloaded(game)
     game.redo()
-    while game.is_repainting() { game.repaint_a_step() }
+    game = repainted(game)
     expect game.sheet() == sheet
   }
 
   for sheet in reverse seen[1..6] {
     game.undo()
-    while game.is_repainting() { game.repaint_a_step() }
+    game = repainted(game)
     expect game.sheet() == sheet
   }
 
@@ -75,11 +75,6 @@ test "a bookmark that counts too many later pictures, or too many turns, still o
   bookmark = Bookmark { mode: :duel, steps, redo: Redo { steps, later_pictures: 5 } }
   game = Game([picture_of(1)], bookmark)
   expect game.made == 8 and game.shown.recipe.steps.size == 8 and sizes_of(game.later) == [1]
-}
-
-fn repainted(take game: Game) -> Game {
-  while game.is_repainting() { game.repaint_a_step() }
-  game
 }
 
 test "wet ink and blots come back after a reload, in earlier and later pictures too" {

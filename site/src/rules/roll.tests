@@ -1,4 +1,4 @@
-import ./shapes { box, cup, lines, pooled }
+import ./shapes { box, cup, keel, lines, pooled, roof }
 
 fn picture_of(strokes: [Stroke]) -> Picture {
   var picture = Picture()
@@ -6,12 +6,10 @@ fn picture_of(strokes: [Stroke]) -> Picture {
   picture
 }
 
-fn counterweight(x: Int) -> Stroke { lines([(x, 500), (x, 900)], width: :huge) }
-
-test "a loop is dunked by its own weight, and a counterweight brings it up full" {
+test "a loop is dunked by its own weight, and a keel brings it up full" {
   dunked = picture_of([box(0, -600)])
   expect dunked.angle == 1800
-  raised = dunked.after([counterweight(0)], :solid)
+  raised = dunked.after([keel()], :solid)
   expect (raised.angle, pooled(raised.world), raised.world.sea) == (0, 256, 100_000 - 256)
 }
 
@@ -19,7 +17,7 @@ test "loops of other shapes come up full too" {
   triangle = lines([(-200, -500), (230, -560), (-40, -830), (-200, -500)])
   bow_tie = lines([(-200, -800), (200, -500), (200, -800), (-200, -500), (-200, -800)])
   arch = lines([(-150, -150), (0, -600), (150, -150)], width: :bold)
-  raised = picture_of([each(triangle, bow_tie, arch), counterweight(0)])
+  raised = picture_of([each(triangle, bow_tie, arch), keel()])
   expect angle.turn_between(raised.angle, 0).abs() < 100
   rooms = shapes.closed_loops(raised.world)
   expect rooms.sum(inside => inside.size) > 200
@@ -38,7 +36,7 @@ test "hollows that are rocked about, but never go under, stay dry" {
 }
 
 test "an open cup that's rocked gently keeps every drop" {
-  raised = picture_of([cup(0, -500), counterweight(0)])
+  raised = picture_of([cup(0, -500), keel()])
   rocked = raised.after([lines([(900, 100)], width: :bold)], :solid)
   expect rocked.angle > 20 and pooled(raised.world) > 0
   expect (pooled(rocked.world), rocked.world.sea) == (pooled(raised.world), raised.world.sea)
@@ -62,10 +60,10 @@ test "a loop whose ends touch only at a corner keeps its water" {
 }
 
 test "a cup that's swung up out of the sea keeps some water, until it's tipped over" {
-  raised = picture_of([cup(0, -500), counterweight(0)])
+  raised = picture_of([cup(0, -500), keel()])
   expect 288 / 4 < pooled(raised.world) <= 288 + 2
 
-  tipped = raised.after([lines([(-350, -850), (350, -850)], width: :huge)], :solid)
+  tipped = raised.after([roof()], :solid)
   expect (tipped.angle, pooled(tipped.world), tipped.world.sea) == (1800, 0, 100_000)
 }
 
@@ -73,8 +71,9 @@ test "a big tank with a pinhole drains completely, so a leak can't pass for a cu
   (gap, lean) = (each(21, 30), each(0, 60))
   tank =
     lines([(5 - gap, -300), (-700, -600), (-400, -880), (400, -880), (700, -600), (5 + gap, -300)])
-  keel = lines([(lean - 400, 800), (lean + 400, 800), (lean, 400), (lean - 400, 800)], width: :huge)
-  raised = picture_of([tank, keel])
+  ballast =
+    lines([(lean - 400, 800), (lean + 400, 800), (lean, 400), (lean - 400, 800)], width: :huge)
+  raised = picture_of([tank, ballast])
   expect angle.turn_between(raised.angle, 0).abs() < 150
   tilt = angle.Tilt(angle.radians(raised.angle))
   expect pools.find_all(raised.world)

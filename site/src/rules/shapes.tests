@@ -1,4 +1,5 @@
 // Strokes and measures that several files' tests share.
+import ./game { Game }
 import ./grid { Point }
 import ./recipe { Recipe }
 import ./sheet { Mode, Sheet }
@@ -37,6 +38,12 @@ pub fn box(x: Int, y: Int) -> Stroke {
   (left, right, top, bottom) = (x - 100, x + 100, y - 100, y + 100)
   lines([(left, top), (right, top), (right, bottom), (left, bottom), (left, top)])
 }
+
+// A keel below the turtle outweighs a cup or a box on its back, and a roof outweighs the keel.
+// These and a pebble are balanced from left to right, so they only ever cause half turns.
+pub fn keel() -> Stroke { lines([(0, 500), (0, 900)], width: :huge) }
+pub fn roof() -> Stroke { lines([(-350, -850), (350, -850)], width: :huge) }
+pub fn pebble(y: Int) -> Stroke { lines([(0, y)]) }
 
 // A loop whose ends touch only at the corner of a cell, the one at (20, -410). It has 1,248 cells
 // inside.
@@ -112,4 +119,9 @@ pub fn sheet_of(mode: Mode, strokes: [Stroke]) -> Sheet {
   }
 
   sheet
+}
+
+pub fn repainted(take game: Game) -> Game {
+  while game.is_repainting() { game.repaint_a_step() }
+  game
 }

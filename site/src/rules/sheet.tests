@@ -1,9 +1,4 @@
-import ./shapes { box, cup, lines, mirrored, sheet_of }
-
-// Each of these is balanced from left to right, so the turtle only ever makes half turns.
-fn keel() -> Stroke { lines([(0, 500), (0, 900)], width: :huge) }
-fn roof() -> Stroke { lines([(-350, -850), (350, -850)], width: :huge) }
-fn pebble(y: Int) -> Stroke { lines([(0, y)]) }
+import ./shapes { box, cup, keel, lines, mirrored, pebble, roof, sheet_of }
 
 // Counts the cells inside the walls of `cup(0, -500)`, without looking for pools.
 fn drops_in_cup(sheet: Sheet) -> Int {

@@ -1,5 +1,8 @@
 import test_tabs { css, wait }
-import ./helpers { catch_a_square, color_at, drag, open_page, paint, pixel_of, water }
+import ./helpers {
+  catch_a_square, click_times, color_at, drag, open_page, paint, settle, slide, tap, touch, tower,
+  water,
+}
 
 with test_tabs
 
@@ -16,7 +19,7 @@ test "a tower stands while the brush is down, and then hangs under the turtle" {
   wait(1s)
   expect (color_at(tab, -500, -500), color_at(tab, 0, 800)) == (:pink, :blue)
   tab.pointer_up()
-  wait(6s)
+  settle(tab)
   expect (color_at(tab, -500, -500), color_at(tab, 0, 800)) == (:paper, :purple)
 }
 
@@ -31,10 +34,9 @@ test "wet ink shows under the pointer when the turtle lies on its side" {
 
 test "a second finger doesn't paint, and an interrupted touch leaves nothing" {
   tab = open_page()
-  (first, second) = (pixel_of(tab, 0, -600), pixel_of(tab, -600, -600))
-  tab.finger_down(css("#easel"), first.0, first.1)
-  tab.finger_down(css("#easel"), second.0, second.1, finger: 2)
-  tab.finger_move(css("#easel"), second.0 + 5.0, second.1, finger: 2)
+  touch(tab, 0, -600)
+  touch(tab, -600, -600, finger: 2)
+  slide(tab, -580, -600, finger: 2)
   tab.finger_up(finger: 2)
   wait(2s)
   expect (color_at(tab, 0, -600), color_at(tab, -300, -600)) == (:pink, :paper)
@@ -60,14 +62,13 @@ test "Undo rolls the turtle back, and Redo rolls it on again" {
   wait(2s)
   expect (color_at(tab, 0, -650), color_at(tab, 0, 800), color_at(tab, 0, 650))
     == (:paper, :purple, :blue)
-  tab.click("Redo")
-  wait(6s)
+  click_times(tab, "Redo", 1)
   expect color_at(tab, 0, -650) == :blue and tab.is_disabled("Redo")
 }
 
 test "Undo in the middle of a roll leaves a bare turtle" {
   tab = open_page()
-  drag(tab, helpers.tower)
+  drag(tab, tower)
   tab.pointer_up()
   wait(1s)
   tab.click("Undo")
@@ -122,11 +123,8 @@ test "on a phone, everything fits, and the picture stays put as the words change
 
 test "a press on the shell or outside the ring does nothing" {
   tab = open_page()
-  for place in [(0, -100), (-1500, 200)] {
-    drag(tab, [place])
-    tab.pointer_up()
-  }
-
+  tap(tab, 0, -100)
+  tap(tab, -1500, 200)
   expect tab.is_disabled("Undo")
 }
 

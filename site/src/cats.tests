@@ -1,20 +1,15 @@
 // What becomes of Show me's cats, and of the pictures round them.
-import test_tabs { BrowserTab, becomes_true, css, wait }
-import ./helpers { catch_a_square, click_times, open_page, reload, says, water }
+import test_tabs { BrowserTab }
+import ./helpers {
+  blot, catch_a_square, caught, click_times, open_page, reload, says, show_one_stroke,
+  undone_warning, wait_for_the_cat,
+}
 
 with test_tabs
 
-fn caught(tab: BrowserTab) -> Text { water(tab)[0] }
-
-// Returns once the first stroke has been lifted, and well before the second begins.
-fn show_one_stroke(tab: BrowserTab) {
-  tab.click("Show me")
-  wait(2s)
-}
-
 fn show_a_whole_cat(tab: BrowserTab) {
   tab.click("Show me")
-  expect becomes_true(40s, () => tab.has_text(css(".advice"), "caught some blue"))
+  wait_for_the_cat(tab)
   expect caught(tab) == "634"
 }
 
@@ -27,7 +22,7 @@ test "eleven cats don't push a picture out of the save" {
   click_times(tab, "Undo", 2)
   expect caught(tab) == "676"
   click_times(tab, "Undo", 2)
-  expect says(tab) == helpers.undone_warning and tab.is_disabled("Undo")
+  expect says(tab) == undone_warning and tab.is_disabled("Undo")
 }
 
 test "a cat is saved only while it's on show, and Undo finds it until the next reload" {
@@ -49,7 +44,7 @@ test "a cat that I've blotted is my picture, and is kept" {
   set_time_limit(5m)
   tab = open_page()
   show_a_whole_cat(tab)
-  helpers.paint_with(tab, "Blot", [(175, -610)])
+  blot(tab, 175, -610)
   expect caught(tab) == "469"
 
   tab.click("New picture")

@@ -1,6 +1,9 @@
 import json
 import test_tabs { BrowserTab, css, wait }
-import ./helpers { color_at, drag, open_page, paint, settle }
+import ./helpers {
+  catch_a_square, chosen, color_at, drag, keep_down, open_page, paint, point_at, press_times,
+  saved_picture, settle, tower, water,
+}
 import ./rules/recipe { Bookmark, Redo }
 import ./rules/shapes
 import ./rules/step { Step }
@@ -11,15 +14,14 @@ test "Undo in the middle of a stroke takes back only that stroke" {
   set_time_limit(3m)
   tab = open_page()
   paint(tab, [(0, 600)])
-  drag(tab, helpers.tower)
+  drag(tab, tower)
   tab.press("ctrl+z")
-  helpers.point_at(tab, 500, -500)
+  point_at(tab, 500, -500)
   tab.pointer_up()
   wait(2s)
   expect (color_at(tab, 0, -600), color_at(tab, 0, 600)) == (:paper, :purple)
 
-  tab.press("ctrl+z")
-  tab.press("ctrl+z")
+  press_times(tab, "ctrl+z", 2)
   wait(1s)
   expect color_at(tab, 0, 600) == :blue
   tab.press("ctrl+shift+z")
@@ -30,7 +32,7 @@ test "Undo in the middle of a stroke takes back only that stroke" {
 test "the number keys choose a width" {
   tab = open_page()
   tab.press("3")
-  expect tab.texts(css(".widths [aria-pressed=true]")) == ["Huge"]
+  expect chosen(tab) == ["Huge"]
   drag(tab, [(600, -600)])
   wait(250ms)
   expect (color_at(tab, 600, -655), color_at(tab, 600, -690)) == (:pink, :paper)
@@ -48,17 +50,10 @@ test "the help opens and closes" {
   expect not tab.is_visible("Catching blue")
 }
 
-// The keys go down in their order, and the last one repeats.
-fn keep_down(tab: BrowserTab, keys: [Str], repeats: Int) {
-  for key in keys { tab.key_down(key) }
-  for _ in 0..repeats { tab.key_repeat(keys[keys.size - 1]) }
-  for key in reverse keys { tab.key_up(key) }
-}
-
 test "a key that's kept down undoes or redoes one step, and a fresh press still counts" {
   set_time_limit(5m)
   tab = open_page()
-  helpers.catch_a_square(tab)
+  catch_a_square(tab)
   keep_down(tab, ["ctrl", "z"], 30)
   settle(tab)
   expect (color_at(tab, 0, -650), color_at(tab, 0, 800)) == (:paper, :purple)
@@ -71,7 +66,7 @@ test "a key that's kept down undoes or redoes one step, and a fresh press still 
   expect (color_at(tab, 0, -650), color_at(tab, 0, 800)) == (:paper, :purple)
   tab.press("ctrl+shift+z")
   settle(tab)
-  expect helpers.water(tab) == ["676", "99,324"]
+  expect water(tab) == ["676", "99,324"]
 }
 
 // There are several steps to undo and to redo, so that one too many would show.
@@ -88,7 +83,7 @@ fn open_midway(browser: Str) -> BrowserTab {
 }
 
 fn state_of(tab: BrowserTab) -> List<Text> {
-  saved = tab.stored(:local, "picture") else ""
+  saved = saved_picture(tab) else ""
   [saved, tab.screen()] + tab.texts(css("[aria-pressed=true]"))
 }
 

@@ -62,7 +62,7 @@ pub action show() {
   session.start_over(:solo)
   for lesson in lessons {
     @caption = lesson.caption
-    await paint(lesson)
+    await teach(lesson)
     await until not stage.is_moving
   }
 
@@ -75,7 +75,7 @@ pub fn stop() {
   session.drop_stroke()
 }
 
-fn paint(lesson: Lesson) {
+fn teach(lesson: Lesson) {
   tilt = Tilt(radians(session.game.sheet().picture.angle))
   var path = lesson.corners.map(((x, y)) => tilt.to_view(Vector.to(Point { x, y })))
   for _ in 0..3 { path = rounded_off(path) }

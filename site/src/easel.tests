@@ -1,22 +1,20 @@
 import json
 import random
-import test_tabs { BrowserTab, css, wait }
-import ./helpers { color_at, open_page, pixel_of }
+import test_tabs { css, wait }
+import ./helpers {
+  color_at, drag, keep_down, open_page, point_at, press_times, saved_picture, says, settle, slide,
+  tab_to_easel, tap, touch, wait_for_the_cats_head,
+}
 import ./rules/brush { Brush }
 import ./rules/recipe { Recipe }
 import ./rules/sheet { Sheet }
 
 with test_tabs
 
-fn touch(tab: BrowserTab, x: Int, y: Int, finger: Int) {
-  (left, top) = pixel_of(tab, x, y)
-  tab.finger_down(css("#easel"), left, top, finger: finger)
-}
-
 test "a thumb that rests outside the ring doesn't stop a finger from painting" {
   tab = open_page()
-  touch(tab, -1800, 200, 1)
-  touch(tab, 0, 600, 2)
+  touch(tab, -1800, 200)
+  touch(tab, 0, 600, finger: 2)
   tab.finger_up(finger: 2)
   wait(2s)
   expect color_at(tab, 0, 600) == :purple and tab.is_enabled("Undo")
@@ -27,46 +25,33 @@ test "a finger with no stroke of its own has no say in the next one" {
   tab = open_page()
 
   // Its press is ignored, or its stroke is taken back.
-  touch(tab, each(-1800, -600), 200, 1)
+  touch(tab, each(-1800, -600), 200)
   tab.press("ctrl+z")
   if each(true, false) {
     tab.press_in("Show me", "enter")
-    tab.finger_up(finger: 1)
+    tab.finger_up()
   } else {
-    touch(tab, 0, 770, 2)
-    tab.finger_up(finger: 1)
+    touch(tab, 0, 770, finger: 2)
+    tab.finger_up()
     expect tab.is_disabled("Undo")
     tab.finger_up(finger: 2)
   }
 
-  wait(7s)
+  wait_for_the_cats_head()
   expect color_at(tab, 0, 770) == :purple
-}
-
-fn press_times(tab: BrowserTab, key: Str, times: Int) {
-  for _ in 0..times { tab.press(key) }
-}
-
-// The canvas comes after the three buttons that start a picture. The brush is then at (0, -480).
-fn tab_to_easel() -> BrowserTab {
-  tab = open_page(browser: "keyboard")
-  press_times(tab, "tab", 4)
-  expect tab.is_focused(css("#easel"))
-  tab
 }
 
 test "the keyboard alone can paint, and take a stroke back" {
   set_time_limit(3m)
-  tab = tab_to_easel()
+  tab = open_page()
+  tab_to_easel(tab)
   for key in ["space", "up", "escape"] { tab.press(key) }
   expect tab.is_disabled("Undo")
 
-  tab.key_down("space")
-  tab.key_repeat("space")
-  tab.key_up("space")
+  keep_down(tab, ["space"], 1)
   press_times(tab, "up", 6)
   tab.press("enter")
-  wait(6s)
+  settle(tab)
   expect [440, 520, 730, 820].map(y => color_at(tab, 0, y)) == [:blue, :purple, :purple, :blue]
 }
 
@@ -74,14 +59,15 @@ test "the keys make the same stroke as a drag along the same path" {
   set_time_limit(3m)
   var rng = random.new(u64(each(0..3))), x = 0, y = -480
   var path: List<(Int, Int)> = [(x, y)]
-  typist = tab_to_easel()
+  typist = open_page()
+  tab_to_easel(typist)
   typist.press("space")
   for _ in 0..12 {
     (key, across, down) =
       [("left", -1, 0), ("right", 1, 0), ("up", 0, -1), ("down", 0, 1)][rng.below(4)]
     (prefix, stride) = [("", 36), ("shift+", 12)][rng.below(2)]
     typist.press("{prefix}{key}")
-    helpers.point_at(typist, 500, y)  // A nudge of the mouse doesn't move the keyboard's brush.
+    point_at(typist, 500, y)  // A nudge of the mouse doesn't move the keyboard's brush.
     x += across * stride
     y += down * stride
     path.push((x, y))
@@ -90,19 +76,15 @@ test "the keys make the same stroke as a drag along the same path" {
   typist.press("space")
   var brush = Brush(Sheet(:solo), :bold)
   for (left, top) in path { brush.drag_to(Vector { x: F64(left), y: F64(top) }) }
-  expect typist.stored(:local, "picture") == json.encode(Recipe { steps: [:stroke(brush.stroke)] })
+  expect saved_picture(typist) == json.encode(Recipe { steps: [:stroke(brush.stroke)] })
 }
 
 test "a click ends the keyboard's stroke, and keeps it" {
-  tab = tab_to_easel()
+  tab = open_page()
+  tab_to_easel(tab)
   tab.press("space")
   tab.click(css("#easel"))
   expect tab.is_enabled("Undo")
-}
-
-fn slide(tab: BrowserTab, x: Int, y: Int) {
-  (left, top) = pixel_of(tab, x, y)
-  tab.finger_move(css("#easel"), left, top)
 }
 
 test "turning the phone drops the stroke, which uses no turn, and the next one paints as usual" {
@@ -111,45 +93,45 @@ test "turning the phone drops the stroke, which uses no turn, and the next one p
   tab.resize(390, 800)
   is_match = each(false, true)
   if is_match { tab.click("Two-player match") }
-  untouched = (helpers.says(tab), tab.stored(:local, "picture"))
-  touch(tab, 300, -300, 1)
+  untouched = (says(tab), saved_picture(tab))
+  touch(tab, 300, -300)
   slide(tab, 500, -300)
   tab.resize(800, 390)
   slide(tab, 500, 600)
   tab.finger_up()
   wait(250ms)
-  expect (helpers.says(tab), tab.stored(:local, "picture")) == untouched
+  expect (says(tab), saved_picture(tab)) == untouched
   expect color_at(tab, 400, -300) == :paper and tab.is_enabled("Undo") == is_match
   expect tab.has_text(css(".advice"), "Solid, stroke 1 of 4.") == is_match
 
-  touch(tab, 0, 600, 1)
+  touch(tab, 0, 600)
   tab.finger_up()
-  helpers.settle(tab)
+  settle(tab)
   expect color_at(tab, 0, 600) == :purple
 }
 
 test "the keyboard's stroke carries on when the window changes size" {
   set_time_limit(3m)
-  tab = tab_to_easel()
+  tab = open_page()
+  tab_to_easel(tab)
   tab.press("space")
   press_times(tab, "up", 3)
   tab.resize(900, 600)
   wait(250ms)
   tab.press("space")
-  expect helpers.says(tab) == "The turtle is rolling…"
-  helpers.settle(tab)
+  expect says(tab) == "The turtle is rolling…"
+  settle(tab)
   expect [480, 588].map(y => color_at(tab, 0, y)) == [:purple, :purple]
 }
 
 test "so does Show me's, though a pointer was the last to paint" {
   set_time_limit(3m)
   tab = open_page()
-  helpers.drag(tab, [(0, 0)])
-  tab.pointer_up()
+  tap(tab, 0, 0)
   tab.click("Show me")
   wait(1s)
   tab.resize(900, 600)
-  wait(6s)
+  wait_for_the_cats_head()
   expect color_at(tab, 0, 770) == :purple
 }
 
@@ -161,8 +143,8 @@ test "a pointer's stroke is kept exactly if the window has stayed the same size"
   tab = open_page()
   tab.click(tool)
   for _ in 0..8 {
-    (saved, is_finger) = (tab.stored(:local, "picture"), rng.below(2) == 0)
-    if is_finger { touch(tab, 300, 500, 1) } else { helpers.drag(tab, [(300, 500)]) }
+    (saved, is_finger) = (saved_picture(tab), rng.below(2) == 0)
+    if is_finger { touch(tab, 300, 500) } else { drag(tab, [(300, 500)]) }
 
     var has_changed = false
     for _ in 0..1 + rng.below(2) {
@@ -173,11 +155,11 @@ test "a pointer's stroke is kept exactly if the window has stayed the same size"
     }
 
     if rng.below(2) == 0 {
-      if is_finger { slide(tab, 300, 700) } else { helpers.point_at(tab, 300, 700) }
+      if is_finger { slide(tab, 300, 700) } else { point_at(tab, 300, 700) }
     }
 
     if is_finger { tab.finger_up() } else { tab.pointer_up() }
-    expect (tab.stored(:local, "picture") == saved) == has_changed
+    expect (saved_picture(tab) == saved) == has_changed
     if not has_changed { tab.press("ctrl+z") }
   }
 }

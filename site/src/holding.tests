@@ -1,8 +1,9 @@
 // Hold still, wet ink and Let go.
-import test_tabs { BrowserTab, css, wait }
+import test_tabs { BrowserTab, wait }
 import ./helpers {
-  Look, anchor, click_times, color_at, drag, hold_and_paint_a_face, look_at, open_page, paint_with,
-  reload, says, settle, square, water,
+  Look, anchor, catch_a_square, caught, click_times, color_at, drag, hold_and_paint_a_face,
+  is_holding, keep_down, look_at, open_page, paint, reload, says, settle, square, undone_warning,
+  wait_for_the_cats_head, water,
 }
 
 with test_tabs
@@ -10,11 +11,6 @@ with test_tabs
 // The head, each eye and the mouth.
 fn face(tab: BrowserTab) -> List<Look> {
   [(0, -900), (-130, -780), (130, -780), (0, -450)].map(((x, y)) => look_at(tab, x, y))
-}
-
-fn is_holding(tab: BrowserTab) -> Bool {
-  expect tab.is_visible("Let go") != tab.is_visible("Hold still")
-  tab.is_visible("Let go")
 }
 
 fn expect_face_to_hang_down(tab: BrowserTab) {
@@ -34,7 +30,7 @@ test "a face that's painted upright stays wet, rolls once, and comes up full" {
 
   click_times(tab, "Let go", 1)
   expect_face_to_hang_down(tab)
-  paint_with(tab, "Huge", anchor)
+  paint(tab, anchor, width: "Huge")
   expect face(tab) == [:land, :land, :land, :land] and water(tab) == ["2,560", "97,440"]
 
   // Each eye's outline is pink all round its middle.
@@ -63,8 +59,8 @@ test "Undo leaves a Let go's strokes wet, and they outlast a reload" {
 
   click_times(tab, "Redo", 2)
   expect_face_to_hang_down(tab)
-  paint_with(tab, "Huge", anchor)
-  expect water(tab)[0] == "2,560"
+  paint(tab, anchor, width: "Huge")
+  expect caught(tab) == "2,560"
 }
 
 test "a square and its keel leave the turtle upright and dry, in either order" {
@@ -72,9 +68,9 @@ test "a square and its keel leave the turtle upright and dry, in either order" {
   tab = open_page()
   tab.press("h")
   is_square_first = each(true, false)
-  if is_square_first { paint_with(tab, "Fine", square) }
-  paint_with(tab, "Huge", [(0, 300), (0, 920)])
-  if not is_square_first { paint_with(tab, "Fine", square) }
+  if is_square_first { paint(tab, square, width: "Fine") }
+  paint(tab, [(0, 300), (0, 920)], width: "Huge")
+  if not is_square_first { paint(tab, square, width: "Fine") }
   tab.press("h")
   settle(tab)
   expect [-800, -650, -500, 900].map(y => color_at(tab, 0, y)) == [:pink, :paper, :pink, :purple]
@@ -84,28 +80,28 @@ test "a square and its keel leave the turtle upright and dry, in either order" {
 test "wet ink squeezes out no water until it's let go, even from an earlier picture" {
   set_time_limit(5m)
   tab = open_page()
-  helpers.catch_a_square(tab)
+  catch_a_square(tab)
   tab.click("Hold still")
-  paint_with(tab, "Bold", [(-60, -650), (61, -650)])
-  expect water(tab)[0] == "676"
+  paint(tab, [(-60, -650), (61, -650)], width: "Bold")
+  expect caught(tab) == "676"
   tab.click("New picture")
   expect not is_holding(tab)
 
   reload(tab)
   click_times(tab, "Undo", 1)
-  expect water(tab)[0] == "676" and is_holding(tab) and tab.is_disabled("Print")
+  expect caught(tab) == "676" and is_holding(tab) and tab.is_disabled("Print")
   click_times(tab, "Let go", 1)
-  expect water(tab)[0] == "572"
+  expect caught(tab) == "572"
 }
 
 test "Hold stays on when Undo takes the last wet ink, and letting go of none is no step" {
   set_time_limit(3m)
   tab = open_page()
   tab.click("Hold still")
-  paint_with(tab, "Fine", square)
+  paint(tab, square, width: "Fine")
   click_times(tab, "Undo", 1)
   expect is_holding(tab) and look_at(tab, 0, -800) == :bare
-  expect says(tab) == helpers.undone_warning
+  expect says(tab) == undone_warning
 
   tab.click("Let go")
   expect says(tab) != "The turtle is rolling…" and not is_holding(tab) and tab.is_disabled("Undo")
@@ -117,7 +113,7 @@ test "the weight on the ring stays on show, and counts all the wet ink" {
   set_time_limit(3m)
   tab = open_page()
   tab.click("Hold still")
-  paint_with(tab, "Bold", [(-600, 0)])
+  paint(tab, [(-600, 0)], width: "Bold")
   drag(tab, [(0, -800)])
   wait(250ms)
   expect color_at(tab, -595, -785) == :purple
@@ -136,9 +132,7 @@ test "Hold does nothing while the brush is down, and a key that's kept down pres
   tab.pointer_up()
   expect not is_holding(tab) and says(tab) == "The turtle is rolling…"
 
-  tab.key_down("h")
-  tab.key_repeat("h")
-  tab.key_up("h")
+  keep_down(tab, ["h"], 1)
   drag(tab, [(0, -600)])
   tab.press("h")
   tab.pointer_up()
@@ -150,9 +144,9 @@ test "two tabs add to the same wet ink, and either can let it go" {
   set_time_limit(3m)
   (first, second) = (open_page(), open_page())
   first.click("Hold still")
-  paint_with(first, "Bold", [(-300, -600)])
+  paint(first, [(-300, -600)], width: "Bold")
   settle(second)
-  paint_with(second, "Bold", [(300, -600)])
+  paint(second, [(300, -600)], width: "Bold")
   settle(first)
   expect [-300, 300].map(x => look_at(first, x, -600)) == [:wet, :wet]
   click_times(second, "Let go", 1)
@@ -164,8 +158,8 @@ test "Show me turns Hold off, and its first stroke rolls" {
   set_time_limit(3m)
   tab = open_page()
   tab.click("Hold still")
-  paint_with(tab, "Bold", [(0, -600)])
+  paint(tab, [(0, -600)], width: "Bold")
   tab.click("Show me")
-  wait(7s)
+  wait_for_the_cats_head()
   expect not is_holding(tab) and color_at(tab, 0, 770) == :purple
 }

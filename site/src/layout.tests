@@ -1,7 +1,7 @@
 // Where the buttons and figures are, on screens of many shapes, with a finger and with a mouse.
 import random
 import test_tabs { BoundingBox, BrowserTab, css, wait }
-import ./helpers { open_page }
+import ./helpers { click_times, open_page, paint, pixel_of }
 
 with test_tabs
 
@@ -12,10 +12,10 @@ fn distance_to(box: BoundingBox, x: F64, y: F64) -> F64 {
 
 fn expect_buttons_to_fit(tab: BrowserTab, width: Int, height: Int) {
   easel = tab.bounding_box(css("#easel"))
-  (x, y) = helpers.pixel_of(tab, 0, 0)
+  (x, y) = pixel_of(tab, 0, 0)
 
   // The ring's dots reach 4 units past it.
-  radius = helpers.pixel_of(tab, 1004, 0).0 - x
+  radius = pixel_of(tab, 1004, 0).0 - x
   expect radius <= easel.x + x <= F64(width) - radius
   expect radius <= easel.y + y <= F64(height) - radius
 
@@ -80,8 +80,8 @@ test "on a phone, the longest advice and Let go move no button onto the ring or 
   set_time_limit(3m)
   tab = open_page(has_touch: each(true, false))
   tab.click(each("Hold still", "Two-player match"))
-  helpers.paint_with(tab, "Bold", [(0, 600)])
-  helpers.click_times(tab, "Undo", 1)
+  paint(tab, [(0, 600)], width: "Bold")
+  click_times(tab, "Undo", 1)
   for (width, height) in [(390, 800), (667, 375), (320, 568), (568, 320), (640, 320)] {
     tab.resize(width, height)
     expect_buttons_to_fit(tab, width, height)
@@ -105,8 +105,8 @@ test "on any phone, either way up, it all fits, and no button is too low for a f
   tab = open_page(has_touch: true)
   (start, seed) = each(("New picture", 0), ("Two-player match", 1))
   tab.click(start)
-  helpers.paint_with(tab, "Bold", [(0, 600)])
-  helpers.click_times(tab, "Undo", 1)
+  paint(tab, [(0, 600)], width: "Bold")
+  click_times(tab, "Undo", 1)
   for (width, height) in drawn_phones(seed) {
     tab.resize(width, height)
     expect_buttons_to_fit(tab, width, height)

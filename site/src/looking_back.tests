@@ -1,7 +1,8 @@
 // Going back to an earlier picture, and what becomes of the later one.
 import test_tabs { BrowserTab, css, wait }
 import ./helpers {
-  catch_a_square, click_times, color_at, open_page, paint_with, reload, settle, water,
+  catch_a_cupful, catch_a_square, click_times, color_at, drag, open_page, paint, point_at, reload,
+  says, settle, square, undone_warning, water,
 }
 
 with test_tabs
@@ -9,13 +10,8 @@ with test_tabs
 const square_water: List<Text> = ["676", "99,324"]
 const cup_water: List<Text> = ["443", "99,557"]
 
-fn catch_a_cupful(tab: BrowserTab) {
-  paint_with(tab, "Fine", helpers.cup)
-  paint_with(tab, "Huge", helpers.tower)
-}
-
 fn is_bare(tab: BrowserTab) -> Bool {
-  helpers.says(tab) == helpers.undone_warning and color_at(tab, 0, 800) == :blue
+  says(tab) == undone_warning and color_at(tab, 0, 800) == :blue
 }
 
 // The square is on show, and the cup is a later picture.
@@ -43,7 +39,7 @@ test "Redo reaches a later picture after a reload" {
 test "a stroke on an earlier picture puts the later one just before it" {
   set_time_limit(5m)
   tab = look_back()
-  paint_with(tab, "Bold", [(0, -300)])
+  paint(tab, [(0, -300)], width: "Bold")
   expect tab.is_disabled("Redo")
   if each(false, true) { reload(tab) }
   click_times(tab, "Undo", 3)
@@ -77,7 +73,7 @@ test "a stroke gives up the undone strokes of its own picture, and no copy is ke
   tab = open_page()
   catch_a_cupful(tab)
   click_times(tab, "Undo", 1)
-  paint_with(tab, "Bold", [(0, -300)])
+  paint(tab, [(0, -300)], width: "Bold")
   reload(tab)
   expect tab.is_disabled("Redo")
   click_times(tab, "Undo", 2)
@@ -90,7 +86,7 @@ test "after a reload, Redo brings a match back to the same scores and result" {
   tab.click("Two-player match")
   catch_a_cupful(tab)
   for y in [400, 550, 700] {
-    for x in [-200, 200] { paint_with(tab, "Fine", [(x, y)]) }
+    for x in [-200, 200] { paint(tab, [(x, y)], width: "Fine") }
   }
 
   ending = tab.texts(css(".advice, .scores dd"))
@@ -110,13 +106,13 @@ test "a picture or a match that's all undone is warned of, until it's given up" 
   set_time_limit(3m)
   tab = open_page()
   tab.click(each("New picture", "Two-player match"))
-  paint_with(tab, "Bold", [(0, 600)])
+  paint(tab, [(0, 600)], width: "Bold")
   click_times(tab, "Undo", 1)
   expect is_bare(tab)
   tab.click("New picture")
   expect tab.has_text(css(".advice"), "Paint a cup") and tab.is_disabled("Redo")
   click_times(tab, "Undo", 1)
-  expect helpers.says(tab) != helpers.undone_warning
+  expect says(tab) != undone_warning
 }
 
 test "the warning shows while the turtle is still rolling back, in a match too" {
@@ -126,12 +122,12 @@ test "the warning shows while the turtle is still rolling back, in a match too" 
   tab.click(start)
   catch_a_square(tab)
   tab.click("Undo")
-  expect helpers.says(tab) == "The turtle is rolling…"
+  expect says(tab) == "The turtle is rolling…"
   settle(tab)
 
   tab.click("Undo")
   wait(250ms)
-  expect helpers.says(tab) == helpers.undone_warning
+  expect says(tab) == undone_warning
   click_times(tab, "Redo", 2)
   expect tab.texts(css(".figure")) == figures and color_at(tab, 0, -650) == :blue
 }
@@ -139,12 +135,12 @@ test "the warning shows while the turtle is still rolling back, in a match too" 
 test "while it rolls back, a leak is still warned of first, and painting gives the picture up" {
   set_time_limit(3m)
   tab = open_page()
-  paint_with(tab, "Fine", helpers.square)
+  paint(tab, square, width: "Fine")
   tab.click("Undo")
-  helpers.drag(tab, [(380, -80)])
+  drag(tab, [(380, -80)])
   expect tab.has_text(css(".advice"), "leak")
-  helpers.point_at(tab, 380, -300)
-  expect helpers.says(tab) == helpers.undone_warning
+  point_at(tab, 380, -300)
+  expect says(tab) == undone_warning
   tab.pointer_up()
-  expect helpers.says(tab) == "The turtle is rolling…" and tab.is_disabled("Redo")
+  expect says(tab) == "The turtle is rolling…" and tab.is_disabled("Redo")
 }

@@ -1,17 +1,16 @@
 // Mirror, and the twins that it paints.
 import json
-import test_tabs { BrowserTab, becomes_true, css, wait }
+import test_tabs { BrowserTab, css, wait }
 import ./helpers {
-  click_times, color_at, drag, half_anchor, look_at, open_page, paint_with, reload, says, settle,
-  water,
+  Color, Look, blot, caught, click_times, color_at, drag, half_anchor, is_mirroring, keep_down,
+  look_at, open_page, paint, point_at, press_times, reload, saved_picture, says, settle,
+  tab_to_easel, wait_for_the_cat, water,
 }
 import ./rules/angle { Angle }
 import ./rules/recipe { Recipe }
 import ./rules/sheet { Sheet }
 
 with test_tabs
-
-fn is_mirroring(tab: BrowserTab) -> Bool { tab.attribute("Mirror", "aria-pressed") == "true" }
 
 fn open_mirrored() -> BrowserTab {
   tab = open_page()
@@ -22,11 +21,11 @@ fn open_mirrored() -> BrowserTab {
 }
 
 // The colors at a place, and at its twin's.
-fn colors_at(tab: BrowserTab, x: Int, y: Int) -> List<helpers.Color> {
+fn colors_at(tab: BrowserTab, x: Int, y: Int) -> List<Color> {
   [color_at(tab, x, y), color_at(tab, -x, y)]
 }
 
-fn looks_at(tab: BrowserTab, x: Int, y: Int) -> List<helpers.Look> {
+fn looks_at(tab: BrowserTab, x: Int, y: Int) -> List<Look> {
   [look_at(tab, x, y), look_at(tab, -x, y)]
 }
 
@@ -34,18 +33,18 @@ test "half a face is painted whole, comes up upright, and counts as four strokes
   set_time_limit(5m)
   tab = open_mirrored()
   tab.click("Hold still")
-  paint_with(tab, "Fine", [(0, -900), (301, -900), (300, -299), (-1, -300)])
-  paint_with(tab, "Fine", [(60, -780), (205, -780), (204, -635), (59, -636), (60, -781)])
-  paint_with(tab, "Bold", [(0, -450), (121, -450)])
+  paint(tab, [(0, -900), (301, -900), (300, -299), (-1, -300)], width: "Fine")
+  paint(tab, [(60, -780), (205, -780), (204, -635), (59, -636), (60, -781)], width: "Fine")
+  paint(tab, [(0, -450), (121, -450)], width: "Bold")
   face = [(150, -900), (300, -600), (150, -300), (130, -780), (100, -450)]
   for (x, y) in face { expect looks_at(tab, x, y) == [:wet, :wet] }
 
   click_times(tab, "Let go", 1)
-  paint_with(tab, "Huge", half_anchor)
+  paint(tab, half_anchor, width: "Huge")
   for (x, y) in face { expect looks_at(tab, x, y) == [:land, :land] }
-  expect water(tab)[0] == "2,560"
+  expect caught(tab) == "2,560"
 
-  paint_with(tab, "Blot", [(0, -560)])
+  blot(tab, 0, -560)
   expect colors_at(tab, 130, -705) == [:blue, :blue] and color_at(tab, 0, -560) == :paper
   tab.click("Print")
   expect tab.texts(css("dialog h2")) == ["242 drops caught in 4 strokes."]
@@ -54,26 +53,26 @@ test "half a face is painted whole, comes up upright, and counts as four strokes
 test "two squares roll once, are blotted apart, and come back with Mirror off" {
   set_time_limit(5m)
   tab = open_mirrored()
-  paint_with(tab, "Fine", [(200, -800), (501, -800), (500, -499), (199, -500), (200, -801)])
+  paint(tab, [(200, -800), (501, -800), (500, -499), (199, -500), (200, -801)], width: "Fine")
   expect colors_at(tab, 350, 800) == [:purple, :purple]
-  paint_with(tab, "Huge", half_anchor)
+  paint(tab, half_anchor, width: "Huge")
   expect water(tab) == ["1,352", "98,648"] and colors_at(tab, 350, -650) == [:blue, :blue]
   expect colors_at(tab, 100, -800) == [:paper, :paper]
-  paint_with(tab, "Blot", [(350, -650)])
-  expect water(tab)[0] == "676" and colors_at(tab, 350, -650) == [:paper, :blue]
+  blot(tab, 350, -650)
+  expect caught(tab) == "676" and colors_at(tab, 350, -650) == [:paper, :blue]
 
   reload(tab)
-  expect not is_mirroring(tab) and water(tab)[0] == "676"
+  expect not is_mirroring(tab) and caught(tab) == "676"
   click_times(tab, "Undo", 3)
   expect tab.is_disabled("Undo") and colors_at(tab, 350, 800) == [:blue, :blue]
-  for _ in 0..2 { tab.press("m") }
+  press_times(tab, "m", 2)
   expect tab.is_enabled("Redo") and not is_mirroring(tab)
   click_times(tab, "Redo", 2)
-  expect water(tab)[0] == "1,352" and colors_at(tab, 350, -650) == [:blue, :blue]
+  expect caught(tab) == "1,352" and colors_at(tab, 350, -650) == [:blue, :blue]
 
   second = open_page()
   settle(second)
-  expect water(second)[0] == "1,352" and colors_at(second, 350, -650) == [:blue, :blue]
+  expect caught(second) == "1,352" and colors_at(second, 350, -650) == [:blue, :blue]
   second.press("m")
   wait(250ms)
   expect is_mirroring(second) and not is_mirroring(tab)
@@ -82,7 +81,7 @@ test "two squares roll once, are blotted apart, and come back with Mirror off" {
 test "on a tilted turtle, the twin shows level with the brush as it's dragged" {
   set_time_limit(3m)
   tab = open_page()
-  paint_with(tab, "Huge", [(300, -200), (760, -510)])
+  paint(tab, [(300, -200), (760, -510)], width: "Huge")
   tab.click("Mirror")
   tab.click("Bold")
   drag(tab, [(400, -600), (521, -600)])
@@ -99,7 +98,7 @@ test "on a tilted turtle, the twin shows level with the brush as it's dragged" {
 
 // Where the turtle rests after each of the picture's two strokes.
 fn angles_saved_by(tab: BrowserTab) -> (Angle, Angle) {
-  steps = json.decode<Recipe>(tab.stored(:local, "picture") else "").steps
+  steps = json.decode<Recipe>(saved_picture(tab) else "").steps
   first = Sheet(:solo).after_step(steps[0]) else panic("the page made this step")
   second = first.after_step(steps[1]) else panic("the page made this step")
   (first.picture.angle, second.picture.angle)
@@ -109,7 +108,7 @@ test "a stroke counts if only its twin is new, and the weight on the ring counts
   set_time_limit(3m)
   tab = open_page()
   tab.click("Hold still")
-  paint_with(tab, "Bold", [(400, -600)])
+  paint(tab, [(400, -600)], width: "Bold")
   expect looks_at(tab, 400, -600) == [:wet, :bare] and color_at(tab, 15, -985) == :paper
 
   tab.click("Mirror")
@@ -120,7 +119,7 @@ test "a stroke counts if only its twin is new, and the weight on the ring counts
   settle(tab)
   expect looks_at(tab, 400, -600) == [:wet, :wet] and color_at(tab, 15, -985) == :purple
 
-  paint_with(tab, "Bold", [(400, -600)])
+  paint(tab, [(400, -600)], width: "Bold")
   click_times(tab, "Undo", 1)
   expect looks_at(tab, 400, -600) == [:wet, :bare] and is_mirroring(tab)
 }
@@ -134,7 +133,7 @@ test "the twin has a cursor, and Blot's has no twin" {
   set_time_limit(3m)
   tab = open_page()
   tab.press("3")
-  helpers.point_at(tab, 500, -600)
+  point_at(tab, 500, -600)
   for (key, has_twin) in [("3", false), ("m", true), ("4", false)] {
     tab.press(key)
     wait(250ms)
@@ -153,7 +152,7 @@ test "in a match, each player's pair is one turn" {
   tab = open_mirrored()
   tab.click("Two-player match")
   expect is_mirroring(tab)
-  paint_with(tab, "Fine", [(0, -500), (145, -500), (144, -801)])
+  paint(tab, [(0, -500), (145, -500), (144, -801)], width: "Fine")
   expect colors_at(tab, 144, 700) == [:purple, :purple]
   expect says(tab).starts_with("Stripy, stroke 1 of 4.")
 
@@ -172,7 +171,7 @@ test "the keyboard paints both halves, and M does nothing while the brush is dow
   set_time_limit(3m)
   tab = open_page()
   tab.press("m")
-  for _ in 0..4 { tab.press("tab") }
+  tab_to_easel(tab)
   for key in List.filled(10, "right") + ["space", "up", "up", "up"] { tab.press(key) }
   wait(250ms)
   expect colors_at(tab, 360, -540) == [:pink, :pink]
@@ -190,9 +189,9 @@ test "Show me paints the same cat, and leaves Mirror as it was" {
     tab = open_page(browser: "{is_on}")
     if is_on { tab.press("m") }
     tab.click("Show me")
-    expect becomes_true(40s, () => tab.has_text(css(".advice"), "caught some blue"))
+    wait_for_the_cat(tab)
     expect is_mirroring(tab) == is_on
-    cat = (water(tab), tab.stored(:local, "picture"))
+    cat = (water(tab), saved_picture(tab))
     tab.close()
     cat
   })
@@ -203,10 +202,8 @@ test "Show me paints the same cat, and leaves Mirror as it was" {
 test "Mirror stays on through Undo, Redo, other pictures, other tabs' saves and a held key" {
   set_time_limit(3m)
   (tab, other) = (open_page(), open_page())
-  tab.key_down("m")
-  tab.key_repeat("m")
-  tab.key_up("m")
-  paint_with(other, "Bold", [(0, 600)])
+  keep_down(tab, ["m"], 1)
+  paint(other, [(0, 600)], width: "Bold")
   settle(tab)
   for button in ["New picture", "Undo", "Undo", "Redo", "Redo"] {
     click_times(tab, button, 1)

@@ -1,8 +1,9 @@
-import json
 import math
 import random
 import test_tabs { BrowserTab, css, wait }
-import ./helpers { color_at, cup, drag, open_page, paint, says }
+import ./helpers {
+  color_at, cup, drag, hook, open_page, paint, point_at, says, settle, store_picture, tower, water,
+}
 import ./rules/shapes
 
 with test_tabs
@@ -21,8 +22,7 @@ test "a whole match, in which a cup scores twice and is then tipped out" {
   paint(tab, cup)
   expect says(tab) == "Stripy, stroke 1 of 4. Paint an open cup or a hook."
   expect tab.texts(css(".has-turn dt")) == ["Stripy"]
-  tab.click("Huge")
-  paint(tab, helpers.tower)
+  paint(tab, tower, width: "Huge")
 
   // The cup is 26 cells wide and its floor is at -520, which gives the height of its water.
   held = tab.texts(css(".solid .figure"))[0].to_int() else panic("the score isn't a number")
@@ -32,12 +32,13 @@ test "a whole match, in which a cup scores twice and is then tipped out" {
 
   paint(tab, [(0, -300)])
   expect says(tab) == "Stripy, stroke 2 of 4. Tip out your rival’s water!"
-  paint(tab, [(500, -750), (500, -300), (700, -300), (700, -600)])
+  paint(tab, hook)
   expect tab.texts(css(".held")) == ["holds 0", "holds 0"]
 
   tab.click("Fine")
   for x in [-60, 60, -120, 120] { paint(tab, [(x, -950)]) }
   expect says(tab) == "Solid wins, {(2 * held).with_commas()} to 0."
+  wait(2s)
   expect tab.texts(css("dialog h2")) == [says(tab)]
 
   tab.click("Close")
@@ -51,13 +52,13 @@ test "the ink runs out, and the rival's land stops the brush" {
   tab = start_match()
   drag(tab, [(-700, -400), (-579, -400)])
   expect tab.attribute(css("progress"), "value") == "99"
-  helpers.point_at(tab, 800, -400)
+  point_at(tab, 800, -400)
   wait(250ms)
   expect says(tab) == "That’s all your ink. Lift the brush."
   expect (color_at(tab, 590, -400), color_at(tab, 660, -400)) == (:pink, :paper)
 
   tab.pointer_up()
-  wait(6s)
+  settle(tab)
   drag(tab, [(0, 300), (0, 600)])
   expect says(tab) == "You can’t paint on Solid’s land or water."
 }
@@ -65,9 +66,8 @@ test "the ink runs out, and the rival's land stops the brush" {
 test "the second player's land is striped, and Undo gives a turn back" {
   set_time_limit(3m)
   tab = start_match()
-  tab.click("Huge")
-  paint(tab, [(0, 600)])
-  drag(tab, helpers.tower)
+  paint(tab, [(0, 600)], width: "Huge")
+  drag(tab, tower)
   wait(250ms)
   along_the_line = List.filled_by(12, step => color_at(tab, 0, -500 - 8 * step))
   expect along_the_line.has(:pink) and along_the_line.has(:paper)
@@ -86,15 +86,14 @@ test "an arch that ends on the head is warned of, and still catches nothing" {
   tab.click("Fine")
   drag(tab, [(100, -200), (100, -500), (380, -500)])
   expect says(tab) == "Paint a cup on the turtle’s back, then lift the brush."
-  helpers.point_at(tab, 380, -80)
+  point_at(tab, 380, -80)
   expect says(tab) == leak_warning
 
   tab.pointer_up()
   expect says(tab) == "The turtle is rolling…"
-  wait(6s)
-  tab.click("Huge")
-  paint(tab, helpers.tower)
-  expect helpers.water(tab) == ["0", "100,000"]
+  settle(tab)
+  paint(tab, tower, width: "Huge")
+  expect water(tab) == ["0", "100,000"]
 }
 
 // Places on the upright turtle, read off its drawing: the head, each flipper, and the tail.
@@ -114,13 +113,12 @@ test "however the turtle lies, the warning shows over each bare limb, and nowher
   turn = rng.float() * math.tau
   (sine, cosine) = (turn.sin(), turn.cos())
   tab = open_page()
-  tab.click("Huge")
-  paint(tab, [whole(800.0 * sine, 800.0 * cosine)])
+  paint(tab, [whole(800.0 * sine, 800.0 * cosine)], width: "Huge")
 
   drag(tab, [(0, 0)])
   for (x, y) in on_limbs + off_limbs {
     (across, down) = whole(F64(x) * cosine - F64(y) * sine, F64(x) * sine + F64(y) * cosine)
-    helpers.point_at(tab, across, down)
+    point_at(tab, across, down)
     expect (x, y, says(tab) == leak_warning) == (x, y, on_limbs.has((x, y)))
   }
 }
@@ -129,7 +127,7 @@ fn whole(x: F64, y: F64) -> (Int, Int) { (x.round().to_int_clamped(), y.round().
 
 test "a brush that only hovers over the head isn't warned, and one that's pressed there is" {
   tab = open_page()
-  helpers.point_at(tab, 380, -80)
+  point_at(tab, 380, -80)
   expect says(tab) != leak_warning
   tab.pointer_down()
   expect says(tab) == leak_warning
@@ -140,19 +138,19 @@ test "the warnings about ink and fouls come before the one about leaks" {
   tab = start_match()
   drag(tab, [(380, -700), (380, -80)])
   expect says(tab) == leak_warning
-  helpers.point_at(tab, 380, -410)
-  helpers.point_at(tab, 380, -20)
-  helpers.point_at(tab, 380, -80)
+  point_at(tab, 380, -410)
+  point_at(tab, 380, -20)
+  point_at(tab, 380, -80)
   expect says(tab) == "That’s all your ink. Lift the brush."
   tab.press("ctrl+z")
   tab.pointer_up()
 
   // Solid has a dot on the head, and the other two keep the turtle upright.
   strokes = [shapes.lines([(380, -80)]), shapes.lines([(-380, 900)]), shapes.lines([(0, 700)])]
-  tab.store(:local, "picture", json.encode(shapes.recipe_of(:duel, strokes)))
-  helpers.settle(tab)
+  store_picture(tab, :duel, strokes)
+  settle(tab)
   drag(tab, [(440, -50)])
   expect says(tab) == leak_warning
-  helpers.point_at(tab, 380, -80)
+  point_at(tab, 380, -80)
   expect says(tab) == "You can’t paint on Solid’s land or water."
 }

@@ -1,5 +1,5 @@
 import test_tabs { BrowserTab, becomes_true, css, wait }
-import ./helpers { catch_a_square, open_page }
+import ./helpers { catch_a_square, color_of_pixel, open_page }
 
 with test_tabs
 
@@ -19,7 +19,7 @@ test "a print shows the picture, and is kept as a PNG" {
   // These are inside the square, on its top wall, and in the sky beside it.
   scale = tab.bounding_box(css("#print")).width / 1600.0
   colors = [(800.0, 387.0), (800.0, 286.0), (500.0, 387.0)].map(((x, y)) => {
-    helpers.color_of_pixel(tab, css("#print"), x * scale, y * scale)
+    color_of_pixel(tab, css("#print"), x * scale, y * scale)
   })
 
   expect colors == [:blue, :pink, :paper]
@@ -33,7 +33,7 @@ test "a print shows the picture, and is kept as a PNG" {
 // This looks at (0, 770), where the first stroke of Show me comes to rest.
 fn expect_heading_to_match_print(tab: BrowserTab) {
   scale = tab.bounding_box(css("#print")).width / 1600.0
-  is_bare = helpers.color_of_pixel(tab, css("#print"), 800.0 * scale, 1296.0 * scale) == :blue
+  is_bare = color_of_pixel(tab, css("#print"), 800.0 * scale, 1296.0 * scale) == :blue
   expect tab.has_text(css("dialog h2"), if is_bare { "in 0 strokes." } else { "in 1 stroke." })
 }
 

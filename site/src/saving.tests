@@ -1,7 +1,7 @@
 // Compares the page's history with a plain list, whatever comes between the strokes.
 import random
-import test_tabs { BrowserTab, css, wait }
-import ./helpers { drag, open_page, settle }
+import test_tabs { BrowserTab, css }
+import ./helpers { open_page, pixel_of, says, settle, show_one_stroke, tap, undone_warning }
 
 with test_tabs
 
@@ -131,18 +131,13 @@ fn dots_on(tab: BrowserTab) -> Dots {
   settle(tab)
   var dots = Dots {}
   for dot in 0..most_dots {
-    (left, top) = helpers.pixel_of(tab, -14, depth_of(dot))
+    (left, top) = pixel_of(tab, -14, depth_of(dot))
     pixels = [-1.0, 0.0, 1.0].map(step => tab.color_at(css("#easel"), left + step, top))
     green = pixels.map(pixel => Int(pixel.g) - Int(pixel.r) / 2).sorted()[0]
     if green < 40 { dots.land.push(dot) } else if green < 92 { dots.wet.push(dot) }
   }
 
   dots
-}
-
-fn paint_dot(tab: BrowserTab, dot: Int) {
-  drag(tab, [(0, depth_of(dot))])
-  tab.pointer_up()
 }
 
 fn in_another_tab(act: fn(BrowserTab)) {
@@ -165,7 +160,7 @@ fn expect_nothing_lost(steps: [Step]) {
 
     match step {
       :paint => {
-        paint_dot(tab, dot)
+        tap(tab, 0, depth_of(dot))
         model.paint(dot)
       }
       :start => {
@@ -191,7 +186,7 @@ fn expect_nothing_lost(steps: [Step]) {
         model.start()
       }
       :paint_elsewhere => {
-        in_another_tab(other => paint_dot(other, dot))
+        in_another_tab(other => tap(other, 0, depth_of(dot)))
         model.reopen()
         model.paint(dot)
       }
@@ -219,8 +214,7 @@ fn expect_nothing_lost(steps: [Step]) {
         model.is_mirroring = not model.is_mirroring
       }
       :show_me => {
-        tab.click("Show me")
-        wait(2s)
+        show_one_stroke(tab)
         tab.click("Bold")
         model.start()
         model.shown.push(:cat)
@@ -246,7 +240,7 @@ fn expect_nothing_lost(steps: [Step]) {
 // The warning is read before anything has settled, since a dab could come as soon as that.
 fn expect_to_show(tab: BrowserTab, model: Model) {
   is_all_undone = model.shown.is_empty() and not model.undone.is_empty()
-  expect (helpers.says(tab) == helpers.undone_warning) == is_all_undone
+  expect (says(tab) == undone_warning) == is_all_undone
   expect dots_on(tab) == model.dots() and tab.is_visible("Let go") == model.is_holding
   expect tab.attribute("Mirror", "aria-pressed") == "{model.is_mirroring}"
   expect (tab.is_disabled("Print"), tab.is_disabled("Blot"))

@@ -1,6 +1,9 @@
 import json
 import test_tabs { css, wait }
-import ./helpers { catch_a_square, color_at, drag, open_page, settle, water }
+import ./helpers {
+  catch_a_square, click_times, color_at, drag, open_page, paint, reload, saved_picture, settle,
+  store_picture, tap, tower, water,
+}
 import ./rules/shapes { keel, lines, pebble }
 
 with test_tabs
@@ -9,13 +12,11 @@ test "a reload repaints the picture, down to the last drop, and it can still be 
   set_time_limit(3m)
   tab = open_page()
   catch_a_square(tab)
-  tab.reload()
-  wait(1s)
+  reload(tab)
   expect water(tab) == ["676", "99,324"] and color_at(tab, 0, -650) == :blue
 
   tab.click("Undo")
-  tab.reload()
-  wait(1s)
+  reload(tab)
   expect water(tab) == ["0", "100,000"] and color_at(tab, 0, 800) == :purple
 }
 
@@ -25,7 +26,7 @@ test "a press while the picture is being repainted loses none of it" {
   catch_a_square(tab)
   tab.reload()
   expect tab.has_text(css(".advice"), "Repainting")
-  helpers.paint(tab, [(600, -600)])
+  paint(tab, [(600, -600)])
   expect water(tab) == ["676", "99,324"] and color_at(tab, 0, -650) == :blue
 }
 
@@ -35,35 +36,33 @@ test "a damaged save gives a bare turtle" {
   far_out_undone = `{"redo":` + far_out + "}"
   far_out_wet = `{"strokes":[{"wet":{"width":"fine","dabs":[{"x":9000000000000000000,"y":0}]}}]}`
   tab.store(:local, "picture", each("nonsense", far_out, far_out_undone, far_out_wet))
-  tab.reload()
-  wait(500ms)
+  reload(tab)
   expect tab.has_text(css(".advice"), "Paint a cup") and tab.is_disabled("Redo")
 }
 
 test "an open cup catches the same water, whether or not the painter waits for the roll" {
   set_time_limit(3m)
-  caught = [6s, 250ms].map(pause => {
+  results = [6s, 250ms].map(pause => {
     tab = open_page(frame_rate: if pause == 6s { 4 } else { 7 }, browser: "{pause}")
     drag(tab, [(-250, -700), (-200, -400), (200, -400), (250, -700)])
     tab.pointer_up()
     tab.click("Huge")
     wait(pause)
-    helpers.paint(tab, [(0, -200), (60, -920)])
+    paint(tab, [(0, -200), (60, -920)])
     figures = water(tab)
     tab.close()
     figures
   })
 
-  expect caught[0] == caught[1] and caught[0][0] != "0"
+  expect results[0] == results[1] and results[0][0] != "0"
 }
 
 // The last stroke is in Solid's cup, which an older version of the page may have left dry there.
 test "a saved match comes back whole, even if one of its strokes would be refused today" {
   strokes: List<stroke.Stroke> = [shapes.cup(0, -500), keel(), pebble(300), pebble(-545)]
   tab = open_page()
-  tab.store(:local, "picture", json.encode(shapes.recipe_of(:duel, strokes)))
-  tab.reload()
-  wait(2s)
+  store_picture(tab, :duel, strokes)
+  reload(tab)
   expect tab.has_text(css(".advice"), "Solid, stroke 3 of 4.")
 }
 
@@ -99,9 +98,8 @@ test "a stroke in a second tab adds to the first tab's picture" {
   first.close()
   second.show()
   wait(1s)
-  helpers.paint(second, [(0, -300)])
-  second.reload()
-  wait(2s)
+  paint(second, [(0, -300)])
+  reload(second)
   expect water(second) == ["676", "99,324"] and color_at(second, 0, -300) == :pink
 }
 
@@ -109,8 +107,7 @@ const saved_dot = `{"mode":"solo","strokes":[{"width":"bold","dabs":[{"x":0,"y":
 
 test "a tab that was frozen catches up, and one that missed nothing keeps its Redo" {
   tab = open_page()
-  drag(tab, [(0, 400)])
-  tab.pointer_up()
+  tap(tab, 0, 400)
   tab.click("Undo")
   tab.hide()
   tab.show()
@@ -127,13 +124,12 @@ test "neither a half-made stroke nor the demonstration lands on another tab's pi
   set_time_limit(3m)
   (painter, watcher) = (open_page(), open_page())
   watcher.click("Show me")
-  drag(painter, helpers.tower)
+  drag(painter, tower)
   third = open_page()
-  drag(third, [(0, 600)])
-  third.pointer_up()
+  tap(third, 0, 600)
   painter.pointer_up()
   wait(4s)
-  expect watcher.stored(:local, "picture") == saved_dot
+  expect saved_picture(watcher) == saved_dot
   expect color_at(painter, 0, 600) == :purple and color_at(watcher, 0, 600) == :purple
 }
 
@@ -141,8 +137,7 @@ test "a stroke that there was no room to save outlasts a look at another tab" {
   set_time_limit(3m)
   tab = open_page()
   for y in [400, 600] {
-    drag(tab, [(0, y)])
-    tab.pointer_up()
+    tap(tab, 0, y)
     tab.set_storage_full(true)
   }
 
@@ -168,8 +163,7 @@ test "a picture that was left while the store was full is saved once there's roo
   tab.set_storage_full(false)
   tab.click("Two-player match")
   tab.reload()
-  tab.click("Undo")
-  settle(tab)
+  click_times(tab, "Undo", 1)
   expect color_at(tab, 0, 600) == :purple
 }
 
@@ -189,22 +183,19 @@ test "going back erases no picture when there's no room to move it" {
   expect tab.has_text(css("body"), "couldn't be saved")
 
   tab.reload()
-  tab.click("Redo")
-  settle(tab)
+  click_times(tab, "Redo", 1)
   expect color_at(tab, 0, 900) == :purple
 }
 
 test "what the page saved before it kept Redo still opens, with the same water" {
   set_time_limit(3m)
   tab = open_page()
-  square = [shapes.box(0, -600), keel()]
-  tab.store(:local, "earlier", `[{"mode":"solo","strokes":` + json.encode(square) + "}]")
+  boxed = [shapes.box(0, -600), keel()]
+  tab.store(:local, "earlier", `[{"mode":"solo","strokes":` + json.encode(boxed) + "}]")
   tab.store(:local, "picture", saved_dot)
-  tab.reload()
-  settle(tab)
+  reload(tab)
   expect color_at(tab, 0, 600) == :purple and tab.is_disabled("Redo")
-  for _ in 0..2 { tab.click("Undo") }
-  settle(tab)
+  click_times(tab, "Undo", 2)
   expect water(tab) == ["256", "99,744"]
 }
 
@@ -215,7 +206,6 @@ test "Redo during a repaint adds the undone stroke to the end of the picture" {
   tab.click("Undo")
   tab.reload()
   expect tab.has_text(css(".advice"), "Repainting")
-  tab.click("Redo")
-  settle(tab)
+  click_times(tab, "Redo", 1)
   expect water(tab) == ["676", "99,324"] and tab.is_disabled("Redo")
 }

@@ -1,16 +1,12 @@
 import test_tabs { BrowserTab, css, wait }
-import ./helpers { Color, color_at, cup, drag, open_page, paint, tower, water }
+import ./helpers { Color, color_at, cup, drag, hook, open_page, paint, settle, tower, water }
 
 with test_tabs
-
-// Heavy enough to lay the cup on its side.
-const hook: List<(Int, Int)> = [(500, -750), (500, -300), (700, -300), (700, -600)]
 
 // The cup is left under the sea, and the brush is huge.
 fn dunk_a_cup() -> BrowserTab {
   tab = open_page()
-  tab.click("Fine")
-  paint(tab, cup)
+  paint(tab, cup, width: "Fine")
   tab.click("Huge")
   tab
 }
@@ -79,6 +75,6 @@ test "Undo and Redo in quick succession leave the picture as it was" {
     wait(250ms)
   }
 
-  wait(6s)
+  settle(tab)
   expect (water(tab), dipstick(tab)) == before
 }

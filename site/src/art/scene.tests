@@ -1,6 +1,5 @@
-import json
 import test_tabs { BrowserTab, css }
-import ../helpers { color_of_pixel, open_page, settle }
+import ../helpers { color_of_pixel, open_page, pixel_of, settle, store_picture }
 import ../rules/angle { radians }
 import ../rules/shapes { box, lines, recipe_of, sheet_of }
 
@@ -8,9 +7,7 @@ with test_tabs
 
 // Where a place in the view is, on the easel or on the print.
 fn pixel_on(tab: BrowserTab, canvas: Str, place: Vector) -> (F64, F64) {
-  if canvas == "#easel" {
-    return helpers.pixel_of(tab, place.rounded().x, place.rounded().y)
-  }
+  if canvas == "#easel" { return pixel_of(tab, place.rounded().x, place.rounded().y) }
 
   scale = tab.bounding_box(css(canvas)).width / 2150.0
   ((1075.0 + 0.86 * place.x) * scale, (1343.75 - 265.0 + 0.86 * place.y) * scale)
@@ -39,7 +36,7 @@ test "a Fine line between two pools has a pink middle and no paper beside it, ho
   tilt = Tilt(radians(sheet_of(:solo, strokes).picture.angle))
   tab = open_page()
   tab.resize(1200, 1200)
-  tab.store(:local, "picture", json.encode(recipe_of(:solo, strokes)))
+  store_picture(tab, :solo, strokes)
   settle(tab)
   for canvas in ["#easel", "#print"] {
     if canvas == "#print" { tab.click("Print") }
@@ -62,7 +59,7 @@ test "Mirror's line is faint, upright on a tilted turtle, and not on the print" 
   set_time_limit(3m)
   tab = open_page()
   tab.resize(1200, 1200)
-  tab.store(:local, "picture", json.encode(recipe_of(:solo, [lines([(600, -400)])])))
+  store_picture(tab, :solo, [lines([(600, -400)])])
   settle(tab)
   expect green_down(tab, "#easel", 1.0) > 230
 

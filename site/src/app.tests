@@ -1,8 +1,8 @@
 import test_tabs { css, wait }
 import ./helpers {
-  catch_a_square, click_times, color_at, drag, open_page, paint, settle, slide, tap, touch, tower,
-  water,
+  catch_a_square, click_times, drag, open_page, paint, settle, slide, tap, touch, tower, water,
 }
+import ./ink { color_at }
 
 with test_tabs
 

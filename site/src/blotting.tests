@@ -1,21 +1,16 @@
 import json
 import test_tabs { BrowserTab, css, wait }
 import ./helpers {
-  anchor, catch_a_square, caught, chosen, click_times, color_at, drag, hold_and_paint_a_face,
-  open_page, paint, pixel_of, point_at, press_times, reload, saved_picture, says, settle, square,
-  tap, touch, tower, wait_for_the_cats_head, water,
+  anchor, catch_a_square, caught, chosen, click_times, drag, hold_and_paint_a_face, open_page,
+  paint, point_at, press_times, reload, saved_picture, says, settle, square, tap, touch, tower,
+  wait_for_the_cats_head, water,
 }
+import ./ink { color_at, is_marked }
 import ./rules/game { Game }
 import ./rules/recipe { Bookmark }
 import ./rules/shapes
 
 with test_tabs
-
-// A marked pool has more red in it than plain water.
-fn is_marked(tab: BrowserTab, x: Int, y: Int) -> Bool {
-  (left, top) = pixel_of(tab, x, y)
-  [-1.0, 0.0, 1.0].all(step => 105 < tab.color_at(css("#easel"), left + step, top).r < 200)
-}
 
 fn expect_blue_eyes(tab: BrowserTab) {
   expect water(tab) == ["242", "99,758"] and color_at(tab, 0, -560) == :paper

@@ -1,9 +1,10 @@
 import json
 import test_tabs { BrowserTab, css, wait }
 import ./helpers {
-  catch_a_square, chosen, color_at, drag, keep_down, open_page, paint, point_at, press_times,
-  saved_picture, settle, tower, water,
+  catch_a_square, chosen, drag, keep_down, open_page, paint, point_at, press_times, saved_picture,
+  settle, tower, water,
 }
+import ./ink { color_at }
 import ./rules/recipe { Bookmark, Redo }
 import ./rules/shapes
 import ./rules/step { Step }

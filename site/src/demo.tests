@@ -1,5 +1,6 @@
 import test_tabs { css, wait }
-import ./helpers { color_at, open_page, paint, point_at, wait_for_the_cat }
+import ./helpers { open_page, paint, point_at, wait_for_the_cat }
+import ./ink { color_at }
 
 with test_tabs
 

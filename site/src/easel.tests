@@ -2,9 +2,10 @@ import json
 import random
 import test_tabs { css, wait }
 import ./helpers {
-  color_at, drag, keep_down, open_page, point_at, press_times, saved_picture, says, settle, slide,
+  drag, keep_down, open_page, point_at, press_times, saved_picture, says, settle, slide,
   tab_to_easel, tap, touch, wait_for_the_cats_head,
 }
+import ./ink { color_at }
 import ./rules/brush { Brush }
 import ./rules/recipe { Recipe }
 import ./rules/sheet { Sheet }

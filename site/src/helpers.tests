@@ -1,12 +1,11 @@
 // The steps and questions that the page tests share. Places are in the view's units, from the
-// middle of the turtle, with y down and the ring at 1,000.
+// middle of the turtle, with y down and the ring at 1,000. ink.tests reads what's drawn.
 import json
 import test_tabs { BrowserTab, becomes_true, css, open_blank_tab, wait }
+import ./ink { pixel_of }
 import ./rules/sheet { Mode }
 import ./rules/shapes
 import ./rules/stroke { Stroke }
-
-pub type Color = paper | pink | blue | purple
 
 // Frames are few and the window is small, since a test's browser draws in software.
 pub fn open_page(frame_rate: Int = 4, browser: Str = "tab", has_touch: Bool = false) -> BrowserTab {
@@ -17,39 +16,6 @@ pub fn open_page(frame_rate: Int = 4, browser: Str = "tab", has_touch: Bool = fa
   tab.set_frame_rate(frame_rate)
   wait(500ms)
   tab
-}
-
-pub fn pixel_of(tab: BrowserTab, x: Int, y: Int) -> (F64, F64) {
-  box = tab.bounding_box(css("#easel"))
-  scale = min(box.width, box.height) / 2150.0
-  (box.width / 2.0 + F64(x) * scale, box.height / 2.0 + F64(y) * scale)
-}
-
-pub fn color_at(tab: BrowserTab, x: Int, y: Int) -> Color {
-  (left, top) = pixel_of(tab, x, y)
-  color_of_pixel(tab, css("#easel"), left, top)
-}
-
-// Pink ink absorbs green, and blue absorbs red. Of three pixels the darkest counts, since one may
-// be a fleck of grain.
-pub fn color_of_pixel(tab: BrowserTab, canvas: Str, left: F64, top: F64) -> Color {
-  pixels = [-1.0, 0.0, 1.0].map(step => tab.color_at(canvas, left + step, top))
-  pixel = pixels.min_by(color => color.r + color.g) else panic("there are three")
-  match (pixel.g < 110, pixel.r < 140) {
-    (false, false) => :paper
-    (true, false) => :pink
-    (false, true) => :blue
-    (true, true) => :purple
-  }
-}
-
-pub type Look = bare | wet | land
-
-// For a place above the sea. Wet ink takes out some of the paper's green, and land nearly all.
-pub fn look_at(tab: BrowserTab, x: Int, y: Int) -> Look {
-  (left, top) = pixel_of(tab, x, y)
-  green = [-1.0, 0.0, 1.0].sum(step => Int(tab.color_at(css("#easel"), left + step, top).g)) / 3
-  if green > 215 { :bare } else if green > 140 { :wet } else { :land }
 }
 
 // Waiting

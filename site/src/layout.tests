@@ -1,7 +1,8 @@
 // Where the buttons and figures are, on screens of many shapes, with a finger and with a mouse.
 import random
 import test_tabs { BoundingBox, BrowserTab, css, wait }
-import ./helpers { click_times, open_page, paint, pixel_of }
+import ./helpers { click_times, open_page, paint }
+import ./ink { pixel_of }
 
 with test_tabs
 

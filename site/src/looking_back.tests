@@ -1,9 +1,10 @@
 // Going back to an earlier picture, and what becomes of the later one.
 import test_tabs { BrowserTab, css, wait }
 import ./helpers {
-  catch_a_cupful, catch_a_square, click_times, color_at, drag, open_page, paint, point_at, reload,
-  says, settle, square, undone_warning, water,
+  catch_a_cupful, catch_a_square, click_times, drag, open_page, paint, point_at, reload, says,
+  settle, square, undone_warning, water,
 }
+import ./ink { color_at }
 
 with test_tabs
 

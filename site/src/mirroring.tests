@@ -2,10 +2,10 @@
 import json
 import test_tabs { BrowserTab, css, wait }
 import ./helpers {
-  Color, Look, blot, caught, click_times, color_at, drag, half_anchor, is_mirroring, keep_down,
-  look_at, open_page, paint, point_at, press_times, reload, saved_picture, says, settle,
-  tab_to_easel, wait_for_the_cat, water,
+  blot, caught, click_times, drag, half_anchor, is_mirroring, keep_down, open_page, paint, point_at,
+  press_times, reload, saved_picture, says, settle, tab_to_easel, wait_for_the_cat, water,
 }
+import ./ink { Color, Look, color_at, look_at }
 import ./rules/angle { Angle }
 import ./rules/recipe { Recipe }
 import ./rules/sheet { Sheet }

@@ -2,8 +2,9 @@ import math
 import random
 import test_tabs { BrowserTab, css, wait }
 import ./helpers {
-  color_at, cup, drag, hook, open_page, paint, point_at, says, settle, store_picture, tower, water,
+  cup, drag, hook, open_page, paint, point_at, says, settle, store_picture, tower, water,
 }
+import ./ink { color_at }
 import ./rules/shapes
 
 with test_tabs

@@ -1,5 +1,6 @@
 import test_tabs { BrowserTab, becomes_true, css, wait }
-import ./helpers { catch_a_square, color_of_pixel, open_page }
+import ./helpers { catch_a_square, open_page }
+import ./ink { color_at, rgb_at }
 
 with test_tabs
 
@@ -17,23 +18,18 @@ test "a print shows the picture, and is kept as a PNG" {
   expect file.size > 1_000_000  // A blank sheet would compress to far less.
 
   // These are inside the square, on its top wall, and in the sky beside it.
-  scale = tab.bounding_box(css("#print")).width / 1600.0
-  colors = [(800.0, 387.0), (800.0, 286.0), (500.0, 387.0)].map(((x, y)) => {
-    color_of_pixel(tab, css("#print"), x * scale, y * scale)
-  })
-
-  expect colors == [:blue, :pink, :paper]
+  expect [(0, -650), (0, -807), (-469, -650)].map(((x, y)) => color_at(tab, x, y, canvas: :print))
+    == [:blue, :pink, :paper]
 
   // The frame is on both plates, so its left side shows the slip as a pink edge and a blue one.
-  outer = tab.color_at(css("#print"), 101.0 * scale, 400.0 * scale)
-  inner = tab.color_at(css("#print"), 109.0 * scale, 400.0 * scale)
+  outer = rgb_at(tab, -1092, -629, canvas: :print)
+  inner = rgb_at(tab, -1080, -629, canvas: :print)
   expect outer.r > outer.g + 50 and inner.g > inner.r + 30
 }
 
-// This looks at (0, 770), where the first stroke of Show me comes to rest.
+// This looks where the first stroke of Show me comes to rest.
 fn expect_heading_to_match_print(tab: BrowserTab) {
-  scale = tab.bounding_box(css("#print")).width / 1600.0
-  is_bare = color_of_pixel(tab, css("#print"), 800.0 * scale, 1296.0 * scale) == :blue
+  is_bare = color_at(tab, 0, 770, canvas: :print) == :blue
   expect tab.has_text(css("dialog h2"), if is_bare { "in 0 strokes." } else { "in 1 stroke." })
 }
 

@@ -1,7 +1,8 @@
 // Compares the page's history with a plain list, whatever comes between the strokes.
 import random
-import test_tabs { BrowserTab, css }
-import ./helpers { open_page, pixel_of, says, settle, show_one_stroke, tap, undone_warning }
+import test_tabs { BrowserTab }
+import ./helpers { open_page, says, settle, show_one_stroke, tap, undone_warning }
+import ./ink { look_at }
 
 with test_tabs
 
@@ -125,16 +126,16 @@ fn Model.reload(edit self) {
   @is_mirroring = false
 }
 
-// Wet ink absorbs some green, and land most. A wavelet adds green too, about half as much as red.
 // This looks just beside Mirror's line.
 fn dots_on(tab: BrowserTab) -> Dots {
   settle(tab)
   var dots = Dots {}
   for dot in 0..most_dots {
-    (left, top) = pixel_of(tab, -14, depth_of(dot))
-    pixels = [-1.0, 0.0, 1.0].map(step => tab.color_at(css("#easel"), left + step, top))
-    green = pixels.map(pixel => Int(pixel.g) - Int(pixel.r) / 2).sorted()[0]
-    if green < 40 { dots.land.push(dot) } else if green < 92 { dots.wet.push(dot) }
+    match look_at(tab, -14, depth_of(dot)) {
+      :land => dots.land.push(dot)
+      :wet => dots.wet.push(dot)
+      :bare => {}
+    }
   }
 
   dots

@@ -1,9 +1,10 @@
 import json
 import test_tabs { css, wait }
 import ./helpers {
-  catch_a_square, click_times, color_at, drag, open_page, paint, reload, saved_picture, settle,
-  store_picture, tap, tower, water,
+  catch_a_square, click_times, drag, open_page, paint, reload, saved_picture, settle, store_picture,
+  tap, tower, water,
 }
+import ./ink { color_at }
 import ./rules/shapes { keel, lines, pebble }
 
 with test_tabs

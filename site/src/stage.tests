@@ -1,5 +1,6 @@
 import test_tabs { BrowserTab, css, wait }
-import ./helpers { Color, color_at, cup, drag, hook, open_page, paint, settle, tower, water }
+import ./helpers { cup, drag, hook, open_page, paint, settle, tower, water }
+import ./ink { Color, color_at }
 
 with test_tabs
 

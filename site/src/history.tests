@@ -1,4 +1,5 @@
-// Compares the page's history with a plain list, whatever comes between the strokes.
+// Compares the page's history with a slow model made of plain lists, whatever comes between the
+// strokes. The model shares no code with the page, so that one slip can't change both.
 import random
 import test_tabs { BrowserTab }
 import ./helpers { open_page, says, settle, show_one_stroke, tap, undone_warning }
@@ -6,7 +7,8 @@ import ./ink { look_at }
 
 with test_tabs
 
-type Step =
+// Something that a person does, in this tab or another. Only some of these make a step.
+type Move =
   | paint
   | start
   | undo
@@ -148,18 +150,18 @@ fn in_another_tab(act: fn(BrowserTab)) {
   other.close()
 }
 
-fn expect_nothing_lost(steps: [Step]) {
+fn expect_nothing_lost(moves: [Move]) {
   tab = open_page()
   var model = Model {}
-  for number, step in steps {
-    dot = steps[..number].count(done => done is :paint | :paint_elsewhere)
-    if step is :undo_elsewhere | :redo_elsewhere {
+  for number, move in moves {
+    dot = moves[..number].count(done => done is :paint | :paint_elsewhere)
+    if move is :undo_elsewhere | :redo_elsewhere {
       // A tab that's just been opened has no bare pictures to step through.
       tab.reload()
       model.reload()
     }
 
-    match step {
+    match move {
       :paint => {
         tap(tab, 0, depth_of(dot))
         model.paint(dot)
@@ -249,25 +251,25 @@ fn expect_to_show(tab: BrowserTab, model: Model) {
   expect (tab.is_enabled("Undo"), tab.is_enabled("Redo")) == (model.can_undo(), model.can_redo())
 }
 
-fn drawn_from(kinds: [Step], seed: Int, count: Int) -> List<Step> {
+fn drawn_from(kinds: [Move], seed: Int, count: Int) -> List<Move> {
   var rng = random.new(u64(seed))
   List.filled_by(count, _ => kinds[rng.below(kinds.size)])
 }
 
-fn drawn_steps(seed: Int, count: Int) -> List<Step> {
-  drawn_from(Step.all.filter(step => step is not :hold | :mirror | :show_me), seed, count)
+fn drawn_moves(seed: Int, count: Int) -> List<Move> {
+  drawn_from(Move.all.filter(move => move is not :hold | :mirror | :show_me), seed, count)
 }
 
 // Each run takes seconds in a browser, so there are fewer than a parameter would give.
 test "Undo goes back through all that was painted" {
   set_time_limit(5m)
-  expect_nothing_lost([Step.paint, :paint] + drawn_steps(each(0..8), most_dots - 2))
+  expect_nothing_lost([Move.paint, :paint] + drawn_moves(each(0..8), most_dots - 2))
 }
 
 test "whatever is done at an earlier picture, the later ones are kept in their order" {
   set_time_limit(5m)
-  three_pictures: List<Step> = [:paint, :start, :paint, :start, :paint]
-  expect_nothing_lost(three_pictures + List.filled(4, Step.undo) + drawn_steps(each(8..14), 4))
+  three_pictures: List<Move> = [:paint, :start, :paint, :start, :paint]
+  expect_nothing_lost(three_pictures + List.filled(4, Move.undo) + drawn_moves(each(8..14), 4))
 }
 
 test "Redo goes forward again from a picture that had to be repainted" {
@@ -277,33 +279,33 @@ test "Redo goes forward again from a picture that had to be repainted" {
 
 test "wet ink and Hold follow Undo, Redo, reloads and other tabs" {
   set_time_limit(5m)
-  kinds = Step.all.filter(step => step is not :mirror | :show_me) + [Step.hold, :hold, :undo, :undo]
-  expect_nothing_lost([Step.hold, :paint, :hold, :hold, :paint] + drawn_from(kinds, each(0..5), 6))
+  kinds = Move.all.filter(move => move is not :mirror | :show_me) + [Move.hold, :hold, :undo, :undo]
+  expect_nothing_lost([Move.hold, :paint, :hold, :hold, :paint] + drawn_from(kinds, each(0..5), 6))
 }
 
 test "a wet stroke and a Let go each keep the later pictures, and a bare Let go keeps Redo" {
   set_time_limit(5m)
-  looking_back: List<Step> = [
+  looking_back: List<Move> = [
     :hold, :paint, :start, :paint, :hold, :undo, :hold, :redo, :undo, :undo,
   ]
-  expect_nothing_lost(looking_back + [each(Step.paint, Step.hold)])
+  expect_nothing_lost(looking_back + [each(Move.paint, Move.hold)])
 }
 
 test "switching Mirror is no step, and only a reload turns it off" {
   set_time_limit(5m)
-  kinds = Step.all.filter(step => step != :show_me) + [Step.mirror, :mirror, :undo]
-  expect_nothing_lost([Step.mirror, :paint, :paint, :undo] + drawn_from(kinds, each(0..3), 6))
+  kinds = Move.all.filter(move => move != :show_me) + [Move.mirror, :mirror, :undo]
+  expect_nothing_lost([Move.mirror, :paint, :paint, :undo] + drawn_from(kinds, each(0..3), 6))
 }
 
 test "whatever comes between them, a cat outlasts a reload only if it's on show or is mine" {
   set_time_limit(5m)
-  kinds = Step.all[..] + [Step.show_me, :show_me, :undo, :reload]
-  expect_nothing_lost([Step.paint, :show_me] + drawn_from(kinds, each(0..4), 5) + [Step.reload])
+  kinds = Move.all[..] + [Move.show_me, :show_me, :undo, :reload]
+  expect_nothing_lost([Move.paint, :show_me] + drawn_from(kinds, each(0..4), 5) + [Move.reload])
 }
 
 test "a cat is mine while it has a step of mine, made or undone, and no longer" {
   set_time_limit(5m)
   ending =
-    each<List<Step>>([:undo, :undo], [:start], [:redo, :start, :reload, :undo, :undo, :start])
-  expect_nothing_lost([Step.paint, :show_me, :reload, :paint, :undo] + ending + [Step.reload])
+    each<List<Move>>([:undo, :undo], [:start], [:redo, :start, :reload, :undo, :undo, :start])
+  expect_nothing_lost([Move.paint, :show_me, :reload, :paint, :undo] + ending + [Move.reload])
 }

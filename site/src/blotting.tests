@@ -1,10 +1,6 @@
 import json
 import test_tabs { BrowserTab, css, wait }
-import ./helpers {
-  anchor, catch_a_square, caught, chosen, click_times, drag, hold_and_paint_a_face, open_page,
-  paint, point_at, press_times, reload, saved_picture, says, settle, square, tap, touch, tower,
-  wait_for_the_cats_head, water,
-}
+import ./helpers { anchor, catch_a_square, caught, chosen, click_times, drag, hold_and_paint_a_face, open_page, paint, point_at, press_times, reload, saved_picture, says, settle, square, tap, touch, tower, wait_for_the_cats_head, water }
 import ./ink { color_at, is_marked }
 import ./rules/game { Game }
 import ./rules/recipe { Bookmark }
@@ -94,7 +90,7 @@ test "the keyboard's cursor marks a pool, and a key or a tap blots it" {
   expect caught(tab) == "0"
 }
 
-test "a press during a roll only hurries it" {
+test "with Blot chosen, a press during a roll only hurries it" {
   set_time_limit(3m)
   tab = open_page()
   paint(tab, square, width: "Fine")
@@ -108,7 +104,7 @@ test "a press during a roll only hurries it" {
   expect caught(tab) == "676" and says(tab) == "Blot 676 drops."
 }
 
-test "a match has neither tool, and the last width is chosen" {
+test "a match has neither Hold nor Blot, and the last width is chosen" {
   tab = open_page()
   for button in ["Huge", "Blot", "Hold still", "Two-player match"] { tab.click(button) }
   for key in ["h", "4"] { tab.press(key) }

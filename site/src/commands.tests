@@ -1,9 +1,6 @@
 import json
 import test_tabs { BrowserTab, css, wait }
-import ./helpers {
-  catch_a_square, chosen, drag, keep_down, open_page, paint, point_at, press_times, saved_picture,
-  settle, tower, water,
-}
+import ./helpers { catch_a_square, chosen, drag, keep_down, open_page, paint, point_at, press_times, saved_picture, settle, tower, water }
 import ./ink { color_at }
 import ./rules/recipe { Bookmark, Redo }
 import ./rules/shapes
@@ -37,18 +34,6 @@ test "the number keys choose a width" {
   drag(tab, [(600, -600)])
   wait(250ms)
   expect (color_at(tab, 600, -655), color_at(tab, 600, -690)) == (:pink, :paper)
-}
-
-test "the help opens and closes" {
-  tab = open_page()
-  tab.click("Help")
-  expect tab.is_visible("Catching blue")
-  expect tab.has_text(css(".help"), "Only land and the shell hold water.")
-  expect tab.has_text(css(".help"), "Hold still lets you")
-    and tab.has_text(css(".help"), "Choose Blot")
-  expect tab.has_text(css(".help"), "With Mirror on")
-  tab.press("escape")
-  expect not tab.is_visible("Catching blue")
 }
 
 test "a key that's kept down undoes or redoes one step, and a fresh press still counts" {

@@ -15,7 +15,7 @@ test "the cat ends up with blue eyes, even if the mouse wanders over it" {
   expect [-175, 0, 175].map(x => color_at(tab, x, -610)) == [:blue, :paper, :blue]
 }
 
-test "painting takes the brush back, and drops the half-made stroke" {
+test "painting takes the brush back from Show me, and drops the half-made stroke" {
   set_time_limit(3m)
   tab = open_page()
   tab.click("Show me")

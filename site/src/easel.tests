@@ -2,7 +2,7 @@ import json
 import random
 import test_tabs { css, wait }
 import ./helpers {
-  drag, keep_down, open_page, point_at, press_times, saved_picture, says, settle, slide,
+  drag, keep_down, open_page, paint, point_at, press_times, saved_picture, says, settle, slide,
   tab_to_easel, tap, touch, wait_for_the_cats_head,
 }
 import ./ink { color_at }
@@ -11,6 +11,26 @@ import ./rules/recipe { Recipe }
 import ./rules/sheet { Sheet }
 
 with test_tabs
+
+test "a press on the shell or outside the ring does nothing" {
+  tab = open_page()
+  tap(tab, 0, -100)
+  tap(tab, -1500, 200)
+  expect tab.is_disabled("Undo")
+}
+
+test "a second finger doesn't paint, and an interrupted touch leaves nothing" {
+  tab = open_page()
+  touch(tab, 0, -600)
+  touch(tab, -600, -600, finger: 2)
+  slide(tab, -580, -600, finger: 2)
+  tab.finger_up(finger: 2)
+  wait(2s)
+  expect (color_at(tab, 0, -600), color_at(tab, -300, -600)) == (:pink, :paper)
+  tab.cancel_touch()
+  wait(6s)
+  expect (color_at(tab, 0, -600), color_at(tab, 0, 600)) == (:paper, :blue)
+}
 
 test "a thumb that rests outside the ring doesn't stop a finger from painting" {
   tab = open_page()
@@ -125,7 +145,7 @@ test "the keyboard's stroke carries on when the window changes size" {
   expect [480, 588].map(y => color_at(tab, 0, y)) == [:purple, :purple]
 }
 
-test "so does Show me's, though a pointer was the last to paint" {
+test "Show me's stroke carries on through a change of size, even just after a pointer's" {
   set_time_limit(3m)
   tab = open_page()
   tap(tab, 0, 0)
@@ -163,4 +183,20 @@ test "a pointer's stroke is kept exactly if the window has stayed the same size"
     expect (saved_picture(tab) == saved) == has_changed
     if not has_changed { tab.press("ctrl+z") }
   }
+}
+
+test "the brush's ink shows under the pointer when the turtle lies on its side" {
+  set_time_limit(3m)
+  tab = open_page()
+  paint(tab, [(800, 0)])
+  drag(tab, [(-500, -500), (-700, -500)])
+  wait(250ms)
+  expect color_at(tab, -550, -500) == :pink
+}
+
+test "a weight on the ring shows which side will go under" {
+  tab = open_page()
+  drag(tab, [(-180, -240), (-480, -640)])
+  wait(500ms)
+  expect (color_at(tab, -595, -785), color_at(tab, 595, -785)) == (:purple, :paper)
 }

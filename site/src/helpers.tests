@@ -131,6 +131,11 @@ pub fn catch_a_cupful(tab: BrowserTab) {
   paint(tab, tower, width: "Huge")
 }
 
+pub fn start_match(tab: BrowserTab) {
+  tab.click("Two-player match")
+  tab.click("Fine")
+}
+
 // The face is left as wet ink.
 pub fn hold_and_paint_a_face(tab: BrowserTab) {
   tab.click("Hold still")

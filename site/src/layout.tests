@@ -1,7 +1,7 @@
 // Where the buttons and figures are, on screens of many shapes, with a finger and with a mouse.
 import random
 import test_tabs { BoundingBox, BrowserTab, css, wait }
-import ./helpers { click_times, open_page, paint }
+import ./helpers { click_times, drag, open_page, paint }
 import ./ink { pixel_of }
 
 with test_tabs
@@ -48,7 +48,7 @@ test "on a phone that's held sideways, the ring is clear and the figures are lev
   expect_everything_to_fit(tab, 667, 375)
 }
 
-test "the same goes for the smallest phones" {
+test "on the smallest phones, every button fits, the ring is clear and the figures are level" {
   set_time_limit(3m)
   tab = open_page(has_touch: each(true, false))
   for (width, height) in [(568, 320), (620, 320), (640, 340), (667, 375), (320, 568), (390, 800)] {
@@ -56,7 +56,7 @@ test "the same goes for the smallest phones" {
   }
 }
 
-test "the same goes for other common screens" {
+test "on common screens, every button fits, the ring is clear and the figures are level" {
   set_time_limit(3m)
   tab = open_page(has_touch: each(true, false))
   for (width, height) in [
@@ -67,7 +67,7 @@ test "the same goes for other common screens" {
   }
 }
 
-test "the same goes for wide windows of any shape" {
+test "in any wide window, every button fits, the ring is clear and the figures are level" {
   set_time_limit(3m)
   tab = open_page(has_touch: each(true, false))
   var rng = random.new(u64(each(0..3)))
@@ -113,4 +113,16 @@ test "on any phone, either way up, it all fits, and no button is too low for a f
     expect_buttons_to_fit(tab, width, height)
     expect tab.bounding_boxes(css("button")).all(button => button.height >= 44.0)
   }
+}
+
+test "on an upright phone, everything fits, and the picture stays put as the words change" {
+  tab = open_page()
+  tab.resize(360, 640)
+  wait(250ms)
+  easel = tab.bounding_box(css("#easel"))
+  tab.click("Two-player match")
+  drag(tab, [(-700, -400), (800, -400)])
+  expect tab.bounding_box(css("#easel")) == easel and easel.height >= 320.0
+  expect not tab.overflows_horizontally(css("html"))
+  for button in tab.bounding_boxes(css("button")) { expect button.y + button.height <= 640.0 }
 }

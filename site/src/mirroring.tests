@@ -1,10 +1,7 @@
 // Mirror, and the twins that it paints.
 import json
 import test_tabs { BrowserTab, css, wait }
-import ./helpers {
-  blot, caught, click_times, drag, half_anchor, is_mirroring, keep_down, open_page, paint, point_at,
-  press_times, reload, saved_picture, says, settle, tab_to_easel, wait_for_the_cat, water,
-}
+import ./helpers { blot, caught, click_times, drag, half_anchor, is_mirroring, keep_down, open_page, paint, point_at, press_times, reload, saved_picture, says, settle, tab_to_easel, wait_for_the_cat, water }
 import ./ink { Color, Look, color_at, look_at }
 import ./rules/angle { Angle }
 import ./rules/recipe { Recipe }
@@ -183,7 +180,7 @@ test "the keyboard paints both halves, and M does nothing while the brush is dow
   expect colors_at(tab, 360, -540) == [:paper, :paper] and tab.is_disabled("Undo")
 }
 
-test "Show me paints the same cat, and leaves Mirror as it was" {
+test "with Mirror on or off, Show me paints the same cat, and leaves Mirror as it was" {
   set_time_limit(5m)
   cats = [false, true].map(is_on => {
     tab = open_page(browser: "{is_on}")

@@ -79,3 +79,20 @@ test "Undo and Redo in quick succession leave the picture as it was" {
   settle(tab)
   expect (water(tab), dipstick(tab)) == before
 }
+
+test "an open cup catches the same water, whether or not the painter waits for the roll" {
+  set_time_limit(3m)
+  results = [6s, 250ms].map(pause => {
+    tab = open_page(frame_rate: if pause == 6s { 4 } else { 7 }, browser: "{pause}")
+    drag(tab, [(-250, -700), (-200, -400), (200, -400), (250, -700)])
+    tab.pointer_up()
+    tab.click("Huge")
+    wait(pause)
+    paint(tab, [(0, -200), (60, -920)])
+    figures = water(tab)
+    tab.close()
+    figures
+  })
+
+  expect results[0] == results[1] and results[0][0] != "0"
+}

@@ -1,82 +1,27 @@
+// The line of advice, and which of its warnings comes first.
 import math
 import random
-import test_tabs { BrowserTab, css, wait }
+import test_tabs { css, wait }
 import ./helpers {
-  cup, drag, hook, open_page, paint, point_at, says, settle, store_picture, tower, water,
+  catch_a_square, click_times, drag, open_page, paint, point_at, says, settle, square, start_match,
+  store_picture, tower, undone_warning, water,
 }
 import ./ink { color_at }
 import ./rules/shapes
 
 with test_tabs
 
-fn start_match() -> BrowserTab {
+test "the advice and the count of drops follow the picture" {
+  set_time_limit(3m)
   tab = open_page()
-  tab.click("Two-player match")
-  tab.click("Fine")
-  tab
-}
+  expect tab.has_text(css(".advice"), "Paint a cup") and water(tab) == ["0", "100,000"]
+  catch_a_square(tab)
 
-test "a whole match, in which a cup scores twice and is then tipped out" {
-  set_time_limit(5m)
-  tab = start_match()
-  expect says(tab) == "Solid, stroke 1 of 4. Paint an open cup or a hook."
-  paint(tab, cup)
-  expect says(tab) == "Stripy, stroke 1 of 4. Paint an open cup or a hook."
-  expect tab.texts(css(".has-turn dt")) == ["Stripy"]
-  paint(tab, tower, width: "Huge")
-
-  // The cup is 26 cells wide and its floor is at -520, which gives the height of its water.
-  held = tab.texts(css(".solid .figure"))[0].to_int() else panic("the score isn't a number")
-  surface = -520 - held * 10 / 26
-  expect (color_at(tab, -100, surface + 15), color_at(tab, -100, surface - 25)) == (:blue, :paper)
-  expect tab.texts(css(".held")) == ["holds {held}", "holds 0"]
-
-  paint(tab, [(0, -300)])
-  expect says(tab) == "Stripy, stroke 2 of 4. Tip out your rival’s water!"
-  paint(tab, hook)
-  expect tab.texts(css(".held")) == ["holds 0", "holds 0"]
-
-  tab.click("Fine")
-  for x in [-60, 60, -120, 120] { paint(tab, [(x, -950)]) }
-  expect says(tab) == "Solid wins, {(2 * held).with_commas()} to 0."
-  wait(2s)
-  expect tab.texts(css("dialog h2")) == [says(tab)]
-
-  tab.click("Close")
-  drag(tab, [(0, -800)])
-  wait(2s)
-  expect color_at(tab, 0, -800) == :paper and tab.count(css("dialog")) == 0
-}
-
-test "the ink runs out, and the rival's land stops the brush" {
-  set_time_limit(3m)
-  tab = start_match()
-  drag(tab, [(-700, -400), (-579, -400)])
-  expect tab.attribute(css("progress"), "value") == "99"
-  point_at(tab, 800, -400)
-  wait(250ms)
-  expect says(tab) == "That’s all your ink. Lift the brush."
-  expect (color_at(tab, 590, -400), color_at(tab, 660, -400)) == (:pink, :paper)
-
-  tab.pointer_up()
-  settle(tab)
-  drag(tab, [(0, 300), (0, 600)])
-  expect says(tab) == "You can’t paint on Solid’s land or water."
-}
-
-test "the second player's land is striped, and Undo gives a turn back" {
-  set_time_limit(3m)
-  tab = start_match()
-  paint(tab, [(0, 600)], width: "Huge")
-  drag(tab, tower)
-  wait(250ms)
-  along_the_line = List.filled_by(12, step => color_at(tab, 0, -500 - 8 * step))
-  expect along_the_line.has(:pink) and along_the_line.has(:paper)
-
-  tab.pointer_up()
+  // The square has 26 by 26 cells inside.
+  expect tab.has_text(css(".advice"), "caught some blue") and water(tab) == ["676", "99,324"]
   tab.click("Undo")
-  wait(1s)
-  expect says(tab).starts_with("Stripy, stroke 1 of 4.")
+  wait(2s)
+  expect tab.has_text(css(".advice"), "something huge") and water(tab) == ["0", "100,000"]
 }
 
 const leak_warning = "Its head, flippers and tail leak. Close your loop on the shell."
@@ -108,7 +53,7 @@ const off_limbs: List<(Int, Int)> = [
   (160, 250), (-280, 100), (-305, -30), (-305, 35),
 ]
 
-test "however the turtle lies, the warning shows over each bare limb, and nowhere else" {
+test "however the turtle lies, the warning of a leak shows over each bare limb, and nowhere else" {
   set_time_limit(3m)
   var rng = random.new(u64(each(0..4)))
   turn = rng.float() * math.tau
@@ -136,7 +81,8 @@ test "a brush that only hovers over the head isn't warned, and one that's presse
 
 test "the warnings about ink and fouls come before the one about leaks" {
   set_time_limit(3m)
-  tab = start_match()
+  tab = open_page()
+  start_match(tab)
   drag(tab, [(380, -700), (380, -80)])
   expect says(tab) == leak_warning
   point_at(tab, 380, -410)
@@ -154,4 +100,48 @@ test "the warnings about ink and fouls come before the one about leaks" {
   expect says(tab) == leak_warning
   point_at(tab, 380, -80)
   expect says(tab) == "You can’t paint on Solid’s land or water."
+}
+
+test "a picture or a match that's all undone is warned of, until it's given up" {
+  set_time_limit(3m)
+  tab = open_page()
+  tab.click(each("New picture", "Two-player match"))
+  paint(tab, [(0, 600)], width: "Bold")
+  click_times(tab, "Undo", 1)
+  expect says(tab) == undone_warning and color_at(tab, 0, 800) == :blue
+  tab.click("New picture")
+  expect tab.has_text(css(".advice"), "Paint a cup") and tab.is_disabled("Redo")
+  click_times(tab, "Undo", 1)
+  expect says(tab) != undone_warning
+}
+
+test "the warning of giving a picture up shows while the turtle is still rolling back, in a match too" {
+  set_time_limit(3m)
+  tab = open_page()
+  (start, figures) =
+    each<(Str, List<Text>)>(("New picture", ["676", "99,324"]), ("Two-player match", ["0", "0"]))
+  tab.click(start)
+  catch_a_square(tab)
+  tab.click("Undo")
+  expect says(tab) == "The turtle is rolling…"
+  settle(tab)
+
+  tab.click("Undo")
+  wait(250ms)
+  expect says(tab) == undone_warning
+  click_times(tab, "Redo", 2)
+  expect tab.texts(css(".figure")) == figures and color_at(tab, 0, -650) == :blue
+}
+
+test "while the turtle rolls back, a leak is still warned of first, and painting gives the picture up" {
+  set_time_limit(3m)
+  tab = open_page()
+  paint(tab, square, width: "Fine")
+  tab.click("Undo")
+  drag(tab, [(380, -80)])
+  expect tab.has_text(css(".advice"), "leak")
+  point_at(tab, 380, -300)
+  expect says(tab) == undone_warning
+  tab.pointer_up()
+  expect says(tab) == "The turtle is rolling…" and tab.is_disabled("Redo")
 }

@@ -24,6 +24,17 @@ test "the advice and the count of drops follow the picture" {
   expect tab.has_text(css(".advice"), "something huge") and water(tab) == ["0", "100,000"]
 }
 
+test "with Hold on, Blot's advice comes first for as long as Blot is chosen" {
+  holding = "The turtle is holding still. Your ink stays wet until you let go."
+  tab = open_page()
+  tab.click("Hold still")
+  expect says(tab) == holding
+  tab.click("Blot")
+  expect says(tab) == "There’s no caught water to blot. Choose a width to paint."
+  tab.click("Bold")
+  expect says(tab) == holding
+}
+
 const leak_warning = "Its head, flippers and tail leak. Close your loop on the shell."
 
 test "an arch that ends on the head is warned of, and still catches nothing" {

@@ -1,6 +1,9 @@
 import json
 import test_tabs { BrowserTab, css, wait }
-import ./helpers { catch_a_square, chosen, drag, keep_down, open_page, paint, point_at, press_times, saved_picture, settle, tower, water }
+import ./helpers {
+  catch_a_square, caught, chosen, click_times, drag, keep_down, open_page, paint, point_at,
+  press_times, saved_picture, says, settle, square, tap, tower, water,
+}
 import ./ink { color_at }
 import ./rules/recipe { Bookmark, Redo }
 import ./rules/shapes
@@ -34,6 +37,67 @@ test "the number keys choose a width" {
   drag(tab, [(600, -600)])
   wait(250ms)
   expect (color_at(tab, 600, -655), color_at(tab, 600, -690)) == (:pink, :paper)
+}
+
+test "a width that's chosen in the middle of a stroke waits for the next one" {
+  set_time_limit(3m)
+  tab = open_page()
+  tab.click("Fine")
+  drag(tab, square[..3])
+  tab.press("3")
+  for (x, y) in square[3..] { point_at(tab, x, y) }
+  tab.pointer_up()
+  settle(tab)
+  paint(tab, tower)
+  expect saved_widths(tab) == [:fine, :huge] and caught(tab) == "676"
+}
+
+fn saved_widths(tab: BrowserTab) -> List<Width> {
+  steps = json.decode<Bookmark>(saved_picture(tab) else panic("it's saved")).steps
+  steps.filter_map(step => if step is :stroke(painted) { painted.width } else { none })
+}
+
+test "Blot, when it's chosen in the middle of a stroke, waits for the next press" {
+  set_time_limit(3m)
+  tab = open_page()
+  paint(tab, square, width: "Fine")
+  tab.click("Huge")
+  drag(tab, tower[..1])
+  tab.press("4")
+  point_at(tab, tower[1].0, tower[1].1)
+  tab.pointer_up()
+  settle(tab)
+  expect caught(tab) == "676"
+  tap(tab, 0, -650)
+  expect caught(tab) == "0" and saved_widths(tab) == [:fine, :huge]
+}
+
+test "Redo does nothing while the brush is down, and stays on if the stroke is taken back" {
+  set_time_limit(3m)
+  tab = open_page()
+  catch_a_square(tab)
+  click_times(tab, "Undo", 1)
+  drag(tab, [(600, -600)])
+  tab.press("ctrl+shift+z")
+  expect says(tab) != "The turtle is rolling…" and tab.is_enabled("Redo")
+  settle(tab)
+  expect caught(tab) == "0"
+
+  tab.press("ctrl+z")
+  tab.pointer_up()
+  click_times(tab, "Redo", 1)
+  expect caught(tab) == "676"
+}
+
+test "New picture drops the keyboard's stroke, which lands on neither picture" {
+  set_time_limit(3m)
+  tab = open_page()
+  catch_a_square(tab)
+  tab.focus(css("#easel"))
+  tab.press("space")
+  press_times(tab, "left", 3)
+  for button in ["New picture", "Undo", "Print"] { tab.click(button) }
+  expect tab.texts(css("dialog h2")) == ["676 drops caught in 2 strokes."]
 }
 
 test "a key that's kept down undoes or redoes one step, and a fresh press still counts" {

@@ -108,6 +108,19 @@ test "a click ends the keyboard's stroke, and keeps it" {
   expect tab.is_enabled("Undo")
 }
 
+test "going to another tab drops the pointer's stroke, and nothing more is painted" {
+  tab = open_page()
+  drag(tab, [(0, -300), (0, -600)])
+  tab.hide()
+  tab.show()
+  point_at(tab, 300, -600)
+  tab.pointer_up()
+  settle(tab)
+  expect [(0, -450), (150, -600), (0, 450)].map(((x, y)) => color_at(tab, x, y))
+    == [:paper, :paper, :blue]
+  expect tab.is_disabled("Undo") and saved_picture(tab) is none
+}
+
 test "turning the phone drops the stroke, which uses no turn, and the next one paints as usual" {
   set_time_limit(3m)
   tab = open_page(has_touch: true)

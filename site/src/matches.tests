@@ -70,3 +70,20 @@ test "the second player's land is striped, and Undo gives a turn back" {
   wait(1s)
   expect says(tab).starts_with("Stripy, stroke 1 of 4.")
 }
+
+test "a match in which no water is caught is a tie, and its print opens by itself" {
+  set_time_limit(3m)
+  tab = open_page()
+  start_match(tab)
+  for dot in 0..8 {
+    paint(tab, [(0, 300 + 80 * dot)])
+    if dot == 1 {
+      expect says(tab)
+        == "Solid, stroke 2 of 4. Water you hold above the sea scores after every roll."
+    }
+  }
+
+  expect says(tab) == "It’s a tie, at 0 each."
+  wait(2s)
+  expect tab.texts(css("dialog h2")) == ["It’s a tie, at 0 each."]
+}

@@ -2,11 +2,7 @@
 // the same things in random orders.
 import json
 import test_tabs { BrowserTab, css, wait }
-import ./helpers {
-  blot, catch_a_cupful, catch_a_square, caught, click_times, drag, open_page, paint, reload,
-  saved_picture, says, settle, show_one_stroke, store_picture, tap, tower, undone_warning,
-  wait_for_the_cat, water,
-}
+import ./helpers { blot, catch_a_cupful, catch_a_square, caught, click_times, drag, open_page, paint, reload, saved_picture, says, settle, show_one_stroke, store_picture, tap, tower, undone_warning, wait_for_the_cat, water }
 import ./ink { color_at }
 import ./rules/recipe { Recipe }
 import ./rules/shapes { keel, lines, pebble }
@@ -25,7 +21,7 @@ test "a reload repaints the picture, down to the last drop, and it can still be 
   tab = open_page()
   catch_a_square(tab)
   reload(tab)
-  expect water(tab) == ["676", "99,324"] and color_at(tab, 0, -650) == :blue
+  expect water(tab) == square_water and color_at(tab, 0, -650) == :blue
 
   tab.click("Undo")
   reload(tab)
@@ -70,7 +66,7 @@ test "a press while the picture is being repainted loses none of it" {
   tab.reload()
   expect tab.has_text(css(".advice"), "Repainting")
   paint(tab, [(600, -600)])
-  expect water(tab) == ["676", "99,324"] and color_at(tab, 0, -650) == :blue
+  expect water(tab) == square_water and color_at(tab, 0, -650) == :blue
 }
 
 test "starting afresh while the picture is being repainted loses none of it" {
@@ -82,7 +78,7 @@ test "starting afresh while the picture is being repainted loses none of it" {
   tab.click("New picture")
   tab.click("Undo")
   wait(1s)
-  expect water(tab) == ["676", "99,324"]
+  expect water(tab) == square_water
 }
 
 test "Redo during a repaint adds the undone stroke to the end of the picture" {
@@ -93,7 +89,7 @@ test "Redo during a repaint adds the undone stroke to the end of the picture" {
   tab.reload()
   expect tab.has_text(css(".advice"), "Repainting")
   click_times(tab, "Redo", 1)
-  expect water(tab) == ["676", "99,324"] and tab.is_disabled("Redo")
+  expect water(tab) == square_water and tab.is_disabled("Redo")
 }
 
 // Earlier and later pictures
@@ -177,7 +173,7 @@ test "a picture that Show me has replaced can be brought back after a reload" {
   expect tab.is_enabled("Undo")
   tab.click("Undo")
   wait(1s)
-  expect water(tab) == ["676", "99,324"]
+  expect water(tab) == square_water
 }
 
 test "eleven cats don't push a picture out of the save" {
@@ -234,7 +230,7 @@ test "a stroke in a second tab adds to the first tab's picture" {
   wait(1s)
   paint(second, [(0, -300)])
   reload(second)
-  expect water(second) == ["676", "99,324"] and color_at(second, 0, -300) == :pink
+  expect water(second) == square_water and color_at(second, 0, -300) == :pink
 }
 
 test "a second tab can redo what the first has undone" {

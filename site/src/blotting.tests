@@ -1,6 +1,10 @@
 import json
 import test_tabs { BrowserTab, css, wait }
-import ./helpers { anchor, catch_a_square, caught, chosen, click_times, drag, hold_and_paint_a_face, open_page, paint, point_at, press_times, reload, saved_picture, says, settle, square, tap, touch, tower, wait_for_the_cats_head, water }
+import ./helpers {
+  anchor, catch_a_square, caught, chosen, click_times, drag, hold_and_paint_a_face, open_page,
+  paint, point_at, press_times, reload, saved_picture, says, settle, square, tap, touch, tower,
+  wait_for_the_cats_head, water,
+}
 import ./ink { color_at, is_marked }
 import ./rules/game { Game }
 import ./rules/recipe { Bookmark }

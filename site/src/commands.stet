@@ -1,9 +1,11 @@
 // What the buttons and keys do to the picture.
 import widgets/shortcuts
 import ./demo
+import ./painting
 import ./rules/sheet { Mode }
 import ./rules/stroke { Width }
 import ./session
+import ./tools
 
 pub type Command = undo | redo | start(Mode) | choose(Width) | choose_blot | hold | mirror
 
@@ -18,16 +20,22 @@ pub const keys: List<shortcuts.Command<Command>> = [
   shortcuts.Command { id: :mirror, label: "Mirror", keys: "m" },
 ]
 
-// Any command takes the brush back from the demonstration.
+// Any command takes the brush back from Show me. In the middle of a person's stroke, Undo takes
+// back just that stroke, and a tool that's chosen waits for the next press.
 pub fn run(command: Command) {
   demo.stop()
   match command {
+    :undo if painting.is_brush_down => painting.drop_stroke()
+    :redo | :hold | :mirror if painting.is_brush_down => {}
     :undo => session.undo()
     :redo => session.redo()
-    :start(mode) => session.start_over(mode)
-    :choose(width) => session.choose_width(width)
-    :choose_blot => session.choose_blot()
     :hold => session.hold_or_let_go()
-    :mirror => session.switch_mirror()
+    :mirror => tools.switch_mirror()
+    :choose(width) => tools.choose_width(width)
+    :choose_blot => tools.choose_blot()
+    :start(mode) => {
+      painting.drop_stroke()
+      session.start_over(mode)
+    }
   }
 }

@@ -1,4 +1,5 @@
 // "Show me" paints a cat and gives it blue eyes, with the same brush that a person uses.
+import ./painting
 import ./rules/angle { Tilt, radians }
 import ./rules/grid { Point }
 import ./rules/stroke { Width }
@@ -59,6 +60,7 @@ pub var caption: Text? = none
 pub action show() {
   restart if running
 
+  painting.drop_stroke()
   session.start_over(:solo)
   for lesson in lessons {
     @caption = lesson.caption
@@ -70,9 +72,9 @@ pub action show() {
 }
 
 pub fn stop() {
-  if @caption.take() is none { return }
   show.stop()
-  session.drop_stroke()
+  @caption = none
+  if painting.holder is some(:show_me) { painting.drop_stroke() }
 }
 
 fn teach(lesson: Lesson) {
@@ -80,13 +82,13 @@ fn teach(lesson: Lesson) {
   var path = lesson.corners.map(((x, y)) => tilt.to_view(Vector.to(Point { x, y })))
   for _ in 0..3 { path = rounded_off(path) }
 
-  session.lower_brush(path[0], lesson.width)
+  painting.lower_brush(:show_me, path[0], lesson.width)
   for place in path {
     await sleep(stroke_time / path.size)
-    session.move_brush(place)
+    painting.move_brush(place)
   }
 
-  session.lift_brush(is_demo: true)
+  painting.lift_brush()
 }
 
 // Cuts each corner off, a quarter of the way along its two sides.

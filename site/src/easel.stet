@@ -4,12 +4,13 @@ import ./art/guides
 import ./art/layout { Layout }
 import ./art/press { Ink, Pen, Press, offset_of }
 import ./art/scene { Scene }
-import ./demo
+import ./painting { Hand }
 import ./rules/balance { weight_of }
 import ./rules/grid { reach }
 import ./rules/vector { Vector }
 import ./session
 import ./stage
+import ./tools
 
 // How far out of register the screen is, in the view's units.
 const slip = 4.0
@@ -19,19 +20,13 @@ const long_stride = 36.0
 const short_stride = 12.0
 const above_the_shell = Vector { y: -480.0 }
 
-type Hand = pointer(id: Int) | keyboard
-
-var last_pressed: Hand? = none
 var window_size_at_press = (0, 0)
-
-// Only the hand that began a stroke can continue it, so a second finger or a palm does nothing.
-live holder = if session.brush is none or demo.caption is not none { none } else { @last_pressed }
 
 // Where a mouse or a pen is hovering, or the arrow keys have got to, in the view.
 var cursor: Vector? = none
 
 // The pool that Blot is about to take.
-pub live marked = if @cursor is some(cursor) { session.blot_target(cursor) } else { none }
+pub live marked = if @cursor is some(cursor) { tools.blot_target(cursor) } else { none }
 
 // While Hold is on, the weight on the ring stays on show between strokes.
 live held_weight = if session.game.is_holding and not session.is_repainting {
@@ -50,8 +45,8 @@ pub view Easel() {
     on.pointerdown={press_pointer(event)}
     on.pointermove={move_pointer(event)}
     on.pointerup={lift_pointer(event)}
-    on.pointercancel={if is_painting(event) { session.drop_stroke() }}
-    on.pointerleave={if @holder != Hand.keyboard { @cursor = none }}
+    on.pointercancel={if is_painting(event) { painting.drop_stroke() }}
+    on.pointerleave={if painting.holder != Hand.keyboard { @cursor = none }}
     on.keydown={press_key(event)}
     on.keyup={if event.key == "Tab" { @cursor = @cursor else above_the_shell }}
   ></canvas>
@@ -61,7 +56,7 @@ pub view Easel() {
 task drop_stroke_on_blur {
   loop {
     await Window.wait_for(["blur"])
-    if @holder is some(:pointer(_)) { session.drop_stroke() }
+    if painting.holder is some(:pointer(_)) { painting.drop_stroke() }
   }
 }
 
@@ -75,48 +70,39 @@ task watch_window_size {
 // The picture has then moved under the pointer. A browser doesn't report a resize until its next
 // frame, so a move or a lift has to check too.
 fn drop_stroke_if_resized() {
-  if @holder is some(:pointer(_)) and Window.size() != @window_size_at_press {
-    session.drop_stroke()
+  if painting.holder is some(:pointer(_)) and Window.size() != @window_size_at_press {
+    painting.drop_stroke()
   }
 }
 
-fn is_painting(event: PointerEvent) -> Bool { @holder == Hand.pointer(event.id) }
-
-fn use_tool(hand: Hand, place: Vector) {
-  demo.stop()
-  @last_pressed = hand
-  @window_size_at_press = Window.size()
-  if session.is_blotting {
-    session.blot(place)
-  } else {
-    session.lower_brush(place, session.width, is_mirrored: session.is_mirroring)
-  }
-}
+// Only the hand that began a stroke can continue it, so a second finger or a palm does nothing.
+fn is_painting(event: PointerEvent) -> Bool { painting.holder == Hand.pointer(event.id) }
 
 // A press ends the keyboard's stroke, so that a stray Space can't lock the mouse out.
 fn press_pointer(event: PointerEvent) {
   if event.button != 0 { return }
-  if @holder == Hand.keyboard {
-    session.lift_brush()
-  } else if @holder is none or is_painting(event) {
-    use_tool(:pointer(event.id), place_of(event))
+  if painting.holder == Hand.keyboard {
+    painting.lift_brush()
+  } else if painting.holder is none | some(:show_me) or is_painting(event) {
+    @window_size_at_press = Window.size()
+    tools.press(:pointer(event.id), place_of(event))
   }
 }
 
 fn move_pointer(event: PointerEvent) {
-  if @holder == Hand.keyboard { return }
+  if painting.holder == Hand.keyboard { return }
   @cursor = if event.touch { none } else { place_of(event) }
   drop_stroke_if_resized()
-  if is_painting(event) { session.move_brush(place_of(event)) }
+  if is_painting(event) { painting.move_brush(place_of(event)) }
 }
 
 fn lift_pointer(event: PointerEvent) {
   drop_stroke_if_resized()
-  if is_painting(event) { session.lift_brush() }
+  if is_painting(event) { painting.lift_brush() }
 }
 
 fn press_key(event: KeyEvent) {
-  if event.ctrl or event.alt or event.meta or @holder is some(:pointer(_)) { return }
+  if event.ctrl or event.alt or event.meta or painting.holder is some(:pointer(_)) { return }
   stride = if event.shift { short_stride } else { long_stride }
   match event.key {
     "ArrowLeft" => step_cursor(Vector { x: -stride })
@@ -124,7 +110,7 @@ fn press_key(event: KeyEvent) {
     "ArrowUp" => step_cursor(Vector { y: -stride })
     "ArrowDown" => step_cursor(Vector { y: stride })
     " " | "Enter" => if not event.repeat { lower_or_lift() }
-    "Escape" if @holder == Hand.keyboard => session.drop_stroke()
+    "Escape" if painting.holder == Hand.keyboard => painting.drop_stroke()
     else => return
   }
 
@@ -134,13 +120,17 @@ fn press_key(event: KeyEvent) {
 fn step_cursor(step: Vector) {
   place = ((@cursor else above_the_shell) + step).limited_to(F64(reach))
   @cursor = place
-  if @holder == Hand.keyboard { session.move_brush(place) }
+  if painting.holder == Hand.keyboard { painting.move_brush(place) }
 }
 
 fn lower_or_lift() {
   place = @cursor else above_the_shell
   @cursor = place
-  if @holder == Hand.keyboard { session.lift_brush() } else { use_tool(:keyboard, place) }
+  if painting.holder == Hand.keyboard {
+    painting.lift_brush()
+  } else {
+    tools.press(:keyboard, place)
+  }
 }
 
 fn place_of(event: PointerEvent) -> Vector {
@@ -177,23 +167,23 @@ fn draw_plate(pen: Pen, ink: Ink, layout: Layout, seconds: F64) {
   }
 
   scene.draw(pen, ink, layout.far_corner())
-  if session.brush is some(brush) {
-    guides.draw_brush_stroke(pen, ink, brush.stroke, session.game.sheet())
-    guides.draw_plumb(pen, brush.weight, session.game.sheet())
+  if painting.grip is some(grip) {
+    guides.draw_brush_stroke(pen, ink, grip.brush.stroke, session.game.sheet())
+    guides.draw_plumb(pen, grip.brush.weight, session.game.sheet())
   } else if @held_weight is some(weight) {
     guides.draw_plumb(pen, weight, session.game.sheet())
   }
 
-  if session.is_mirroring { guides.draw_mirror_line(pen) }
+  if tools.is_mirroring { guides.draw_mirror_line(pen) }
   if ink == :pink and session.is_first_stroke { guides.draw_suggestion(pen) }
 
   if @marked is some(marked) { guides.draw_mark(pen, ink, marked, session.game.sheet()) }
   place = @cursor else return
-  if session.is_blotting and session.brush is none {
+  if tools.is_blotting and not painting.is_brush_down {
     guides.draw_blotter(pen, place)
   } else {
-    guides.draw_cursor(pen, place, session.width)
-    if session.is_mirroring { guides.draw_cursor(pen, place.mirrored(), session.width) }
+    guides.draw_cursor(pen, place, tools.width)
+    if tools.is_mirroring { guides.draw_cursor(pen, place.mirrored(), tools.width) }
   }
 }
 

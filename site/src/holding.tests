@@ -1,6 +1,9 @@
 // Hold still, wet ink and Let go.
 import test_tabs { BrowserTab, wait }
-import ./helpers { anchor, catch_a_square, caught, click_times, drag, hold_and_paint_a_face, is_holding, keep_down, open_page, paint, reload, says, settle, square, undone_warning, wait_for_the_cats_head, water }
+import ./helpers {
+  anchor, catch_a_square, caught, click_times, drag, hold_and_paint_a_face, is_holding, keep_down,
+  open_page, paint, reload, says, settle, square, undone_warning, wait_for_the_cats_head, water,
+}
 import ./ink { Look, color_at, look_at }
 
 with test_tabs

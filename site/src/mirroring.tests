@@ -1,7 +1,10 @@
 // Mirror, and the twins that it paints.
 import json
 import test_tabs { BrowserTab, css, wait }
-import ./helpers { blot, caught, click_times, drag, half_anchor, is_mirroring, keep_down, open_page, paint, point_at, press_times, reload, saved_picture, says, settle, tab_to_easel, wait_for_the_cat, water }
+import ./helpers {
+  blot, caught, click_times, drag, half_anchor, is_mirroring, keep_down, open_page, paint, point_at,
+  press_times, reload, saved_picture, says, settle, tab_to_easel, wait_for_the_cat, water,
+}
 import ./ink { Color, Look, color_at, look_at }
 import ./rules/angle { Angle }
 import ./rules/recipe { Recipe }

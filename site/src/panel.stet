@@ -1,12 +1,14 @@
 // The words and figures beside the picture. They follow the stage, so they never spoil a roll.
 import ./demo
 import ./easel
+import ./painting
 import ./rules/catches { drops_held }
 import ./rules/sheet { dabs_per_turn }
 import ./rules/tally { Tally }
 import ./rules/world { Player }
 import ./session
 import ./stage
+import ./tools
 import ./words
 
 pub view Panel() {
@@ -24,8 +26,8 @@ pub view Panel() {
 fn advice() -> Text {
   if demo.caption is some(caption) { return caption }
   if session.is_repainting { return "Repainting your last picture…" }
-  if session.brush is some(brush)
-      and words.brush_trouble(brush, session.game.sheet()) is some(trouble) {
+  if painting.grip is some(grip)
+      and words.brush_trouble(grip.brush, session.game.sheet()) is some(trouble) {
     return trouble
   }
 
@@ -35,7 +37,7 @@ fn advice() -> Text {
   }
 
   if stage.is_moving { return "The turtle is rolling…" }
-  if session.is_blotting { return words.blot_advice(easel.marked, stage.sheet) }
+  if tools.is_blotting { return words.blot_advice(easel.marked, stage.sheet) }
   if session.game.is_holding { words.hold_advice(stage.sheet) } else { words.advice(stage.sheet) }
 }
 
@@ -54,7 +56,7 @@ view Score(player: Player) {
   live has_turn =
     not session.game.sheet().is_finished() and session.game.sheet().next_player() == player
   live held = drops_held(stage.sheet.catches, player)
-  live ink_left = dabs_per_turn - (session.brush?.stroke.dab_count() else 0)
+  live ink_left = dabs_per_turn - (painting.grip?.brush.stroke.dab_count() else 0)
 
   <div class={player.name} class.has-turn={@has_turn}>
     <dt>{words.name_of(player)}</dt>

@@ -2,7 +2,11 @@
 // the same things in random orders.
 import json
 import test_tabs { BrowserTab, css, wait }
-import ./helpers { blot, catch_a_cupful, catch_a_square, caught, click_times, drag, open_page, paint, reload, saved_picture, says, settle, show_one_stroke, store_picture, tap, tower, undone_warning, wait_for_the_cat, water }
+import ./helpers {
+  blot, catch_a_cupful, catch_a_square, caught, click_times, drag, open_page, paint, reload,
+  saved_picture, says, settle, show_one_stroke, store_picture, tap, tower, undone_warning,
+  wait_for_the_cat, water,
+}
 import ./ink { color_at }
 import ./rules/recipe { Recipe }
 import ./rules/shapes { keel, lines, pebble }

@@ -4,12 +4,13 @@ import ./commands
 import ./noises
 import ./rules/stroke { Width }
 import ./session
+import ./tools
 
 pub view Tools() {
   <div class="widths" role="group" aria-label="Tools">
     for width in Width.all {
       <button
-        aria-pressed={session.width == width and not session.is_blotting}
+        aria-pressed={tools.width == width and not tools.is_blotting}
         on.click={commands.run(:choose(width))}
       >
         <span class="dab" style.width="{F64(width.radius) / 72.0}em"></span>
@@ -17,8 +18,8 @@ pub view Tools() {
       </button>
     }
     <button
-      aria-pressed={session.is_blotting}
-      disabled={not session.can_blot}
+      aria-pressed={tools.is_blotting}
+      disabled={not tools.can_blot}
       on.click={commands.run(:choose_blot)}
     >
       <Icon name={icons.droplet_off}/>"Blot"
@@ -35,7 +36,7 @@ pub view Tools() {
         <Icon name={icons.hand_grab}/>"Hold still"
       }
     </button>
-    <button class="mirror" aria-pressed={session.is_mirroring} on.click={commands.run(:mirror)}>
+    <button class="mirror" aria-pressed={tools.is_mirroring} on.click={commands.run(:mirror)}>
       <Icon name={icons.flip_vertical_2}/>"Mirror"
     </button>
   </div>

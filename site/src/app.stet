@@ -1,7 +1,7 @@
 import widgets/shortcuts
 import ./commands
 import ./demo
-import ./easel { Easel }
+import ./easel/easel { Easel }
 import ./help { HelpDialog }
 import ./panel { Panel }
 import ./printing { PrintDialog }

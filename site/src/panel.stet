@@ -1,6 +1,6 @@
 // The words and figures beside the picture. They follow the stage, so they never spoil a roll.
 import ./demo
-import ./easel
+import ./easel/cursor
 import ./painting
 import ./rules/catches { drops_held }
 import ./rules/sheet { dabs_per_turn }
@@ -37,7 +37,7 @@ fn advice() -> Text {
   }
 
   if stage.is_moving { return "The turtle is rolling…" }
-  if tools.is_blotting { return words.blot_advice(easel.marked, stage.sheet) }
+  if tools.is_blotting { return words.blot_advice(cursor.marked, stage.sheet) }
   if session.game.is_holding { words.hold_advice(stage.sheet) } else { words.advice(stage.sheet) }
 }
 

@@ -7,7 +7,8 @@ import ./helpers {
   store_picture, tower, undone_warning, water,
 }
 import ./ink { color_at }
-import ./rules/shapes
+import ./rules/shapes { keel, lines, pebble, sheet_of }
+import ./rules/vector { Vector }
 
 with test_tabs
 
@@ -104,13 +105,27 @@ test "the warnings about ink and fouls come before the one about leaks" {
   tab.pointer_up()
 
   // Solid has a dot on the head, and the other two keep the turtle upright.
-  strokes = [shapes.lines([(380, -80)]), shapes.lines([(-380, 900)]), shapes.lines([(0, 700)])]
+  strokes = [lines([(380, -80)]), lines([(-380, 900)]), lines([(0, 700)])]
   store_picture(tab, :duel, strokes)
   settle(tab)
   drag(tab, [(440, -50)])
   expect says(tab) == leak_warning
   point_at(tab, 380, -80)
   expect says(tab) == "You can’t paint on Solid’s land or water."
+}
+
+test "a brush that stops short of a lid says why" {
+  raised = sheet_of(:duel, [shapes.cup(0, -500), keel(), pebble(300)])
+  var brush = Brush(raised, :fine)
+  for x in [-150.0, 150.0] { brush.drag_to(Vector { x, y: -715.0 }) }
+  expect brush_trouble(brush, raised) == "You can’t seal Solid’s water in. Tip it out!"
+}
+
+test "a twin that's over the head is warned of, as the brush would be" {
+  is_mirrored = each(true, false)
+  var brush = Brush(Sheet(:solo), :fine, is_mirrored: is_mirrored)
+  brush.drag_to(Vector { x: -380.0, y: -80.0 })
+  expect (brush_trouble(brush, Sheet(:solo)) else "").contains("leak") == is_mirrored
 }
 
 test "a picture or a match that's all undone is warned of, until it's given up" {

@@ -1,6 +1,5 @@
 // The words and figures beside the picture. They follow the stage, so they never spoil a roll.
-import ./demo
-import ./easel/cursor
+import ./advice
 import ./painting
 import ./rules/catches { drops_held }
 import ./rules/sheet { dabs_per_turn }
@@ -8,12 +7,11 @@ import ./rules/tally { Tally }
 import ./rules/world { Player }
 import ./session
 import ./stage
-import ./tools
 import ./words
 
 pub view Panel() {
   <aside class="panel">
-    <p class="advice" role="status">{advice()}</p>
+    <p class="advice" role="status">{advice.current()}</p>
     match stage.sheet.mode {
       :solo => <Water/>
       :duel => <dl class="figures scores">
@@ -21,24 +19,6 @@ pub view Panel() {
       </dl>
     }
   </aside>
-}
-
-fn advice() -> Text {
-  if demo.caption is some(caption) { return caption }
-  if session.is_repainting { return "Repainting your last picture…" }
-  if painting.grip is some(grip)
-      and words.brush_trouble(grip.brush, session.game.sheet()) is some(trouble) {
-    return trouble
-  }
-
-  // A dab can give the picture up while the turtle is still rolling back.
-  if session.game.is_all_undone() {
-    return "Redo brings this picture back. Painting or starting afresh gives it up."
-  }
-
-  if stage.is_moving { return "The turtle is rolling…" }
-  if tools.is_blotting { return words.blot_advice(cursor.marked, stage.sheet) }
-  if session.game.is_holding { words.hold_advice(stage.sheet) } else { words.advice(stage.sheet) }
 }
 
 view Water() {

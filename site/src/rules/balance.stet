@@ -4,6 +4,8 @@ import ./angle { Angle, depth, down, full_turn }
 import ./grid { Point }
 import ./world { Cell, World, has_same_land }
 
+part proofs/balance
+
 // The sum of the places of all the land, which points from the middle toward its center of weight.
 pub fn weight_of(cells: [Cell]) -> Point {
   claim result.x == total_x(cells) and result.y == total_y(cells)
@@ -50,16 +52,4 @@ spec fn total_x(cells: [Cell]) -> Int {
 
 spec fn total_y(cells: [Cell]) -> Int {
   range_list(0, cells.size).sum(i => if cells[i] is :land(_) { grid.middle_of(i).y } else { 0 })
-}
-
-pub proof fn water_weighs_nothing(a: World, b: World) {
-  require has_same_land(a, b)
-  claim total_x(a.cells) == total_x(b.cells) and total_y(a.cells) == total_y(b.cells)
-}
-
-pub proof fn a_bare_turtle_is_balanced(world: World, angle: Angle) {
-  require every cell in world.cells { cell is not :land(_) }
-  claim hangs_lowest(world, angle)
-
-  prove total_x(world.cells) == 0 and total_y(world.cells) == 0
 }

@@ -106,3 +106,27 @@ proof fn a_whole_roll_keeps_water(before: Picture, start: World, swing: Swing, a
 
   prove every inside: List<Int> { pooled_in(start.cells, inside) <= loops.room_in(inside) }
 }
+
+// The same ink always causes the same roll, whatever its order, and however it's split into
+// strokes.
+pub proof fn only_the_cells_matter(
+  before: Picture,
+  one: [Stroke],
+  other: [Stroke],
+  player: Player,
+) {
+  require every index in 0..cell_count {
+    before.world.cells[index].is_solid() or any_covers(one, index) == any_covers(other, index)
+  }
+
+  claim if Roll(before, one, player) returns first and Roll(before, other, player) returns second {
+    identical(first, second)
+  }
+
+  prove if stroke.painted_on(before.world, one, player) returns first
+      and stroke.painted_on(before.world, other, player) returns second {
+    (every index in 0..cell_count { first.cells[index] == second.cells[index] })
+      and identical(first.cells, second.cells)
+      and identical(first, second)
+  }
+}

@@ -4,7 +4,8 @@ import ./easel/cursor
 import ./painting
 import ./rules/brush { Brush }
 import ./rules/catches { Catch }
-import ./rules/sheet { Sheet, strokes_each }
+import ./rules/duel { strokes_each }
+import ./rules/sheet { Sheet }
 import ./session
 import ./stage
 import ./tools

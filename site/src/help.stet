@@ -1,7 +1,7 @@
 import widgets/dialog
 import widgets/shortcuts
 import ./commands
-import ./rules/sheet { strokes_each }
+import ./rules/duel { strokes_each }
 
 pub view HelpDialog(on.close) {
   <dialog.Dialog class="help" aria-label="How to play" on.close={on.close()}>

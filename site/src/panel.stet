@@ -2,7 +2,7 @@
 import ./advice
 import ./painting
 import ./rules/catches { drops_held }
-import ./rules/sheet { dabs_per_turn }
+import ./rules/duel { dabs_per_turn }
 import ./rules/tally { Tally }
 import ./rules/world { Player }
 import ./session

@@ -2,6 +2,7 @@
 import ./angle { Tilt, radians }
 import ./balance { weight_of }
 import ./cell_set { CellSet }
+import ./duel
 import ./grid { Point, reach }
 import ./limbs
 import ./sheet { Sheet }
@@ -40,9 +41,9 @@ pub fn Brush.new(sheet: Sheet, width: Width, is_mirrored: Bool = false) -> Brush
     weight: weight_of(world.cells),
     unpainted: CellSet.free_in(world),
     tilt: Tilt(radians(sheet.picture.angle)),
-    off_limits: sheet.off_limits(),
-    rivals_water: sheet.rivals_water(),
-    max_dabs: sheet.max_dabs(),
+    off_limits: duel.off_limits(sheet),
+    rivals_water: duel.rivals_water(sheet),
+    max_dabs: duel.max_dabs(sheet),
   }
 }
 

@@ -69,7 +69,7 @@ test "the brush stops just before it seals the rival's water in, so its stroke i
   }
 
   expect brush.foul == Foul.sealing
-  next = raised.after(brush.stroke) else panic("the brush's stroke was refused")
+  next = raised.after_stroke(brush.stroke) else panic("the brush's stroke was refused")
   expect not is_cup_sealed(next.picture.world)
 
   one_more = brush.next_dab(Vector { y: top }) else panic("the brush stopped short")
@@ -128,7 +128,7 @@ test "however the turtle leans, a twin's loop is closed, and so is one that's ha
 test "in a match, a mirrored brush goes half as far, and its stroke is accepted" {
   brush = mirrored_along([(each(0, 300), -900), (300, 900)], Sheet(:duel))
   expect (brush.stroke.dabs.size, brush.stroke.twins.size) == (55, 55) and not brush.has_ink()
-  expect Sheet(:duel).after(brush.stroke) is not none
+  expect Sheet(:duel).after_stroke(brush.stroke) is not none
 }
 
 test "both halves stop when the twin comes to the rival's land" {
@@ -142,13 +142,13 @@ test "both halves stop when the twin comes to the rival's land" {
   expect sheet.picture.angle == 0 and brush.foul == Foul.covering
   expect brush.stroke.twins.last() == Point { x: -336, y: 300 }
   expect brush.stroke.dabs.last() == Point { x: 336, y: 300 }
-  expect sheet.after(brush.stroke) is not none
+  expect sheet.after_stroke(brush.stroke) is not none
 }
 
 test "both halves stop just before they meet over the rival's water" {
   raised = sheet_of(:duel, [shapes.cup(0, -500), keel(), pebble(300)])
   brush = mirrored_along([(each(150, 156), -715), (0, -715)], raised)
   expect brush.foul == Foul.sealing and brush.stroke.dabs.size > 10
-  next = raised.after(brush.stroke) else panic("the brush's stroke was refused")
+  next = raised.after_stroke(brush.stroke) else panic("the brush's stroke was refused")
   expect not is_cup_sealed(next.picture.world)
 }

@@ -1,7 +1,8 @@
 // A picture's steps, and the sheet after each of them. A sheet has the turtle's angle, all the
 // land and the place of every drop, so bringing one back restores them all.
+import ./duel { strokes_each }
 import ./recipe { Recipe }
-import ./sheet { Mode, Sheet, strokes_each }
+import ./sheet { Mode, Sheet }
 import ./step { Step }
 
 // `sheets` starts with the bare one. A roll is slow, so a saved picture gets the rest as needed.

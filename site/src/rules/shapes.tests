@@ -115,7 +115,7 @@ pub fn recipe_of(mode: Mode, strokes: [Stroke]) -> Recipe {
 pub fn sheet_of(mode: Mode, strokes: [Stroke]) -> Sheet {
   var sheet = Sheet(mode)
   for painted in strokes {
-    sheet = sheet.after(painted) else panic("the stroke was refused")
+    sheet = sheet.after_stroke(painted) else panic("the stroke was refused")
   }
 
   sheet

@@ -1,37 +1,19 @@
-// A sheet of paper: the steps that have been made on it, and the picture that they came to. The
-// rules of a match are here too.
+// A sheet of paper: the steps that have been made on it, and the picture that they came to.
 import json { Json }
 import ./angle { Tilt, radians }
-import ./catches { Catch, drops_held, is_caught_in }
-import ./cell_set { CellSet }
+import ./catches { Catch, is_caught_in }
+import ./duel { Scores, is_scored, strokes_each }
 import ./grid { cell_count }
 import ./loops { is_closed_loop, is_outdoors, walls_of }
 import ./roll { Picture, Roll, is_blotted, loops_keep_their_water }
 import ./step { Step }
-import ./stroke { Stroke, any_covers, cells_under, is_painted }
+import ./stroke { Stroke, any_covers, is_painted }
 import ./world { Player, World }
 
 part proofs/sheet
 
-pub const strokes_each = 4
-pub const dabs_per_turn = 110
-
 pub type Mode = solo | duel
 pub Mode is Json
-
-pub data Scores { solid: Int = 0, striped: Int = 0 }
-
-pub fn Scores.for_player(self, player: Player) -> Int {
-  if player == :solid { @solid } else { @striped }
-}
-
-pub fn Scores.leader(self) -> Player? {
-  claim every player: Player {
-    (result == player) == (@for_player(player) > @for_player(player.rival()))
-  }
-
-  if @solid > @striped { :solid } else if @striped > @solid { :striped } else { none }
-}
 
 // `strokes` are those that are land. The `wet` ones are no part of the picture yet.
 pub type Sheet {
@@ -64,10 +46,6 @@ pub fn Sheet.next_player(self) -> Player { @painter_of(@strokes.size) }
 
 pub fn Sheet.is_finished(self) -> Bool { @mode == :duel and @strokes.size == 2 * strokes_each }
 
-pub fn Sheet.max_dabs(self) -> Int {
-  if @mode == :duel { dabs_per_turn } else { Int.max_value() }
-}
-
 pub fn Sheet.drops_caught(self) -> Int { @catches.sum(caught => caught.cells.size) }
 
 // The pool that has a drop above the sea in this cell.
@@ -75,93 +53,15 @@ pub fn Sheet.catch_at(self, cell: Int) -> read Catch? {
   @catches.first_where(caught => caught.cells.has(cell))
 }
 
-// The rival's land and water, which the next stroke mustn't touch.
-pub fn Sheet.off_limits(self) -> CellSet {
-  claim every index in 0..cell_count { result.has(index) == @is_rivals(index) }
-
-  if @mode == :solo { return CellSet() }
-  rival = @next_player().rival()
-  var cells = CellSet()
-  for index, cell in @picture.world.cells {
-    invariant every other in 0..cell_count {
-      cells.has(other) == (other < index and @picture.world.cells[other] == :land(rival))
-    }
-
-    if cell == :land(rival) { cells.add(index) }
-  }
-
-  for at, caught in @catches {
-    invariant every index in 0..cell_count {
-      cells.has(index)
-        == (@picture.world.cells[index] == :land(rival) or is_held(@catches[..at], index, rival))
-    }
-
-    if caught.owner == rival { cells.add_all(caught.pool) }
-  }
-
-  cells
-}
-
-spec fn Sheet.is_rivals(self, index: Int) -> Bool {
-  rival = @next_player().rival()
-  @mode == :duel and (@picture.world.at(index) == :land(rival) or is_held(@catches, index, rival))
-}
-
-spec fn Sheet.is_rivals_water(self, index: Int) -> Bool {
-  @mode == :duel and is_held(@catches, index, @next_player().rival())
-}
-
-spec fn is_held(pools: [Catch], index: Int, player: Player) -> Bool {
-  any caught in pools { caught.owner == player and caught.pool.has(index) }
-}
-
-spec fn Sheet.spares_the_rival(self, painted: Stroke) -> Bool {
-  every index in 0..cell_count {
-    if painted.covers(index) { not @is_rivals(index) }
-  }
-}
-
-fn Sheet.is_fair(self, painted: Stroke) -> Bool {
-  claim result == (painted.covers_a_free_cell(@picture.world) and @spares_the_rival(painted))
-
-  off_limits = @off_limits()
-  painted.adds_land_to(@picture.world)
-    and not painted.all_dabs()
-      .any(dab => off_limits.has_any(cells_under(dab, painted.width.radius)))
-}
-
-// The cells of the rival's pools, which the next stroke mustn't shut in.
-pub fn Sheet.rivals_water(self) -> List<Int> {
-  claim every index: Int { result.has(index) == @is_rivals_water(index) }
-
-  if @mode == :solo { return [] }
-  rival = @next_player().rival()
-  @catches.filter(caught => caught.owner == rival).flat_map(caught => caught.pool)
-}
-
-fn Sheet.seals_the_rival_in(self, painted: Stroke) -> Bool {
-  water = @rivals_water()
-  not water.is_empty() and not roll.outdoor_cells(@roll_for([painted]).world).has_all(water)
-}
-
-// Both players score for what they hold in the new picture.
-spec fn is_scored(before: Sheet, next: Sheet) -> Bool {
-  identical(next.catches, catches.find_all(next.picture)) and every player: Player {
-    next.scores.for_player(player)
-      == before.scores.for_player(player)
-        + next.catches.sum(caught => if caught.owner == player { caught.cells.size } else { 0 })
-  }
-}
-
 // This is none if the stroke adds no land, breaks a rule of the match, or would roll wet ink. With
 // no clock, chance or device to ask, the same stroke always causes the same roll.
-pub fn Sheet.after(self, painted: Stroke) -> Sheet? uses nothing {
+pub fn Sheet.after_stroke(self, painted: Stroke) -> Sheet? uses nothing {
   claim if result is some(next) {
     next.mode == @mode
       and next.strokes.size == @strokes.size + 1
       and (@mode == :solo
         or (next.next_player() != @next_player()
-          and painted.dabs.size + painted.twins.size <= dabs_per_turn))
+          and painted.dabs.size + painted.twins.size <= duel.dabs_per_turn))
   }
 
   // The stroke's land is added, and no other. The canvas draws the land from the list of strokes.
@@ -179,16 +79,12 @@ pub fn Sheet.after(self, painted: Stroke) -> Sheet? uses nothing {
   claim (result is not none)
     == (painted.covers_a_free_cell(@picture.world)
       and @wet.is_empty()
-      and (@mode == :solo
-        or (@strokes.size < 2 * strokes_each
-          and painted.dabs.size + painted.twins.size <= dabs_per_turn
-          and @spares_the_rival(painted)
-          and not @seals_the_rival_in(painted))))
+      and (@mode == :solo or duel.keeps_the_rules(self, painted)))
 
   // Water has to be tipped out, and can't just be shut in with a lid.
   claim if result is some(next) {
     every index in 0..cell_count {
-      if @is_rivals_water(index) { is_outdoors(walls_of(next.picture.world), index) }
+      if duel.is_rivals_water(self, index) { is_outdoors(walls_of(next.picture.world), index) }
     }
   }
 
@@ -199,8 +95,8 @@ pub fn Sheet.after(self, painted: Stroke) -> Sheet? uses nothing {
     next.scores.solid >= @scores.solid and next.scores.striped >= @scores.striped
   }
 
-  if @is_finished() or painted.dab_count() > @max_dabs() or not @is_fair(painted) { return none }
-  if not @wet.is_empty() or @seals_the_rival_in(painted) { return none }
+  if not @wet.is_empty() or not painted.adds_land_to(@picture.world) { return none }
+  if not duel.is_fair(self, painted) { return none }
   next = @with_step(:stroke(painted))
 
   // Rolling moves no wall, so what the stroke left open stays open.
@@ -284,7 +180,7 @@ pub fn Sheet.after_step(self, step: Step) -> Sheet? uses nothing {
     next.mode == @mode and next.steps == @steps + [Frozen.of(step)]
   }
 
-  claim if step is :stroke(painted) { identical(result, @after(painted)) }
+  claim if step is :stroke(painted) { identical(result, @after_stroke(painted)) }
   claim if step is :wet(painted) { identical(result, @after_wet_stroke(painted)) }
   claim if step is :let_go { identical(result, @after_letting_go()) }
   claim if step is :blot(cell) { identical(result, @after_blot(cell)) }
@@ -293,7 +189,7 @@ pub fn Sheet.after_step(self, step: Step) -> Sheet? uses nothing {
   claim result is none or identical(result, @repainted_with(step))
 
   match step {
-    :stroke(painted) => @after(painted)
+    :stroke(painted) => @after_stroke(painted)
     :wet(painted) => @after_wet_stroke(painted)
     :let_go => @after_letting_go()
     :blot(cell) => @after_blot(cell)
@@ -346,11 +242,7 @@ fn Sheet.with_land(self, step: Step) -> Sheet {
   landed = @landed_by(step)
   picture = @picture.after(landed, @next_player())
   caught = catches.find_all(picture)
-  scores = Scores {
-    solid: @scores.solid + drops_held(caught, :solid),
-    striped: @scores.striped + drops_held(caught, :striped),
-  }
-
+  scores = @scores.plus(caught)
   steps = @steps + [Frozen.of(step)]
   strokes = @strokes + landed.map(painted => Frozen.of(painted))
   Sheet { mode: @mode, picture, steps, strokes, catches: caught, scores }

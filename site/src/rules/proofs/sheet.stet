@@ -6,7 +6,7 @@ pub proof fn a_pair_rolls_as_its_halves(before: Sheet, pair: Stroke, halfway: Sh
   require before.mode == :solo and before.wet.is_empty()
   require is_held_after(before, Stroke { width: pair.width, dabs: pair.dabs }, halfway)
   require is_held_after(halfway, Stroke { width: pair.width, dabs: pair.twins }, held)
-  claim if before.after(pair) returns landed and held.after_letting_go() returns let_go {
+  claim if before.after_stroke(pair) returns landed and held.after_letting_go() returns let_go {
     identical(landed?.picture, let_go?.picture)
   }
 

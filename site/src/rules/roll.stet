@@ -72,14 +72,10 @@ spec fn loops_keep_their_drops(before: World, swing: Swing, after: World) -> Boo
 }
 
 pub fn Picture.after(self, painted: [Stroke], player: Player) -> Picture {
+  // The new land is added, and nobody loses any that they had.
   claim is_painted(@world, painted, player, result.world)
   claim loops_keep_their_water(self, result)
   claim identical(result, Roll(self, painted, player).outcome())
-
-  // Nobody ever loses land that they've painted.
-  claim every index in 0..cell_count {
-    if @world.cells[index].is_solid() { result.world.cells[index] == @world.cells[index] }
-  }
 
   roll = Roll(self, painted, player)
   spec start = roll

@@ -56,12 +56,14 @@ pub fn Sheet.catch_at(self, cell: Int) -> read Catch? {
 // This is none if the stroke adds no land, breaks a rule of the match, or would roll wet ink. With
 // no clock, chance or device to ask, the same stroke always causes the same roll.
 pub fn Sheet.after_stroke(self, painted: Stroke) -> Sheet? uses nothing {
+  // A stroke is refused for these reasons, and for no other.
+  claim (result is not none)
+    == (painted.covers_a_free_cell(@picture.world)
+      and @wet.is_empty()
+      and (@mode == :solo or duel.keeps_the_rules(self, painted)))
+
   claim if result is some(next) {
-    next.mode == @mode
-      and next.strokes.size == @strokes.size + 1
-      and (@mode == :solo
-        or (next.next_player() != @next_player()
-          and painted.dabs.size + painted.twins.size <= duel.dabs_per_turn))
+    next.mode == @mode and (@mode == :solo or next.next_player() != @next_player())
   }
 
   // The stroke's land is added, and no other. The canvas draws the land from the list of strokes.
@@ -74,12 +76,6 @@ pub fn Sheet.after_stroke(self, painted: Stroke) -> Sheet? uses nothing {
 
   // The picture that's kept is the one that the stage's roll comes to.
   claim if result is some(next) { identical(next.picture, @roll_for([painted]).outcome()) }
-
-  // A stroke is refused for these reasons, and for no other.
-  claim (result is not none)
-    == (painted.covers_a_free_cell(@picture.world)
-      and @wet.is_empty()
-      and (@mode == :solo or duel.keeps_the_rules(self, painted)))
 
   // Water has to be tipped out, and can't just be shut in with a lid.
   claim if result is some(next) {
@@ -216,36 +212,31 @@ fn Sheet.has_room_for(self, step: Step) -> Bool {
   @mode == :solo or (step is :stroke(_) and not @is_finished())
 }
 
+// Makes the step without judging it, as both a new step and a repainted one do.
 fn Sheet.with_step(self, step: Step) -> Sheet {
   proved require @has_room_for(step)
 
   steps = @steps + [Frozen.of(step)]
   match step {
-    :stroke(_) | :let_go => @with_land(step)
+    :stroke(_) | :let_go => {
+      landed = @landed_by(step)
+      picture = @picture.after(landed, @next_player())
+      caught = catches.find_all(picture)
+      scores = @scores.plus(caught)
+      strokes = @strokes + landed.map(painted => Frozen.of(painted))
+      Sheet { mode: @mode, picture, steps, strokes, catches: caught, scores }
+    }
     :wet(painted) => Sheet { ..self, steps, wet: @wet + [Frozen.of(painted)] }
     :blot(cell) => {
-      // Only a damaged save blots where there's no water.
-      picture = if @catch_at(cell) is some(caught) {
-        @picture.blotted(caught.cells)
-      } else {
-        @picture
-      }
-
+      picture = @picture_blotted_at(cell)
       Sheet { ..self, steps, wet: [], catches: catches.find_all(picture), picture }
     }
   }
 }
 
-fn Sheet.with_land(self, step: Step) -> Sheet {
-  proved require @has_room_for(step) and step is :stroke(_) | :let_go
-
-  landed = @landed_by(step)
-  picture = @picture.after(landed, @next_player())
-  caught = catches.find_all(picture)
-  scores = @scores.plus(caught)
-  steps = @steps + [Frozen.of(step)]
-  strokes = @strokes + landed.map(painted => Frozen.of(painted))
-  Sheet { mode: @mode, picture, steps, strokes, catches: caught, scores }
+// Only a damaged save blots where there's no water.
+fn Sheet.picture_blotted_at(self, cell: Int) -> Picture {
+  if @catch_at(cell) is some(caught) { @picture.blotted(caught.cells) } else { @picture }
 }
 
 // The strokes that this step would turn into land.

@@ -180,7 +180,7 @@ pub fn water(tab: BrowserTab) -> List<Text> { tab.texts(css(".water dd")) }
 pub fn caught(tab: BrowserTab) -> Text { water(tab)[0] }
 
 // The labels of the tools that are pressed in.
-pub fn chosen(tab: BrowserTab) -> List<Text> { tab.texts(css(".widths [aria-pressed=true]")) }
+pub fn chosen(tab: BrowserTab) -> List<Text> { tab.texts(css(".tools [aria-pressed=true]")) }
 
 pub fn is_mirroring(tab: BrowserTab) -> Bool { tab.attribute("Mirror", "aria-pressed") == "true" }
 

@@ -7,7 +7,7 @@ import ./session
 import ./tools
 
 pub view Tools() {
-  <div class="widths" role="group" aria-label="Tools">
+  <div class="tools" role="group" aria-label="Tools">
     for width in Width.all {
       <button
         aria-pressed={tools.width == width and not tools.is_blotting}

@@ -4,6 +4,8 @@ import ./recipe { Bookmark, Recipe, Redo }
 import ./sheet { Mode, Sheet }
 import ./step { Step }
 
+part proofs/game
+
 // The first `made` steps of `shown` are on the sheet, and the rest have been undone.
 pub type Game {
   earlier: List<Draft>,
@@ -49,47 +51,61 @@ pub fn Game.new(others: [Recipe], bookmark: Bookmark) -> Game {
   }
 }
 
-// What `Game.new` needs to come back to this place.
+// What `Game.new` needs to come back to this place: the other pictures, and the one on show.
 pub fn Game.to_save(self) -> (List<Recipe>, Bookmark) {
-  spec earlier = keepable(recipes(@earlier))
-  spec later = keepable(recipes(@later))
-  spec ahead = result.1.redo else Redo {}
-  claim result.1.mode == @shown.recipe.mode and identical(result.1.steps[..], @steps_made())
-  claim identical(result.1.steps + ahead.steps, @shown.recipe.steps)
-  claim recipe.is_all_that_fits(result.0, earlier + later)
-  claim ahead.later_pictures == min(later.size, result.0.size)
-
-  // Within the limit, every picture is saved, on its own side of the one on show.
-  claim if recipe.is_room_for(earlier + later) {
-    identical(result.0[..], earlier + later) and ahead.later_pictures == later.size
-  }
-
-  // Show me's cats take no room, so however many there are, they push no one's own picture out.
-  spec own = (recipes(@earlier) + recipes(@later)).filter(
-    picture => picture.is_own() and picture.dab_count() > 0
-  )
-  claim every picture in result.0 { picture.is_own() }
-  claim if recipe.is_room_for(own) { identical(result.0[..], own[..]) }
+  claim @saves_the_shown_picture(result.1)
+  claim @saves_all_that_fit(result.0, result.1)
+  claim @gives_cats_no_room(result.0)
 
   others = recipe.worth_keeping(recipes(@earlier) + recipes(@later))
-  prove identical(keepable(recipes(@earlier) + recipes(@later)), earlier + later)
-  prove @later.count(draft => draft.recipe.can_be_kept()) == later.size
-  prove if recipe.is_room_for(earlier + later) { identical(others[..], (earlier + later)[0..]) }
-  Recipe { mode, steps } = @shown.recipe
   later_pictures = min(@later.count(draft => draft.recipe.can_be_kept()), others.size)
+  bookmark = @bookmark(later_pictures)
+  proof the_right_pictures_are_saved(self, others, bookmark)
+  (others, bookmark)
+}
+
+fn Game.bookmark(self, later_pictures: Size) -> Bookmark {
+  Recipe { mode, steps } = @shown.recipe
   redo = if @made < steps.size or later_pictures > 0 {
     Redo { steps: steps[@made..], later_pictures }
   } else {
     none
   }
 
-  (others, Bookmark { mode, steps: steps[..@made], redo })
+  Bookmark { mode, steps: steps[..@made], redo }
 }
 
 fn recipes(drafts: [Draft]) -> List<Recipe> { drafts.map(draft => draft.recipe) }
 
-spec fn keepable(pictures: [Recipe]) -> [Recipe] {
-  pictures.filter(picture => picture.can_be_kept())
+// The bookmark has the steps that are made, and those that are undone.
+spec fn Game.saves_the_shown_picture(self, bookmark: Bookmark) -> Bool {
+  ahead = bookmark.redo else Redo {}
+  bookmark.mode == @shown.recipe.mode
+    and identical(bookmark.steps[..], @steps_made())
+    and identical(bookmark.steps + ahead.steps, @shown.recipe.steps)
+}
+
+// Within the limit, every picture is saved, on its own side of the one on show. Beyond it, the last
+// ones are.
+spec fn Game.saves_all_that_fit(self, saved: [Recipe], bookmark: Bookmark) -> Bool {
+  later = keepable(@later)
+  all = keepable(@earlier) + later
+  ahead = bookmark.redo else Redo {}
+  recipe.is_all_that_fits(saved, all)
+    and ahead.later_pictures == min(later.size, saved.size)
+    and if recipe.is_room_for(all) { identical(saved, all) and ahead.later_pictures == later.size }
+}
+
+spec fn keepable(drafts: [Draft]) -> [Recipe] {
+  recipes(drafts).filter(picture => picture.can_be_kept())
+}
+
+// Show me's cats take no room, so however many there are, they push no one's own picture out.
+spec fn Game.gives_cats_no_room(self, saved: [Recipe]) -> Bool {
+  others = recipes(@earlier) + recipes(@later)
+  own = others.filter(picture => picture.is_own() and picture.dab_count() > 0)
+  (every picture in saved { picture.is_own() })
+    and if recipe.is_room_for(own) { identical(saved, own[..]) }
 }
 
 // During a repaint, this is as far as it has got.

@@ -4,26 +4,27 @@ import ./grid { reach }
 import ./sheet { Mode }
 import ./step { Step }
 
-// A browser gives a page about 5 MB, and these leave over half of it for the picture on show.
-const max_pictures = 10
-const max_dabs = 100_000
+// These limit the pictures that aren't on show, all together. A browser gives a page about 5 MB,
+// and they leave over half of it for the one that is.
+const max_saved_pictures = 10
+const max_saved_dabs = 100_000
 
 pub data Recipe { mode: Mode = :solo, steps: List<Step> = [] }
   where steps.all(step => is_in_reach(step))
 
-pub Recipe is Json { steps as "strokes" }
-
 // What's saved of the picture on show. `steps` are those that haven't been undone.
 pub data Bookmark { mode: Mode = :solo, steps: List<Step> = [], redo: Redo? = none }
   where steps.all(step => is_in_reach(step))
-
-pub Bookmark is Json { steps as "strokes" }
 
 // The other pictures are saved in one list, whose last `later_pictures` are ahead of the one on
 // show. So a bookmark that's saved with no Redo makes them all earlier ones, and loses none.
 pub data Redo { steps: List<Step> = [], later_pictures: Size = 0 }
   where steps.all(step => is_in_reach(step))
 
+// Steps are saved under the name "strokes", which dates from when a stroke was the only kind. A new
+// name would leave every older save unread.
+pub Recipe is Json { steps as "strokes" }
+pub Bookmark is Json { steps as "strokes" }
 pub Redo is Json { steps as "strokes" }
 
 // Whether the first `count` steps leave any ink wet.
@@ -36,10 +37,11 @@ pub fn Recipe.is_own(self) -> Bool { @steps.any(step => step.is_own()) }
 
 // Show me can paint its cat again. A picture that's over the limit by itself would push out all the
 // others, and still not fit.
-pub fn Recipe.can_be_kept(self) -> Bool { @is_own() and 0 < @dab_count() <= max_dabs }
+pub fn Recipe.can_be_kept(self) -> Bool { @is_own() and 0 < @dab_count() <= max_saved_dabs }
 
 pub spec fn is_room_for(pictures: [Recipe]) -> Bool {
-  pictures.size <= max_pictures and pictures.sum(picture => picture.dab_count()) <= max_dabs
+  pictures.size <= max_saved_pictures
+    and pictures.sum(picture => picture.dab_count()) <= max_saved_dabs
 }
 
 // `kept` is the end of `all`, and there's no room for any more of it.
@@ -56,7 +58,8 @@ pub fn worth_keeping(pictures: [Recipe]) -> List<Recipe> {
   claim is_all_that_fits(result, all)
 
   var kept = pictures.filter(picture => picture.can_be_kept())
-  while kept.size > max_pictures or kept.sum(picture => picture.dab_count()) > max_dabs {
+  while kept.size > max_saved_pictures
+      or kept.sum(picture => picture.dab_count()) > max_saved_dabs {
     invariant kept.size <= all.size and identical(kept[..], all[all.size - kept.size..])
     invariant every first in 0..all.size - kept.size { not is_room_for(all[first..]) }
 

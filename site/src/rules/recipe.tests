@@ -2,7 +2,7 @@ import ./shapes { box, cup, lines }
 import ./sheet { Sheet }
 import ./stroke { Stroke }
 
-// These figures were recorded, not worked out. A save is only its strokes, so they must never
+// These figures were recorded, not worked out. A save is only its steps, so they must never
 // move, or the pictures and the scores that people have saved would change too.
 test "saved strokes catch the water that they always have" {
   var sheet = Sheet(:solo), rests = List<(Int, Int)>()

@@ -1,5 +1,7 @@
 import test_tabs { css, wait }
-import ./helpers { catch_a_square, drag, open_page, settle }
+import ./helpers {
+  catch_a_square, caught, drag, open_page, press_times, settle, tab_to_easel, water,
+}
 import ./ink { color_at }
 
 with test_tabs
@@ -26,6 +28,30 @@ test "a loop that's been swung through the sea comes up blue inside" {
   tab = open_page()
   catch_a_square(tab)
   expect [-870, -805, -650, -420].map(y => color_at(tab, 0, y)) == [:paper, :pink, :blue, :paper]
+}
+
+test "README.md's first picture comes out as it says" {
+  set_time_limit(3m)
+  tab = open_page()
+  tab_to_easel(tab)
+  for key in ["1", "space"] { tab.press(key) }
+  for (key, times) in [("right", 4), ("up", 8), ("left", 8), ("down", 8), ("right", 4)] {
+    press_times(tab, key, times)
+  }
+
+  tab.press("space")
+  settle(tab)
+  expect caught(tab) == "0" and color_at(tab, 0, 768) == :purple
+
+  for key in ["3", "space"] { tab.press(key) }
+  press_times(tab, "up", 12)
+  tab.press("space")
+  settle(tab)
+
+  // The square has 26 by 25 cells inside.
+  expect water(tab) == ["650", "99,350"] and color_at(tab, 0, -624) == :blue
+  tab.click("Print")
+  expect tab.texts(css("dialog h2")) == ["650 drops caught in 2 strokes."]
 }
 
 test "the help opens and closes" {

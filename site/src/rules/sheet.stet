@@ -228,15 +228,16 @@ fn Sheet.with_step(self, step: Step) -> Sheet {
     }
     :wet(painted) => Sheet { ..self, steps, wet: @wet + [Frozen.of(painted)] }
     :blot(cell) => {
-      picture = @picture_blotted_at(cell)
+      // Only a damaged save blots where there's no water.
+      picture = if @catch_at(cell) is some(caught) {
+        @picture.blotted(caught.cells)
+      } else {
+        @picture
+      }
+
       Sheet { ..self, steps, wet: [], catches: catches.find_all(picture), picture }
     }
   }
-}
-
-// Only a damaged save blots where there's no water.
-fn Sheet.picture_blotted_at(self, cell: Int) -> Picture {
-  if @catch_at(cell) is some(caught) { @picture.blotted(caught.cells) } else { @picture }
 }
 
 // The strokes that this step would turn into land.
